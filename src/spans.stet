@@ -1,0 +1,80 @@
+// Stretches of a ray, and what's left of one when others are cut out of it.
+
+// The distances from `from` up to, but not including, `to`. A span is never empty.
+pub data Span { from: F64, to: F64 } where from < to
+
+pub fn Span.between(from: F64, to: F64) -> Span? {
+  if from < to { Span { from, to } } else { none }
+}
+
+pub spec fn Span.has(self, distance: F64) -> Bool { @from <= distance < @to }
+
+pub spec fn covers(spans: [Span], distance: F64) -> Bool {
+  any span in spans { span.has(distance) }
+}
+
+// The spans run from near to far, and none overlaps another.
+pub spec fn in_order(spans: [Span]) -> Bool {
+  every i in 0..spans.size {
+    every j in 0..i { spans[j].to <= spans[i].from }
+  }
+}
+
+// Returns the parts of this span that are in none of the gaps. The gaps may overlap, in any order.
+pub fn Span.without(self, gaps: [Span]) -> List<Span> {
+  claim every distance: F64 {
+    covers(result, distance) == (@has(distance) and not covers(gaps, distance))
+  }
+
+  claim in_order(result)
+
+  var pieces: List<Span> = [self]
+  for at, gap in gaps {
+    invariant in_order(pieces)
+    invariant every distance: F64 {
+      covers(pieces, distance) == (@has(distance) and not covers(gaps[..at], distance))
+    }
+
+    pieces = cut(pieces, gap)
+  }
+
+  pieces
+}
+
+fn cut(pieces: [Span], gap: Span) -> List<Span> {
+  claim every distance: F64 {
+    covers(result, distance) == (covers(pieces, distance) and not gap.has(distance))
+  }
+
+  claim if in_order(pieces) { in_order(result) }
+
+  var left = List<Span>()
+  for at, piece in pieces {
+    invariant every distance: F64 {
+      covers(left, distance) == (covers(pieces[..at], distance) and not gap.has(distance))
+    }
+
+    invariant if in_order(pieces) {
+      in_order(left) and every kept in left {
+        every j in at..pieces.size { kept.to <= pieces[j].from }
+      }
+    }
+
+    if piece.from < gap.from {
+      left.push(Span { from: piece.from, to: min(piece.to, gap.from) })
+    }
+
+    if gap.to < piece.to {
+      left.push(Span { from: max(piece.from, gap.to), to: piece.to })
+    }
+  }
+
+  left
+}
+
+test "gaps may overlap, touch or miss" {
+  whole = Span { from: 0.0, to: 10.0 }
+  gaps = [(4.0, 6.0), (2.0, 5.0), (6.0, 7.0), (10.0, 12.0)].map(((from, to)) => Span { from, to })
+  expect whole.without(gaps) == [Span { from: 0.0, to: 2.0 }, Span { from: 7.0, to: 10.0 }]
+  expect whole.without([Span { from: 0.0, to: F64.infinity() }]).is_empty()
+}
