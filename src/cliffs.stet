@@ -1,0 +1,82 @@
+// Cliffs and their shadows. Both are convex solids, so a ray crosses each in a single span, which
+// is worked out directly. Sampling along the ray would let light leak at a shadow's edge.
+import ./geometry { Bearing, Ray, Vector, vector }
+import ./spans { Span }
+
+// The points p for which `normal.dot(p) <= offset`. The boundary is included, so that no light
+// slips between two blocks that touch.
+data HalfSpace { normal: Vector, offset: F64 }
+
+pub type Solid { sides: List<HalfSpace> }
+
+pub fn Solid.contains(self, point: Vector) -> Bool {
+  @sides.all(side => side.normal.dot(point) <= side.offset)
+}
+
+// Returns the part of the ray, from its origin on, that's inside the solid.
+pub fn Solid.crossing(self, ray: Ray) -> Span? {
+  var from = 0.0, to = F64.infinity()
+  for side in @sides {
+    room = side.offset - side.normal.dot(ray.origin)
+    rate = side.normal.dot(ray.direction)
+    if rate > 0.0 {
+      to = min(to, room / rate)
+    } else if rate < 0.0 {
+      from = max(from, room / rate)
+    } else if room < 0.0 {
+      return none
+    }
+  }
+
+  Span.between(from, to)
+}
+
+pub type Cliff { pub readonly rock: Solid, axes: [Vector; 3], corners: List<Vector> }
+
+// The block between two opposite corners, turned clockwise about its middle by `turn` degrees.
+pub fn Cliff.new(corner: Vector, opposite: Vector, turn: F64) -> Cliff {
+  low = corner.min(opposite)
+  high = corner.max(opposite)
+  middle = (low + high) * 0.5
+  north = Bearing { azimuth: turn, altitude: 0.0 }.direction()
+  axes = [vector(north.y, -north.x, 0.0), north, geometry.zenith]
+
+  var sides = List<HalfSpace>()
+  for at, normal in axes {
+    shift = normal.dot(middle) - middle.component(at)
+    sides.push(HalfSpace { normal, offset: high.component(at) + shift })
+    sides.push(HalfSpace { normal: -normal, offset: -(low.component(at) + shift) })
+  }
+
+  var corners = List<Vector>()
+  for x in [low.x, high.x] {
+    for y in [low.y, high.y] {
+      for z in [low.z, high.z] {
+        level = middle + axes[0] * (x - middle.x) + axes[1] * (y - middle.y)
+        corners.push(vector(level.x, level.y, z))
+      }
+    }
+  }
+
+  Cliff { rock: Solid { sides }, axes, corners }
+}
+
+// Whether the point is inside the rock, and not just on its surface.
+pub fn Cliff.buries(self, point: Vector) -> Bool {
+  @rock.sides.all(side => side.normal.dot(point) < side.offset)
+}
+
+// Returns all the points from which the cliff hides the moon. That's the block swept away from the
+// moon, so it's bounded by the faces that the moon lights and by planes that graze the edges.
+pub fn Cliff.shadow(self, to_moon: Vector) -> Solid {
+  var sides = @rock.sides.filter(side => side.normal.dot(to_moon) >= 0.0)
+  for axis in @axes {
+    for normal in [axis.cross(to_moon), to_moon.cross(axis)] {
+      var offset = -F64.infinity()
+      for corner in @corners { offset = max(offset, normal.dot(corner)) }
+      sides.push(HalfSpace { normal, offset })
+    }
+  }
+
+  Solid { sides }
+}

@@ -1,0 +1,56 @@
+import random
+
+fn toward(azimuth: F64, altitude: F64) -> Vector { Bearing { azimuth, altitude }.direction() }
+
+fn random_point(edit rng: random.Rng) -> Vector {
+  vector(rng.float() * 40.0 - 20.0, rng.float() * 40.0 - 20.0, rng.float() * 20.0)
+}
+
+test "a wall casts a shadow as long as it's tall when the moon is at 45 degrees" {
+  wall = Cliff(vector(-50.0, -1.0, 0.0), vector(50.0, 0.0, 10.0), 0.0)
+  ray = Ray { origin: vector(0.0, 30.0, 0.0), direction: vector(0.0, -1.0, 0.0) }
+  span = wall.shadow(toward(180.0, 45.0)).crossing(ray) else panic("the ray meets the shadow")
+  expect span.from.is_near(20.0, 1e-9)
+  expect span.to.is_near(31.0, 1e-9)
+}
+
+test "a turned block swings clockwise" {
+  spur = Cliff(vector(-1.0, -10.0, 0.0), vector(1.0, 10.0, 5.0), 45.0)
+  expect spur.buries(vector(6.0, 6.0, 1.0))
+  expect not spur.buries(vector(-6.0, 6.0, 1.0))
+  expect not spur.buries(vector(6.0, 6.0, 5.0))
+}
+
+test "no light slips between blocks that touch" {
+  west = Cliff(vector(-9.0, 0.0, 0.0), vector(0.0, 1.0, 50.0), 0.0)
+  east = Cliff(vector(0.0, 0.0, 0.0), vector(9.0, 1.0, 50.0), 0.0)
+  to_moon = toward(each(0.0, 180.0, 360.0), 20.0)
+  behind_the_seam = vector(0.0, -5.0 * to_moon.y.sign(), 1.0)
+  expect [west, east].any(cliff => cliff.shadow(to_moon).contains(behind_the_seam))
+}
+
+// The plain meaning of a shadow is that a ray sent to the moon hits the rock.
+test "a ray crosses a shadow just where the moon is hidden" (seed: Int, is_square_on: Bool) {
+  var rng = random.new(seed)
+  turn = if is_square_on { 0.0 } else { rng.float() * 360.0 }
+  cliff = Cliff(random_point(edit rng), random_point(edit rng), turn)
+  to_moon = if is_square_on {
+    toward(F64(rng.below(4)) * 90.0, F64(rng.below(3)) * 45.0)
+  } else {
+    toward(rng.float() * 360.0, rng.float() * 90.0)
+  }
+
+  shadow = cliff.shadow(to_moon)
+  for _ in 0..10 {
+    origin = random_point(edit rng)
+    ray = Ray { origin, direction: (random_point(edit rng) - origin).normalize_or_zero() }
+    crossing = shadow.crossing(ray)
+    for step in 0..40 {
+      distance = F64(step)
+      is_hidden =
+        cliff.rock.crossing(Ray { origin: ray.at(distance), direction: to_moon }) is not none
+      expect (crossing is some(span) and span.from <= distance < span.to) == is_hidden
+      expect shadow.contains(ray.at(distance)) == is_hidden
+    }
+  }
+}
