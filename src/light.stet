@@ -1,0 +1,163 @@
+// Gathers the moonlight that spray sends back along a line of sight. The timetable and the pictures
+// both get their bow from here.
+import ./bow { Color, Profile }
+import ./cliffs { Cliff, Solid }
+import ./geometry { Bearing, Ray, Vector }
+import ./spans { Span }
+import ./spray { Chord, Cloud }
+
+// What stays the same all night. `profiles[i]` is the bow that the droplets of `clouds[i]` make.
+pub data Falls { cliffs: List<Cliff>, clouds: List<Cloud>, profiles: List<Profile> }
+  where clouds.size == profiles.size
+
+// `brightness` is 1 for a full moon.
+pub data Moon { bearing: Bearing, brightness: F64 }
+
+pub fn Moon.is_up(self) -> Bool { @bearing.altitude > 0.0 }
+
+pub fn Moon.bow_center(self) -> Bearing {
+  Bearing { azimuth: (@bearing.azimuth + 180.0).floor_mod(360.0), altitude: -@bearing.altitude }
+}
+
+// In millilux, above the air. Luminances are in mcd/m², to match.
+const full_moon = 300.0
+
+// The moonlight that gets through clear air, whose mass is by Kasten and Young (1989).
+pub fn Moon.illuminance(self) -> F64 {
+  if not @is_up() { return 0.0 }
+  altitude = @bearing.altitude
+  air_mass = 1.0 / (altitude.to_radians().sin() + 0.50572 * (altitude + 6.07995).pow(-1.6364))
+  full_moon * @brightness * (-0.18 * air_mass).exp()
+}
+
+// The falls under one position of the moon.
+pub data Stage {
+  falls: read Falls,
+  to_moon: Vector,
+  illuminance: F64,
+  rocks: List<Solid>,
+  shadows: List<Solid>,
+}
+
+pub fn Stage.new(falls: Falls, moon: Moon) -> Stage {
+  to_moon = moon.bearing.direction()
+  Stage {
+    falls,
+    to_moon,
+    illuminance: moon.illuminance(),
+    rocks: falls.cliffs.map(cliff => cliff.rock),
+    shadows: falls.cliffs.map(cliff => cliff.shadow(to_moon)),
+  }
+}
+
+// How far one can see along the ray before it meets a cliff or the ground.
+pub fn Stage.view_distance(self, ray: Ray) -> F64 {
+  var distance = ray.distance_to_ground()
+  for rock in @rocks {
+    if rock.crossing(ray) is some(span) { distance = min(distance, span.from) }
+  }
+
+  distance
+}
+
+// What one ray passes through. `chords[i]` is its path through cloud i.
+pub data Sightline { ray: Ray, end: F64, chords: List<Chord?>, shadows: List<Span> }
+
+pub fn Stage.sightline(self, ray: Ray) -> Sightline {
+  Sightline {
+    ray,
+    end: @view_distance(ray),
+    chords: @falls.clouds.map(cloud => cloud.chord(ray)),
+    shadows: @shadows.filter_map(shadow => shadow.crossing(ray)),
+  }
+}
+
+// The optical depth of all the spray between the eye and this distance.
+pub fn Sightline.depth_to(self, distance: F64) -> F64 {
+  @chords.sum(chord => if chord is some(found) { found.depth_to(distance) } else { 0.0 })
+}
+
+// Returns the stretches of a chord that count toward the bow.
+fn Sightline.moonlit_spans(self, chord: Chord) -> List<Span> {
+  claim every distance: F64 {
+    spans.covers(result, distance)
+      == (chord.span.has(distance) and distance < @end and not spans.covers(@shadows, distance))
+  }
+
+  claim spans.in_order(result)
+
+  in_view = Span.between(chord.span.from, min(chord.span.to, @end)) else return []
+  in_view.without(@shadows)
+}
+
+// The moonlight that one cloud intercepts along a sightline, less what other spray dims on its way
+// in and out. Multiply it by a profile's color to get the light that's seen.
+pub fn Stage.gather(self, line: Sightline, cloud: Size) -> F64 {
+  // No light is gathered from any point that's in a shadow, or behind a cliff.
+  claim before Stage.gather_span(_, _, _, span) {
+    every distance: F64 {
+      if span.has(distance) {
+        distance < line.end and not spans.covers(line.shadows, distance)
+      }
+    }
+  }
+
+  chord = line.chords[cloud] else return 0.0
+  var share = 0.0
+  for span in line.moonlit_spans(chord) { share += @gather_span(line, chord, span) }
+  share * @illuminance
+}
+
+// A point on a sightline. `passed` is one cloud's optical depth from the eye to there, and
+// `dimming` is all the spray's, from the moon to there and on to the eye.
+data Sample { distance: F64, passed: F64, dimming: F64 }
+
+fn Stage.sample(self, line: Sightline, chord: Chord, distance: F64) -> Sample {
+  moonbeam = Ray { origin: line.ray.at(distance), direction: @to_moon }
+  dimming = line.depth_to(distance) + spray.depth_along(@falls.clouds, moonbeam)
+  Sample { distance, passed: chord.depth_to(distance), dimming }
+}
+
+const steps_per_span = 12
+const max_halvings = 8
+
+fn Stage.gather_span(self, line: Sightline, chord: Chord, span: Span) -> F64 {
+  var share = 0.0, near = @sample(line, chord, span.from)
+  for step in 1..=steps_per_span {
+    far = @sample(line, chord, span.from + (span.to - span.from) * F64(step) / F64(steps_per_span))
+    share += @gather_step(line, chord, near, far, max_halvings)
+    near = far
+  }
+
+  share
+}
+
+// In thick spray the light dies away within a single step, so such a step is split until it
+// doesn't, unless it's too dark to matter.
+fn Stage.gather_step(
+  self,
+  line: Sightline,
+  chord: Chord,
+  near: Sample,
+  far: Sample,
+  halvings: Int,
+) -> F64 {
+  if halvings > 0
+      and (far.dimming - near.dimming).abs() > 0.4
+      and min(near.dimming, far.dimming) < 8.0 {
+    middle = @sample(line, chord, (near.distance + far.distance) / 2.0)
+    return @gather_step(line, chord, near, middle, halvings - 1)
+      + @gather_step(line, chord, middle, far, halvings - 1)
+  }
+
+  max(far.passed - near.passed, 0.0) * (-(near.dimming + far.dimming) / 2.0).exp()
+}
+
+// The light of the bows along a sightline. A droplet's color depends only on its angle from the
+// point opposite the moon, which is what centers the bow there.
+pub fn Stage.bow_light(self, line: Sightline) -> Color {
+  angle = geometry.angle_between(line.ray.direction, -@to_moon)
+  var light = bow.color(0.0, 0.0, 0.0)
+  for cloud, profile in @falls.profiles { light += profile.color_at(angle) * @gather(line, cloud) }
+  light
+}
