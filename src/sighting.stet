@@ -1,0 +1,128 @@
+// What can be seen of the primary bow from one place at one time, or why there's nothing to see.
+import ./arcs
+import ./geometry { Bearing, Frame, Ray, Vector }
+import ./light { Falls, Moon, Stage }
+
+// The bow's circle is tried at every tenth of a degree.
+pub const points_per_degree = 10
+const ring_size = 360 * points_per_degree
+
+// In mcd/m². A moonlit sky is about 4.
+const faintest_visible = 1.0
+
+pub type Sighting = bow(Bow) | no_bow(Reason)
+
+// The longest arc in view. `start` and `length` count points clockwise from the top of the circle,
+// and the other angles are in degrees. `brightness` is the arc's highest, and `radius` and `width`
+// are those of the cloud that gives it most light there.
+pub data Bow {
+  center: Bearing,
+  start: Size,
+  length: ArcLength,
+  radius: F64,
+  width: F64,
+  brightness: F64,
+}
+
+pub type ArcLength = Int where 1 <= it <= ring_size
+
+pub table Reason | message: Str {
+  moon_down      | "the moon is below the horizon"
+  moon_too_high  | "the moon is too high, so the bow falls below the spray"
+  no_spray       | "no spray lies where the bow would be"
+  too_faint      | "too faint: the spray sends back too little moonlight"
+  hidden         | "a cliff hides the spray"
+  in_shadow      | "the spray is in a cliff's shadow"
+}
+
+// The direction of a point on the arc, which is `share` of the way from its start to its end.
+pub fn Bow.direction_at(self, share: F64) -> Vector {
+  Frame.facing(@center).on_circle(@radius, turn_at(F64(@start) + share * F64(@length - 1)))
+}
+
+fn turn_at(point: F64) -> F64 { point / F64(points_per_degree) }
+
+pub fn observe(falls: Falls, moon: Moon, eye: Vector) -> Sighting {
+  if not moon.is_up() { return :no_bow(:moon_down) }
+
+  stage = Stage(falls, moon)
+  ring = Ring { eye, frame: Frame.facing(moon.bow_center()) }
+  levels = ring.levels(stage)
+  arc = arcs.longest(levels.map(level => is_visible(level)))
+    else return :no_bow(why_unseen(stage, ring, moon))
+
+  points = List.filled_by(arc.length, i => (arc.start + i) % ring_size)
+  brightest = points.max_by(point => levels[point]) else panic("an arc has a point")
+  cloud = ring.levels_by_cloud(stage, brightest).find_max_by(level => level)
+    else panic("light comes from a cloud")
+  :bow(Bow {
+    center: moon.bow_center(),
+    start: arc.start,
+    length: arc.length,
+    radius: falls.profiles[cloud].radius,
+    width: falls.profiles[cloud].width,
+    brightness: levels[brightest],
+  })
+}
+
+fn is_visible(level: F64) -> Bool { level >= faintest_visible }
+
+// The bow's circle, as one viewer sees it. The frame faces its center.
+data Ring { eye: Vector, frame: Frame }
+
+// Each cloud's bow has a radius of its own, so each is measured along its own ray.
+fn Ring.ray(self, radius: F64, point: Int) -> Ray {
+  Ray { origin: @eye, direction: @frame.on_circle(radius, turn_at(F64(point))) }
+}
+
+fn Ring.levels_by_cloud(self, stage: Stage, point: Int) -> List<F64> {
+  List.filled_by(stage.falls.clouds.size, cloud => {
+    profile = stage.falls.profiles[cloud]
+    ray = @ray(profile.radius, point)
+
+    // Most rays miss the cloud, and this spares them the cost of a sightline.
+    if stage.falls.clouds[cloud].chord(ray) is none { return 0.0 }
+    stage.gather(stage.sightline(ray), cloud) * profile.peak
+  })
+}
+
+// The bow's luminance at each point of the circle.
+fn Ring.levels(self, stage: Stage) -> List<F64> {
+  List.filled_by(ring_size, point => @levels_by_cloud(stage, point).sum())
+}
+
+fn Ring.shows_bow(self, stage: Stage) -> Bool { @levels(stage).any(level => is_visible(level)) }
+
+// Whether any spray above the ground lies on the circle, however thin it is.
+fn Ring.meets_spray(self, falls: Falls) -> Bool {
+  for at, cloud in falls.clouds {
+    for point in 0..ring_size {
+      ray = @ray(falls.profiles[at].radius, point)
+      if cloud.chord(ray) is some(chord) and chord.span.from < ray.distance_to_ground() {
+        return true
+      }
+    }
+  }
+
+  false
+}
+
+// A cliff is only blamed if the bow would show without it. So the shadows are taken away first, and
+// then the cliffs themselves.
+fn why_unseen(stage: Stage, ring: Ring, moon: Moon) -> Reason {
+  if not ring.meets_spray(stage.falls) {
+    return if is_below_all_spray(stage.falls, ring, moon) { :moon_too_high } else { :no_spray }
+  }
+
+  if ring.shows_bow(Stage { ..stage, shadows: [] }) { return :in_shadow }
+  if ring.shows_bow(Stage { ..stage, shadows: [], rocks: [] }) { return :hidden }
+  :too_faint
+}
+
+// Whether even the top of the bow is below the horizon, while all the spray reaches the viewer's
+// level. From above the spray, a high moon can still give a bow.
+fn is_below_all_spray(falls: Falls, ring: Ring, moon: Moon) -> Bool {
+  not falls.clouds.is_empty()
+    and falls.profiles.all(profile => moon.bearing.altitude > profile.radius)
+    and falls.clouds.all(cloud => cloud.center.z + cloud.radii.z >= ring.eye.z)
+}
