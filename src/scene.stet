@@ -1,0 +1,140 @@
+// The scene file that a photographer writes. Every number's range is checked here, as it's read.
+import json { Json }
+import time
+import ./bow { Diameter, Profile }
+import ./cliffs { Cliff }
+import ./geometry { Bearing, Vector, vector }
+import ./light { Falls, Moon }
+import ./spray { Cloud }
+
+// Lengths run from a centimeter to 10,000 km, which has room for map grid coordinates.
+type Coordinate = F64 where -1e7 <= it <= 1e7, "must be within 10,000 km of 0"
+type Length = F64 where 0.01 <= it <= 1e7, "must be 0.01 to 10,000,000 meters"
+type Azimuth = F64 where 0.0 <= it <= 360.0, "must be 0 to 360"
+type Altitude = F64 where -90.0 <= it <= 90.0, "must be -90 to 90"
+type Turn = F64 where -360.0 <= it <= 360.0, "must be -360 to 360"
+type Brightness = F64 where 0.0 <= it <= 2.0, "must be 0 to 2"
+type Name = Text where not it.is_blank(), "can't be blank"
+
+// East, north and up.
+type Point = [Coordinate; 3]
+
+fn vector_of(point: Point) -> Vector { vector(point[0], point[1], point[2]) }
+
+pub data ClockTime { hour: time.Hour, minute: time.MinuteOrSecond }
+
+pub ClockTime is Shown {
+  fn text(self) -> Text { "{@hour.zero_pad(2)}:{@minute.zero_pad(2)}" }
+}
+
+pub ClockTime is FromText {
+  misfit = "must be a time from 00:00 to 23:59"
+
+  fn read(text: Str) -> ClockTime? {
+    (hour, rest) = text.cut(':')
+    minute = try rest
+    if hour.size > 2 or minute.size != 2 { return none }
+    ClockTime {
+      hour: try time.Hour.of(try hour.parse_digits(10)),
+      minute: try time.MinuteOrSecond.of(try minute.parse_digits(10)),
+    }
+  }
+}
+
+pub data MoonPosition {
+  time: ClockTime,
+  azimuth: Azimuth,
+  altitude: Altitude,
+  brightness: Brightness = 1.0,
+}
+
+pub fn MoonPosition.moon(self) -> Moon {
+  Moon { bearing: Bearing { azimuth: @azimuth, altitude: @altitude }, brightness: @brightness }
+}
+
+pub data Viewpoint { name: Name, at: Point }
+
+pub fn Viewpoint.eye(self) -> Vector { vector_of(@at) }
+
+pub data Block { from: Point, to: Point, turn: Turn = 0.0 }
+  where from[0] != to[0] and from[1] != to[1] and from[2] != to[2],
+    "must have a width, a depth and a height"
+
+fn Block.cliff(self) -> Cliff { Cliff(vector_of(@from), vector_of(@to), @turn) }
+
+pub data Spray {
+  center: Point,
+  radii: [Length; 3],
+  droplet_mm: Diameter,
+  visibility: Length = 60.0,
+}
+
+pub data Scene {
+  moon: List<MoonPosition>,
+  viewpoints: List<Viewpoint>,
+  cliffs: List<Block> = [],
+  spray: List<Spray>,
+}
+
+Scene is Json
+
+pub fn Scene.falls(self) -> Falls {
+  Falls {
+    cliffs: @cliffs.map(block => block.cliff()),
+    clouds: @spray.map(cloud => {
+      Cloud(
+        vector_of(cloud.center),
+        vector(cloud.radii[0], cloud.radii[1], cloud.radii[2]),
+        cloud.visibility,
+      )
+    }),
+    profiles: @spray.map(cloud => Profile(cloud.droplet_mm)),
+  }
+}
+
+pub data Invalid { message: Text }
+
+// No time and no viewpoint's name is given twice, so a timetable entry can be told by the two.
+pub spec fn Scene.has_no_repeats(self) -> Bool {
+  (every i in 0..@moon.size {
+    every j in 0..i { @moon[i].time != @moon[j].time }
+  })
+    and every i in 0..@viewpoints.size {
+      every j in 0..i { @viewpoints[i].name != @viewpoints[j].name }
+    }
+}
+
+pub fn parse(source: [u8]) -> Scene {
+  claim if succeeds { result.has_no_repeats() }
+
+  scene = json.decode_strict<Scene>(source) catch e { fail Invalid { message: "{e}" } }
+  if scene.moon.is_empty() { fail Invalid { message: "the moon has no positions" } }
+  if scene.viewpoints.is_empty() { fail Invalid { message: "there are no viewpoints" } }
+
+  for at, position in scene.moon {
+    if scene.moon[..at].any(earlier => earlier.time == position.time) {
+      fail Invalid { message: "the moon has two positions at {position.time}" }
+    }
+  }
+
+  for at, viewpoint in scene.viewpoints {
+    if scene.viewpoints[..at].any(earlier => earlier.name == viewpoint.name) {
+      fail Invalid { message: "two viewpoints are named {json.quote(viewpoint.name)}" }
+    }
+
+    check_open_air(viewpoint, scene.cliffs)
+  }
+
+  scene
+}
+
+fn check_open_air(viewpoint: Viewpoint, blocks: [Block]) {
+  name = json.quote(viewpoint.name)
+  if viewpoint.eye().z < 0.0 {
+    fail Invalid { message: "viewpoint {name} is below the ground" }
+  }
+
+  if blocks.find_where(block => block.cliff().buries(viewpoint.eye())) is some(at) {
+    fail Invalid { message: "viewpoint {name} is inside cliffs[{at}]" }
+  }
+}

@@ -1,0 +1,60 @@
+const sample = """
+  \{
+    "moon": [
+      \{"time": "23:30", "azimuth": 170, "altitude": 20},
+      \{"time": "0:30", "azimuth": 185, "altitude": 22.5, "brightness": 0.9}
+    ],
+    "viewpoints": [\{"name": "Bridge", "at": [0, 0, 2]}, \{"name": "Rim", "at": [0, 85, 100]}],
+    "cliffs": [\{"from": [-50, 80, 0], "to": [50, 120, 100]}],
+    "spray": [\{"center": [0, 60, 10], "radii": [40, 20, 50], "droplet_mm": 0.5}]
+  }
+  """
+
+// The message that the sample is refused with, after one edit.
+fn refusal(text: Str, replacement: Str) -> Text {
+  _ = parse(sample.replace(text, replacement)) catch e { return e.message }
+  "accepted"
+}
+
+test "a scene is read in the order that it's written, and a viewer may stand on a cliff" {
+  scene = parse(sample)
+  expect scene.moon.map(position => "{position.time}") == ["23:30", "00:30"]
+  expect scene.moon.map(position => position.moon().brightness) == [1.0, 0.9]
+  expect scene.viewpoints[1].eye() == vector(0.0, 85.0, 100.0)
+  expect scene.falls().clouds == [Cloud(vector(0.0, 60.0, 10.0), vector(40.0, 20.0, 50.0), 60.0)]
+}
+
+test "a number out of range is refused with its place" {
+  expect refusal("170", "361") == `"moon[0].azimuth": must be 0 to 360`
+  expect refusal("22.5", "-91") == `"moon[1].altitude": must be -90 to 90`
+  expect refusal("0.5", each("0", "7", `"NaN"`)) == `"spray[0].droplet_mm": must be 0.01 to 6`
+  expect refusal("[40,", "[0,") == `"spray[0].radii[0]": must be 0.01 to 10,000,000 meters`
+  expect refusal("120", "80") == `"cliffs[0]": must have a width, a depth and a height`
+}
+
+test "a time has to be one that a clock shows" {
+  expect refusal("23:30", each("24:00", "23:60", "2330", "23:3", ":30", "-1:30"))
+    == `"moon[0].time": must be a time from 00:00 to 23:59`
+}
+
+test "a misspelled field isn't skipped" { expect refusal("cliffs", "clifs").contains("clifs") }
+
+test "a time or a name can't be used twice" {
+  expect refusal("23:30", "00:30") == "the moon has two positions at 00:30"
+  expect refusal("Rim", "Bridge") == `two viewpoints are named "Bridge"`
+}
+
+test "a viewpoint has to be in the open air" {
+  expect refusal("[0, 0, 2]", "[0, 0, -2]") == `viewpoint "Bridge" is below the ground`
+  expect refusal("85, 100", "85, 99") == `viewpoint "Rim" is inside cliffs[0]`
+}
+
+test "there has to be a moon and a viewer" {
+  expect parse(`{"moon": [], "viewpoints": [], "spray": []}`) fails Invalid {
+    message: "the moon has no positions",
+  }
+
+  expect parse(
+    `{"moon": [{"time": "1:00", "azimuth": 0, "altitude": 0}], "viewpoints": [], "spray": []}`
+  ) fails Invalid { message: "there are no viewpoints" }
+}
