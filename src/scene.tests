@@ -1,14 +1,14 @@
-const sample = """
-  \{
+const sample = `
+  {
     "moon": [
-      \{"time": "23:30", "azimuth": 170, "altitude": 20},
-      \{"time": "0:30", "azimuth": 185, "altitude": 22.5, "brightness": 0.9}
+      {"time": "23:30", "azimuth": 170, "altitude": 20},
+      {"time": "0:30", "azimuth": 185, "altitude": 22.5, "brightness": 0.9}
     ],
-    "viewpoints": [\{"name": "Bridge", "at": [0, 0, 2]}, \{"name": "Rim", "at": [0, 85, 100]}],
-    "cliffs": [\{"from": [-50, 80, 0], "to": [50, 120, 100]}],
-    "spray": [\{"center": [0, 60, 10], "radii": [40, 20, 50], "droplet_mm": 0.5}]
+    "viewpoints": [{"name": "Bridge", "at": [0, 0, 2]}, {"name": "Rim", "at": [0, 85, 100]}],
+    "cliffs": [{"from": [-50, 80, 0], "to": [50, 120, 100]}],
+    "spray": [{"center": [0, 60, 10], "radii": [40, 20, 50], "droplet_mm": 0.5}]
   }
-  """
+  `
 
 // The message that the sample is refused with, after one edit.
 fn refusal(text: Str, replacement: Str) -> Text {

@@ -1,0 +1,36 @@
+import ./geometry { Bearing }
+import ./scene { ClockTime }
+import ./sighting { Bow }
+
+fn night_of(lengths: [Int]) -> Night {
+  position = MoonPosition { time: ClockTime { hour: 0, minute: 0 }, azimuth: 0.0, altitude: 0.0 }
+  center = Bearing { azimuth: 180.0, altitude: 0.0 }
+  entries = lengths.map(length => {
+    if length == 0 { return Entry { position, sighting: :no_bow(:in_shadow) } }
+    Entry {
+      position,
+      sighting: :bow(Bow { center, start: 0, length, radius: 42.0, width: 1.0, brightness: 5.0 }),
+    }
+  })
+
+  Night { viewpoint: Viewpoint { name: "Bridge", at: [0.0, 0.0, 2.0] }, entries }
+}
+
+expect night_of([0, 300, 900, 0, 900, 20]).best() == 2
+expect night_of([0, 0]).best() is none
+
+test "viewers on opposite sides of the spray see their bows at opposite ends of the night" {
+  gorge = scene.parse(`
+    {
+      "moon": [
+        {"time": "21:00", "azimuth": 90, "altitude": 25},
+        {"time": "03:00", "azimuth": 270, "altitude": 25}
+      ],
+      "viewpoints": [{"name": "West", "at": [-50, 0, 2]}, {"name": "East", "at": [50, 0, 2]}],
+      "spray": [{"center": [0, 0, 10], "radii": [20, 60, 40], "droplet_mm": 0.5}]
+    }
+    `)
+  nights = plan(gorge, gorge.falls())
+  expect nights.map(night => night.best()) == [1, 0]
+  expect nights[0].entries[0].sighting == :no_bow(:no_spray)
+}
