@@ -1,0 +1,68 @@
+// The timetable as text: a section for each viewpoint, with a line for each time.
+import printf
+import ./geometry { Bearing }
+import ./sighting { Bow }
+import ./timetable { Entry, Night }
+
+const columns = "  Time      Arc  Middle of arc  Center of bow  Radius  Width  mcd/m²"
+
+const legend = """
+  Arc is the longest unbroken part of the bow, out of a full circle of 360°.
+  Directions are azimuth and altitude. A moonlit sky is about 4 mcd/m².
+  """
+
+pub fn text(nights: [Night]) -> Text {
+  var report = ""
+  for at, night in nights {
+    report.add("{at + 1}. {heading(night)}\n{columns}\n")
+    for line in entry_lines(night) { report.add("{line}\n") }
+    report.add("\n")
+  }
+
+  "{report}{legend}\n"
+}
+
+fn heading(night: Night) -> Text {
+  name = printf.replace_control_chars(night.viewpoint.name)
+  best = night.best() else return "{name}: no bow all night"
+  "{name}: the longest arc is at {night.entries[best].position.time}"
+}
+
+fn entry_lines(night: Night) -> List<Text> {
+  claim result.size == night.entries.size
+
+  best = night.best()
+  List.filled_by(night.entries.size, at => entry_line(night.entries[at], best == at))
+}
+
+fn entry_line(entry: Entry, is_best: Bool) -> Text {
+  details = match entry.sighting {
+    :bow(bow) => bow_columns(bow)
+    :no_bow(reason) => "no bow: {reason.message}"
+  }
+
+  "{if is_best { "*" } else { " " }} {entry.position.time}  {details}"
+}
+
+fn bow_columns(bow: Bow) -> Text {
+  [
+    degrees(F64(bow.length) / F64(sighting.points_per_degree), 5),
+    direction(Bearing.of(bow.direction_at(0.5))),
+    direction(bow.center),
+    degrees(bow.radius, 5),
+    degrees(bow.width, 4),
+    bow.brightness.to_fixed(1).pad_start(6),
+  ].join("  ")
+}
+
+// An azimuth that rounds up to 360 is written as 0.
+fn direction(bearing: Bearing) -> Text {
+  "{degrees(bearing.azimuth.round_to(1).floor_mod(360.0), 5)} {degrees(bearing.altitude, 5)}"
+}
+
+// Adding 0 keeps a small negative angle from being written as -0.0.
+fn degrees(angle: F64, width: Size) -> Text {
+  "{(angle.round_to(1) + 0.0).to_fixed(1).pad_start(width)}°"
+}
+
+expect direction(Bearing { azimuth: 359.99, altitude: -0.01 }) == "  0.0°   0.0°"
