@@ -1,0 +1,52 @@
+// A level camera with an ordinary lens, for pictures that are 3:2.
+import ./geometry { Bearing, Frame, Ray, Vector }
+import ./light { Falls }
+import ./sighting { Sighting }
+
+const aspect = 1.5
+
+// `half_width` is the tangent of half the angle that the picture takes in from side to side.
+pub data Camera { eye: Vector, frame: Frame, half_width: F64 }
+
+// That of a 24 mm lens.
+const usual_half_width = 0.75
+const margin = 1.2
+
+// Faces the arc, with a lens that's wide enough to hold all of it. With no bow, it faces the spray.
+pub fn Camera.aimed(eye: Vector, seen: Sighting, falls: Falls) -> Camera {
+  :bow(bow) = seen else {
+    toward_spray = falls.clouds.map(cloud => (cloud.center - eye).normalize_or_zero())
+    return Camera { eye, frame: facing_middle_of(toward_spray), half_width: usual_half_width }
+  }
+
+  arc = List.filled_by(61, i => bow.direction_at(F64(i) / 60.0))
+  frame = facing_middle_of(arc)
+  var half_width = usual_half_width
+  for direction in arc {
+    off_center = max(direction.dot(frame.right).abs(), aspect * direction.dot(frame.up).abs())
+    half_width = max(half_width, margin * off_center / direction.dot(frame.forward))
+  }
+
+  Camera { eye, frame, half_width }
+}
+
+// This faces north if there are no directions.
+fn facing_middle_of(directions: [Vector]) -> Frame {
+  var sum = geometry.vector(0.0, 0.0, 0.0)
+  for direction in directions { sum += direction }
+  Frame.facing(Bearing.of(sum))
+}
+
+pub fn height_for(width: Size) -> Size { width * 2 / 3 }
+
+// The ray through a place in the picture, in pixels from its top left corner.
+pub fn Camera.ray(self, x: F64, y: F64, width: Size) -> Ray {
+  pixel = @pixel_size(width)
+  direction = @frame.forward
+    + @frame.right * ((x - F64(width) / 2.0) * pixel)
+    + @frame.up * ((F64(height_for(width)) / 2.0 - y) * pixel)
+  Ray { origin: @eye, direction: direction * (1.0 / direction.length()) }
+}
+
+// In radians, at the middle of the picture.
+pub fn Camera.pixel_size(self, width: Size) -> F64 { 2.0 * @half_width / F64(width) }
