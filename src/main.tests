@@ -1,5 +1,5 @@
 // These tests run the real main on a simulated machine.
-import server/scenarios { CommandResult, run_command }
+import server/scenarios { CommandResult, read_file, read_file_bytes, run_command, write_file }
 
 // Spray lies north of the bridge, and a wall to the west shades it at the end of the night. The
 // camp is behind that wall.
@@ -39,5 +39,37 @@ test "a scene that's missing or wrong exits with 2" with scenarios {
       exit_code: 2,
       stderr: "moonbow: \"spray[0].droplet_mm\": must be 0.01 to 6\n",
     }
+  })
+}
+
+test "the folder gets the timetable, and a picture for each entry" with scenarios {
+  with_tool(() => {
+    expect run_command("gorge.json --out night --width 30")
+      == CommandResult { stdout: gorge_timetable }
+    expect read_file("night/timetable.txt") == gorge_timetable
+    for viewpoint in ["1-old-bridge", "2-camp"] {
+      for time in ["1900", "2200", "0000", "0100", "0400"] {
+        expect read_file_bytes("night/{viewpoint}-{time}.ppm") is some(file)
+          and file.starts_with("P6\n30 20\n")
+      }
+    }
+  })
+}
+
+test "the scene is never overwritten" with scenarios {
+  with_tool(() => {
+    write_file("timetable.txt", gorge)
+    expect run_command("timetable.txt --out .") == CommandResult {
+      exit_code: 2,
+      stderr: "moonbow: timetable.txt would overwrite the scene\n",
+    }
+
+    expect read_file("timetable.txt") == gorge
+  })
+}
+
+test "a folder that can't be made exits with 3" with scenarios {
+  with_tool(() => {
+    expect run_command("gorge.json --out bad.json").exit_code == 3
   })
 }

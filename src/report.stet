@@ -1,6 +1,7 @@
 // The timetable as text: a section for each viewpoint, with a line for each time.
 import printf
 import ./geometry { Bearing }
+import ./scene { ClockTime }
 import ./sighting { Bow }
 import ./timetable { Entry, Night }
 
@@ -66,3 +67,21 @@ fn degrees(angle: F64, width: Size) -> Text {
 }
 
 expect direction(Bearing { azimuth: 359.99, altitude: -0.01 }) == "  0.0°   0.0°"
+
+const max_name_bytes = 40
+
+// The number is the viewpoint's in the timetable. It keeps apart names that come out the same here.
+pub fn picture_name(viewpoint: Size, name: Str, time: ClockTime) -> Text {
+  var plain = ""
+  for letter in name.lower_ascii().first_bytes(max_name_bytes).bytes {
+    if letter is 'a'..='z' | '0'..='9' { plain.push(letter) } else { plain.push(' ') }
+  }
+
+  words = plain.words().map(word => "{word}-").join("")
+  "{viewpoint + 1}-{words}{time.hour.zero_pad(2)}{time.minute.zero_pad(2)}.ppm"
+}
+
+expect picture_name(0, "../Old  Bridge", ClockTime { hour: 1, minute: 5 })
+  == "1-old-bridge-0105.ppm"
+
+expect picture_name(11, "滝", ClockTime { hour: 23, minute: 0 }) == "12-2300.ppm"

@@ -3,9 +3,12 @@
 set -e
 example=$(dirname "$0")/../examples/falls.json
 
-"$PROGRAM" "$example" > printed
+"$PROGRAM" "$example" --out night --width 300 > printed
+cmp printed night/timetable.txt
 test "$(grep -c '^[ *] [0-9][0-9]:[0-9][0-9]  ' printed)" = 33
 grep -qx '1. Footbridge: the longest arc is at 23:00' printed
+test "$(ls night/*.ppm | wc -l)" -eq 33
+test "$(wc -c < night/1-footbridge-2300.ppm)" -eq $((15 + 300 * 200 * 3))
 
 code=0
 "$PROGRAM" missing.json 2> error || code=$?
