@@ -14,20 +14,20 @@
   ],
   "viewpoints": [
     {"name": "Footbridge", "at": [35, 5, 4]},
-    {"name": "East ledge", "at": [48, 38, 41.6]},
+    {"name": "East ledge", "at": [48, 30, 31.6]},
     {"name": "Meadow", "at": [-20, -50, 1.6]}
   ],
   "cliffs": [
-    {"from": [-160, 90, 0], "to": [-7, 160, 104]},
-    {"from": [-7, 96, 0], "to": [7, 160, 92]},
-    {"from": [7, 90, 0], "to": [160, 160, 110]},
-    {"from": [-150, -20, 0], "to": [-75, 110, 86], "turn": 14},
-    {"from": [-78, 62, 0], "to": [-44, 100, 48], "turn": 30},
-    {"from": [47.8, 30, 0], "to": [100, 95, 40]}
+    {"from": [-160, 90, 0], "to": [-7, 160, 64]},
+    {"from": [-7, 96, 0], "to": [7, 160, 54]},
+    {"from": [7, 90, 0], "to": [160, 160, 72]},
+    {"from": [-150, -20, 0], "to": [-75, 110, 50], "turn": 14},
+    {"from": [-78, 62, 0], "to": [-44, 100, 34], "turn": 30},
+    {"from": [47.8, 29.8, 0], "to": [100, 48, 30]}
   ],
   "spray": [
-    {"center": [0, 92, 42], "radii": [8, 5, 60], "droplet_mm": 2.0, "visibility": 2},
-    {"center": [-5, 62, 5], "radii": [70, 38, 52], "droplet_mm": 0.6, "visibility": 90},
+    {"center": [0, 93, 20], "radii": [7, 5, 39], "droplet_mm": 2.0, "visibility": 2},
+    {"center": [-5, 62, 5], "radii": [70, 38, 46], "droplet_mm": 0.6, "visibility": 90},
     {"center": [0, 84, 2], "radii": [26, 14, 16], "droplet_mm": 0.25, "visibility": 10},
     {"center": [-40, 15, 0], "radii": [45, 40, 16], "droplet_mm": 0.04, "visibility": 120}
   ]

@@ -11,6 +11,7 @@ pub data Camera { eye: Vector, frame: Frame, half_width: F64 }
 // That of a 24 mm lens.
 const usual_half_width = 0.75
 const margin = 1.2
+const headroom = 8.0  // In degrees.
 
 // Faces the arc, with a lens that's wide enough to hold all of it. With no bow, it faces the spray.
 pub fn Camera.aimed(eye: Vector, seen: Sighting, falls: Falls) -> Camera {
@@ -30,11 +31,13 @@ pub fn Camera.aimed(eye: Vector, seen: Sighting, falls: Falls) -> Camera {
   Camera { eye, frame, half_width }
 }
 
-// This faces north if there are no directions.
+// This looks a little above them, since the sky and the falls are better to look at than the
+// ground.
 fn facing_middle_of(directions: [Vector]) -> Frame {
   var sum = geometry.vector(0.0, 0.0, 0.0)
   for direction in directions { sum += direction }
-  Frame.facing(Bearing.of(sum))
+  middle = Bearing.of(sum)
+  Frame.facing(Bearing { ..middle, altitude: middle.altitude + headroom })
 }
 
 pub fn height_for(width: Size) -> Size { width * 2 / 3 }

@@ -27,5 +27,6 @@ test "with no bow, the camera faces the spray" {
   cloud = Cloud(vector(30.0, 0.0, 30.0), vector(5.0, 5.0, 5.0), 60.0)
   falls = Falls { cliffs: [], clouds: [cloud], profiles: [Profile(1.0)] }
   middle = Camera.aimed(origin, :no_bow(:in_shadow), falls).ray(150.0, 100.0, 300)
-  expect geometry.angle_between(middle.direction, cloud.center) < 1e-9
+  expect Bearing.of(middle.direction).azimuth.is_near(90.0, 1e-9)
+  expect Bearing.of(middle.direction).altitude.is_near(45.0 + headroom, 1e-9)
 }

@@ -31,6 +31,12 @@ pub fn Solid.crossing(self, ray: Ray) -> Span? {
   Span.between(from, to)
 }
 
+// Which way the surface faces, at a point on it.
+pub fn Solid.normal_at(self, point: Vector) -> Vector {
+  side = @sides.max_by(side => side.normal.dot(point) - side.offset) else panic("a solid has sides")
+  side.normal
+}
+
 pub type Cliff { pub readonly rock: Solid, axes: [Vector; 3], corners: List<Vector> }
 
 // The block between two opposite corners, turned clockwise about its middle by `turn` degrees.

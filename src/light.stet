@@ -153,11 +153,15 @@ fn Stage.gather_step(
   max(far.passed - near.passed, 0.0) * (-(near.dimming + far.dimming) / 2.0).exp()
 }
 
-// The light of the bows along a sightline. A droplet's color depends only on its angle from the
-// point opposite the moon, which is what centers the bow there.
-pub fn Stage.bow_light(self, line: Sightline) -> Color {
+// `gathered[i]` is the light from cloud i, and `bows` is the color that they make together.
+pub data SprayLight { gathered: List<F64>, bows: Color }
+
+// A droplet's color depends only on its angle from the point opposite the moon, which is what
+// centers the bow there.
+pub fn Stage.spray_light(self, line: Sightline) -> SprayLight {
   angle = geometry.angle_between(line.ray.direction, -@to_moon)
-  var light = bow.color(0.0, 0.0, 0.0)
-  for cloud, profile in @falls.profiles { light += profile.color_at(angle) * @gather(line, cloud) }
-  light
+  gathered = List.filled_by(@falls.clouds.size, cloud => @gather(line, cloud))
+  var bows = bow.color(0.0, 0.0, 0.0)
+  for cloud, profile in @falls.profiles { bows += profile.color_at(angle) * gathered[cloud] }
+  SprayLight { gathered, bows }
 }

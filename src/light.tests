@@ -70,9 +70,9 @@ test "spray in a cliff's shadow adds nothing, not even a little" {
   }
 
   shaded = Stage(falls, full_moon_at(180.0, 20.0))
-  expect shaded.bow_light(shaded.sightline(ray)) == bow.color(0.0, 0.0, 0.0)
+  expect shaded.spray_light(shaded.sightline(ray)).bows == bow.color(0.0, 0.0, 0.0)
   unshaded = Stage { ..shaded, shadows: [] }
-  expect bow.luminance(unshaded.bow_light(unshaded.sightline(ray))) > 1.0
+  expect bow.luminance(unshaded.spray_light(unshaded.sightline(ray)).bows) > 1.0
 }
 
 test "the bow is a circle around the point opposite the moon" (
@@ -91,7 +91,7 @@ test "the bow is a circle around the point opposite the moon" (
   for turn in 0..360 by 45 {
     brightest = radii.max_by(radius => {
       ray = Ray { origin: eye, direction: frame.on_circle(radius, F64(turn)) }
-      bow.luminance(stage.bow_light(stage.sightline(ray)))
+      bow.luminance(stage.spray_light(stage.sightline(ray)).bows)
     })
 
     expect brightest == raindrops.radius

@@ -1,4 +1,4 @@
-import ./bow { Profile }
+import ./bow { Profile, color }
 import ./cliffs { Cliff }
 import ./geometry { Bearing, Frame, vector }
 import ./light { Falls, Moon }
