@@ -60,3 +60,9 @@ test "spray in shadow looks the same whatever bow its droplets would make" {
 
 expect exposed(-1.0) == 0
 expect exposed(1e6) == 255
+
+test "a pixel and its neighbors are on an edge, but not the end of the row before" {
+  var pixels: List<Pixel> = List.filled(90, [0, 0, 0])
+  pixels[30] = [0, 0, 200]
+  expect List.filled_by(90, at => at).filter(at => is_on_edge(pixels, 30, at)) == [0, 30, 31, 60]
+}
