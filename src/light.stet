@@ -16,7 +16,8 @@ pub data Moon { bearing: Bearing, brightness: F64 }
 pub fn Moon.is_up(self) -> Bool { @bearing.altitude > 0.0 }
 
 pub fn Moon.bow_center(self) -> Bearing {
-  Bearing { azimuth: (@bearing.azimuth + 180.0).floor_mod(360.0), altitude: -@bearing.altitude }
+  azimuth = @bearing.azimuth + if @bearing.azimuth < 180.0 { 180.0 } else { -180.0 }
+  Bearing { azimuth, altitude: -@bearing.altitude }
 }
 
 // In millilux, above the air. Luminances are in mcd/m², to match.

@@ -43,6 +43,15 @@ pub fn Bow.direction_at(self, share: F64) -> Vector {
 fn turn_at(point: F64) -> F64 { point / F64(points_per_degree) }
 
 pub fn observe(falls: Falls, moon: Moon, eye: Vector) -> Sighting {
+  // The center is half a turn from the moon, and as far below the horizon as the moon is above it.
+  claim if result is :bow(bow) and 0.0 <= moon.bearing.azimuth <= 360.0 {
+    ((bow.center.azimuth - moon.bearing.azimuth).abs() - 180.0).abs() <= 1e-9
+      and bow.center.altitude == -moon.bearing.altitude
+  }
+
+  // A moon that has set makes no bow, and one that's up is never said to have set.
+  claim (result is :no_bow(:moon_down)) == not (moon.bearing.altitude > 0.0)
+
   if not moon.is_up() { return :no_bow(:moon_down) }
 
   stage = Stage(falls, moon)
