@@ -84,3 +84,13 @@ test "a cliff isn't blamed for a bow that would be too faint anyway" {
 test "a shadow isn't blamed for spray that's out of sight anyway" {
   expect look(moon_at(180.0, 20.0), cliffs: [wall_ahead, wall_behind]) == :no_bow(:hidden)
 }
+
+test "adding spray that's all in shadow never makes the arc longer or brighter" {
+  // The shadow of this wall covers the ground east of the viewer, and the east foot of the bow.
+  wall = Cliff(vector(12.0, -20.0, 0.0), vector(500.0, -10.0, 100.0), 0.0)
+  shaded = Cloud(vector(24.0, 30.0, 8.0), vector(11.0, 15.0, 15.0), each(2.0, 50.0))
+  moon = moon_at(180.0, 20.0)
+  expect look(moon, clouds: [shaded]) is :bow(_)
+  expect look(moon, cliffs: [wall], clouds: [shaded]) == :no_bow(:in_shadow)
+  expect look(moon, cliffs: [wall], clouds: [curtain, shaded]) == look(moon, cliffs: [wall])
+}
