@@ -120,7 +120,7 @@ fn Stage.sample(self, line: Sightline, chord: Chord, distance: F64) -> Sample {
 }
 
 const steps_per_span = 12
-const max_halvings = 8
+const max_halvings = 32
 
 fn Stage.gather_span(self, line: Sightline, chord: Chord, span: Span) -> F64 {
   var share = 0.0, near = @sample(line, chord, span.from)

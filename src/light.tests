@@ -103,3 +103,13 @@ test "a low moon is dim, and one that has set gives no light" {
   expect full_moon_at(0.0, 5.0).illuminance() < 50.0
   expect full_moon_at(0.0, each(0.0, -30.0)).illuminance() == 0.0
 }
+
+// Deep spray intercepts all the light. With the moon right behind the viewer, it's dimmed as much
+// on its way in as on its way out, so just half comes back.
+test "a bank of spray sends back the same light however thick it is" {
+  radius = each(100.0, 1e4, 1e7)
+  bank = Cloud(vector(0.0, radius, 5.0), vector(radius, radius, radius), each(0.01, 1.0, 20.0))
+  stage = Stage(falls_of([], [bank]), full_moon_at(180.0, 1e-9))
+  line = stage.sightline(Ray { origin: vector(0.0, -1.0, 5.0), direction: vector(0.0, 1.0, 0.0) })
+  expect (stage.gather(line, 0) / stage.illuminance).is_near(0.5, 0.01)
+}
