@@ -4,8 +4,9 @@
 The spec leaves these open. Each has the answer that the program gives today.
 - **What is "the longest arc"?** The longest unbroken stretch of the primary bow, in degrees around
   its circle. Two stretches with a gap between them don't add up. A tie goes to the time listed first.
-- **When is a bow "visible"?** When it reaches 1 mcd/m², about a quarter of the glow of a moonlit sky.
-  Nobody has checked that figure against real photographs.
+- **When is a bow "visible"?** When it reaches 1 mcd/m², about a quarter of the glow of a moonlit sky,
+  whatever is behind it. Nobody has checked that figure against real photographs. A picture can still
+  show a trace of a fainter bow, where the timetable says that there's none.
 - **Is there a ground?** Yes. It's flat, at height 0, and no spray lies below it.
 
 ## Rules that must always hold
@@ -16,3 +17,26 @@ The spec leaves these open. Each has the answer that the program gives today.
 5. No time has a longer arc than the one that I'm told to come for.
 6. The bow has the width and colors that my droplets would really give.
 7. The preview shows the bow where the timetable says it is.
+
+## Other rules
+- Times stay in the order that they're listed. Nothing is worked out between them.
+- A scene needs at least one time and one viewpoint. An unknown field is refused.
+- Coordinates are within 10,000 km of 0. Radii and visibility run from 1 cm to 10,000 km.
+- The reason for no bow is the first of these that applies:
+  1. The moon is below the horizon, if its altitude is 0 or less.
+  2. No spray lies on the bow's circle. This is put down to a high moon if the whole circle is below
+     the horizon and every cloud reaches the viewer's height.
+  3. The spray is in shadow, if the bow would show without the shadows. Some of it may still be lit.
+  4. A cliff hides the spray, if the bow would show without the cliffs.
+  5. It's too faint.
+- Shadows have sharp edges. Spray in shadow still dims what's behind it, and is lit by the sky.
+- A low moon is dimmed by the air, but not reddened.
+- Within a cloud, droplets vary by about 15% around the size that's given.
+- Each cloud's bow is measured at its own radius, and their light is added. So an arc that runs from
+  mist into large drops counts as unbroken. Its radius and width are those at its brightest point.
+- The width is that of the band that's at least half as bright as the bow's peak.
+- The secondary bow is drawn, but isn't counted in the timetable.
+- The camera faces the arc and zooms out to hold it, or faces the spray if there's no bow. Every
+  picture has the same exposure.
+- A run replaces files of the same name in its folder, but never the scene. It leaves other files
+  alone, including pictures from an earlier scene.
