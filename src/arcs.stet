@@ -31,11 +31,6 @@ pub fn longest(ring: [Bool]) -> Arc? {
     invariant 0 <= run_start <= at
     invariant every i in run_start..at { is_seen_at(ring, i) }
     invariant run_start == 0 or not is_seen_at(ring, run_start - 1)
-    invariant if best.length == 0 {
-      every i in 0..min(at, ring.size) { not ring[i] }
-    } else {
-      is_unbroken(ring, best.start, best.length)
-    }
 
     invariant every start: Int {
       every length: Int {

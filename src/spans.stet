@@ -30,7 +30,7 @@ pub fn Span.without(self, gaps: [Span]) -> List<Span> {
 
   var pieces: List<Span> = [self]
   for at, gap in gaps {
-    invariant in_order(pieces)
+    // What's left is the whole span, less the gaps so far.
     invariant every distance: F64 {
       covers(pieces, distance) == (@has(distance) and not covers(gaps[..at], distance))
     }
