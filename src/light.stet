@@ -41,6 +41,16 @@ pub data Stage {
 }
 
 pub fn Stage.new(falls: Falls, moon: Moon) -> Stage {
+  // Each of the scene's cliffs is there, with the shadow that it casts under this moon.
+  claim identical(result.falls, falls)
+  claim identical(result.to_moon, moon.bearing.direction())
+  claim identical(result.illuminance, moon.illuminance())
+  claim result.rocks.size == falls.cliffs.size and result.shadows.size == falls.cliffs.size
+  claim every at, cliff in falls.cliffs {
+    identical(result.rocks[at], cliff.rock)
+      and identical(result.shadows[at], cliff.shadow(moon.bearing.direction()))
+  }
+
   to_moon = moon.bearing.direction()
   Stage {
     falls,
@@ -51,10 +61,40 @@ pub fn Stage.new(falls: Falls, moon: Moon) -> Stage {
   }
 }
 
+// The point at this distance along the ray is in one of the shadows.
+pub spec fn Stage.is_shaded(self, ray: Ray, distance: F64) -> Bool {
+  any shadow in @shadows { shadow.crossing(ray) is some(span) and span.has(distance) }
+}
+
+// The ray gets this far without meeting the ground or a cliff.
+pub spec fn Stage.is_in_view(self, ray: Ray, distance: F64) -> Bool {
+  distance < ray.distance_to_ground() and is_short_of(@rocks, ray, distance)
+}
+
+spec fn is_short_of(rocks: [Solid], ray: Ray, distance: F64) -> Bool {
+  every rock in rocks {
+    if rock.crossing(ray) is some(span) { distance < span.from }
+  }
+}
+
+// Every point of the span is in view and in the moonlight.
+pub spec fn Stage.is_clear(self, ray: Ray, span: Span) -> Bool {
+  every distance: F64 {
+    if span.has(distance) { @is_in_view(ray, distance) and not @is_shaded(ray, distance) }
+  }
+}
+
 // How far one can see along the ray before it meets a cliff or the ground.
 pub fn Stage.view_distance(self, ray: Ray) -> F64 {
+  claim every distance: F64 { (distance < result) == @is_in_view(ray, distance) }
+
   var distance = ray.distance_to_ground()
-  for rock in @rocks {
+  for at, rock in @rocks {
+    invariant every near: F64 {
+      (near < distance)
+        == (near < ray.distance_to_ground() and is_short_of(@rocks[..at], ray, near))
+    }
+
     if rock.crossing(ray) is some(span) { distance = min(distance, span.from) }
   }
 
@@ -65,6 +105,16 @@ pub fn Stage.view_distance(self, ray: Ray) -> F64 {
 pub data Sightline { ray: Ray, end: F64, chords: List<Chord?>, shadows: List<Span> }
 
 pub fn Stage.sightline(self, ray: Ray) -> Sightline {
+  // It ends at the first cliff or the ground, and it has all of the shadows and no others.
+  claim identical(result.ray, ray)
+  claim every distance: F64 { (distance < result.end) == @is_in_view(ray, distance) }
+  claim every distance: F64 {
+    spans.covers(result.shadows, distance) == @is_shaded(ray, distance)
+  }
+
+  claim result.chords.size == @falls.clouds.size
+  claim every at, cloud in @falls.clouds { identical(result.chords[at], cloud.chord(ray)) }
+
   Sightline {
     ray,
     end: @view_distance(ray),
@@ -103,9 +153,29 @@ pub fn Stage.gather(self, line: Sightline, cloud: Size) -> F64 {
     }
   }
 
+  // Every other point of the cloud is gathered from.
+  claim every distance: F64 {
+    if line.chords[cloud] is some(chord)
+        and chord.span.has(distance)
+        and distance < line.end
+        and not spans.covers(line.shadows, distance) {
+      any Stage.gather_span(_, _, _, span) returned _ { span.has(distance) }
+    }
+  }
+
   chord = line.chords[cloud] else return 0.0
   var share = 0.0
-  for span in line.moonlit_spans(chord) { share += @gather_span(line, chord, span) }
+  moonlit = line.moonlit_spans(chord)
+  for at, span in moonlit {
+    invariant every distance: F64 {
+      if spans.covers(moonlit[..at], distance) {
+        any Stage.gather_span(_, _, _, done) returned _ { done.has(distance) }
+      }
+    }
+
+    share += @gather_span(line, chord, span)
+  }
+
   share * @illuminance
 }
 

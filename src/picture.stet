@@ -67,6 +67,11 @@ fn pixel(stage: Stage, view: Camera, width: Width, at: Size, rays_across: Int) -
 }
 
 fn light_along(stage: Stage, ray: Ray, pixel_size: F64) -> Color {
+  // A picture gets no moonlight from spray that's in a shadow, behind a cliff or under the ground.
+  claim before Stage.gather_span(_, line, _, span) {
+    identical(line.ray, ray) and stage.is_clear(ray, span)
+  }
+
   line = stage.sightline(ray)
   moonlit = stage.spray_light(line)
   moonlit.bows + scenery.light_along(stage, line, moonlit.gathered, pixel_size)

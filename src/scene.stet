@@ -49,12 +49,19 @@ pub data MoonPosition {
 }
 
 pub fn MoonPosition.moon(self) -> Moon {
+  claim result.bearing.azimuth == @azimuth and result.bearing.altitude == @altitude
+  claim result.brightness == @brightness
+
   Moon { bearing: Bearing { azimuth: @azimuth, altitude: @altitude }, brightness: @brightness }
 }
 
 pub data Viewpoint { name: Name, at: Point }
 
-pub fn Viewpoint.eye(self) -> Vector { vector_of(@at) }
+pub fn Viewpoint.eye(self) -> Vector {
+  claim result.x == @at[0] and result.y == @at[1] and result.z == @at[2]
+
+  vector_of(@at)
+}
 
 pub data Block { from: Point, to: Point, turn: Turn = 0.0 }
   where from[0] != to[0] and from[1] != to[1] and from[2] != to[2],
@@ -79,6 +86,19 @@ pub data Scene {
 Scene is Json
 
 pub fn Scene.falls(self) -> Falls {
+  // No block or cloud is left out, and each cloud has the bow of its own droplets.
+  claim result.cliffs.size == @cliffs.size and result.clouds.size == @spray.size
+  claim every at, block in @cliffs {
+    identical(result.cliffs[at], Cliff(vector_of(block.from), vector_of(block.to), block.turn))
+  }
+
+  claim every at, cloud in @spray {
+    identical(
+      result.clouds[at],
+      Cloud(vector_of(cloud.center), vector_of(cloud.radii), cloud.visibility),
+    ) and identical(result.profiles[at], Profile(cloud.droplet_mm))
+  }
+
   Falls {
     cliffs: @cliffs.map(block => block.cliff()),
     clouds: @spray.map(cloud => {

@@ -85,6 +85,11 @@ fn Ring.ray(self, radius: F64, point: Int) -> Ray {
 }
 
 fn Ring.levels_by_cloud(self, stage: Stage, point: Int) -> List<F64> {
+  // An arc gets no moonlight from spray that's in a shadow, behind a cliff or under the ground.
+  claim before Stage.gather_span(_, line, _, span) {
+    identical(line.ray.origin, @eye) and stage.is_clear(line.ray, span)
+  }
+
   List.filled_by(stage.falls.clouds.size, cloud => {
     profile = stage.falls.profiles[cloud]
     ray = @ray(profile.radius, point)
