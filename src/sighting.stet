@@ -52,16 +52,22 @@ pub fn observe(falls: Falls, moon: Moon, eye: Vector) -> Sighting {
   // A moon that has set makes no bow, and one that's up is never said to have set.
   claim (result is :no_bow(:moon_down)) == not (moon.bearing.altitude > 0.0)
 
+  // There's a bow just when some point of its circle is bright enough, under this moon and among
+  // these cliffs. Its arc is the longest run of such points, and its brightness is their highest.
+  spec seen = Ring(eye, moon).levels(Stage(falls, moon))
+  claim if moon.bearing.altitude > 0.0 { (result is :bow(_)) == reaches_visible(seen) }
+  claim if result is :bow(bow) { is_longest_arc(bow, seen.map(level => level >= 1.0)) }
+  claim if result is :bow(bow) { is_highest(bow.brightness, seen, bow.start, bow.length) }
+
   if not moon.is_up() { return :no_bow(:moon_down) }
 
   stage = Stage(falls, moon)
-  ring = Ring { eye, frame: Frame.facing(moon.bow_center()) }
+  ring = Ring(eye, moon)
   levels = ring.levels(stage)
   arc = arcs.longest(levels.map(level => is_visible(level)))
     else return :no_bow(why_unseen(stage, ring, moon))
 
-  points = List.filled_by(arc.length, i => (arc.start + i) % ring_size)
-  brightest = points.max_by(point => levels[point]) else panic("an arc has a point")
+  brightest = brightest_point(levels, arc)
   cloud = ring.levels_by_cloud(stage, brightest).find_max_by(level => level)
     else panic("light comes from a cloud")
   :bow(Bow {
@@ -74,10 +80,47 @@ pub fn observe(falls: Falls, moon: Moon, eye: Vector) -> Sighting {
   })
 }
 
+// The claims write out the 1 mcd/m² of NOTES.md, so that they don't follow a slip in the code's.
+spec fn reaches_visible(levels: [F64]) -> Bool {
+  any level in levels { level >= 1.0 }
+}
+
+spec fn is_longest_arc(bow: Bow, ring: [Bool]) -> Bool {
+  arcs.is_unbroken(ring, bow.start, bow.length) and every start: Int {
+    every length: Int {
+      if arcs.is_unbroken(ring, start, length) { length <= bow.length }
+    }
+  }
+}
+
+// `level` is that of a point on the arc, and no point on it has a higher one.
+spec fn is_highest(level: F64, levels: [F64], start: Int, length: Int) -> Bool {
+  levels.size == ring_size
+    and (any at in start..start + length { levels[at.floor_mod(ring_size)] == level })
+    and every at in start..start + length { levels[at.floor_mod(ring_size)] <= level }
+}
+
+fn brightest_point(levels: [F64], arc: arcs.Arc) -> Size {
+  proved require levels.size == ring_size
+  proved require arcs.is_unbroken(levels.map(level => level >= 1.0), arc.start, arc.length)
+
+  claim result < ring_size and is_highest(levels[result], levels, arc.start, arc.length)
+
+  points = List.filled_by(arc.length, i => (arc.start + i) % ring_size)
+  prove every at in arc.start..arc.start + arc.length { points[at - arc.start] == at % ring_size }
+  best = points.find_max_by(point => levels[point]) else panic("an arc has a point")
+  prove points[best] == (arc.start + best).floor_mod(ring_size)
+  points[best]
+}
+
 fn is_visible(level: F64) -> Bool { level >= faintest_visible }
 
 // The bow's circle, as one viewer sees it. The frame faces its center.
 data Ring { eye: Vector, frame: Frame }
+
+fn Ring.new(eye: Vector, moon: Moon) -> Ring {
+  Ring { eye, frame: Frame.facing(moon.bow_center()) }
+}
 
 // Each cloud's bow has a radius of its own, so each is measured along its own ray.
 fn Ring.ray(self, radius: F64, point: Int) -> Ray {
