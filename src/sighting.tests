@@ -1,6 +1,9 @@
 import ./bow { Profile }
 import ./cliffs { Cliff }
+import ./drawn
 import ./geometry { vector }
+import ./model { Model }
+import ./scene { Scene }
 import ./spray { Cloud }
 
 const raindrops = Profile(1.0)
@@ -93,4 +96,98 @@ test "adding spray that's all in shadow never makes the arc longer or brighter" 
   expect look(moon, clouds: [shaded]) is :bow(_)
   expect look(moon, cliffs: [wall], clouds: [shaded]) == :no_bow(:in_shadow)
   expect look(moon, cliffs: [wall], clouds: [curtain, shaded]) == look(moon, cliffs: [wall])
+}
+
+// The model's steps blur a shadow's edge, so it may be off by this much, in mcd/m².
+const slack = 0.1
+
+// Tries every third degree.
+fn stays_faint(plain: Model) -> Bool {
+  List.filled_by(120, i => plain.level(30 * i)).all(level => level < 1.0 + slack)
+}
+
+// Tries every point, in an order that soon finds a wide arc.
+fn shows_somewhere(plain: Model) -> Bool {
+  for i in 0..3600 {
+    if plain.level(i * 1373 % 3600) > 1.0 - slack { return true }
+  }
+
+  false
+}
+
+fn check_bow(plain: Model, bow: Bow) {
+  end = bow.start + bow.length
+  expect (bow.center.direction() + plain.to_moon).length() < 1e-9
+  expect (bow.direction_at(0.0) - plain.on_circle(bow.radius, bow.start)).length() < 1e-9
+  expect (bow.direction_at(1.0) - plain.on_circle(bow.radius, end - 1)).length() < 1e-9
+
+  // It's visible all along, and stops where it has faded.
+  for point in bow.start..end by 30 {
+    expect 1.0 - slack < plain.level(point) < 1.03 * bow.brightness + slack
+  }
+
+  expect plain.level(end - 1) > 1.0 - slack
+  if bow.length < 3600 {
+    expect plain.level(bow.start - 1) < 1.0 + slack and plain.level(end) < 1.0 + slack
+  }
+
+  // The rest of the circle has no longer arc. One would span a run of these points.
+  var run = 0
+  for point in end..bow.start + 3600 by 10 {
+    run = if plain.level(point) > 1.0 + slack { run + 10 } else { 0 }
+    expect run <= bow.length + 10
+  }
+
+  // Somewhere it's as bright as it says, and there most light is from droplets with its width.
+  for i in 0..bow.length {
+    levels = plain.levels(bow.start + i * 3607 % bow.length)
+    if levels.sum() < 0.97 * bow.brightness - slack { continue }
+    cloud = levels.find_max_by(level => level) else panic("there's a cloud")
+    if (plain.profiles[cloud].radius, plain.profiles[cloud].width) == (bow.radius, bow.width) {
+      return
+    }
+  }
+
+  panic("no point of the arc has its brightness, radius and width")
+}
+
+// The reason has to be true, and those before it in NOTES.md false.
+fn check_reason(plain: Model, reason: Reason) {
+  expect (reason == :moon_down) == (plain.to_moon.z <= 0.0)
+  if reason == :moon_down { return }
+
+  expect stays_faint(plain)
+  expect (reason is :moon_too_high | :no_spray) == not plain.meets_spray()
+  unshaded = Model { ..plain, shading: [] }
+  bare = Model { ..unshaded, hiding: [] }
+  match reason {
+    :moon_down | :no_spray => {}
+    :moon_too_high =>
+      expect plain.profiles.all(profile => plain.on_circle(profile.radius, 0).z < 0.0)
+    :in_shadow => expect shows_somewhere(unshaded)
+    :hidden => expect stays_faint(unshaded) and shows_somewhere(bare)
+    :too_faint => expect stays_faint(unshaded) and stays_faint(bare)
+  }
+}
+
+fn first_sighting(given: Scene) -> Sighting {
+  observe(given.falls(), given.moon[0].moon(), given.viewpoints[0].eye())
+}
+
+const drawn_scenes = 160
+
+test "in a drawn scene, the arc or the reason is the one that a plain model finds" {
+  set_time_limit(120s)
+  given = drawn.gorge(each(0..drawn_scenes))
+  match first_sighting(given) {
+    :bow(bow) => check_bow(Model(given), bow)
+    :no_bow(reason) => check_reason(Model(given), reason)
+  }
+}
+
+test "the drawn scenes have bows, and every reason for none" {
+  set_time_limit(120s)
+  seen = List.filled_by(drawn_scenes, seed => first_sighting(drawn.gorge(seed)))
+  expect seen.count(one => one is :bow(_)) >= 30
+  for reason in Reason.all { expect seen.count(one => one == :no_bow(reason)) >= 4 }
 }

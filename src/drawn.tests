@@ -1,0 +1,80 @@
+// Scenes drawn at random, for other tests to use. They're written as JSON and read back, so that
+// those tests start from what a photographer would give.
+import random
+import ./scene { Scene }
+
+fn between(edit rng: random.Rng, low: F64, high: F64) -> F64 { low + rng.float() * (high - low) }
+
+// A place on the map, in meters east and north.
+data Spot { east: F64, north: F64 }
+
+fn Spot.moved(self, azimuth: F64, distance: F64) -> Spot {
+  Spot {
+    east: @east + distance * azimuth.to_radians().sin(),
+    north: @north + distance * azimuth.to_radians().cos(),
+  }
+}
+
+fn Spot.at_height(self, up: F64) -> Text { "[{@east}, {@north}, {up}]" }
+
+const droplet_sizes = [0.03, 0.1, 0.5, 2.0]
+
+fn cloud(edit rng: random.Rng, spot: Spot, droplet_mm: F64) -> Text {
+  radii = List.filled_by(3, _ => between(edit rng, 6.0, 45.0))
+  """
+    \{"center": {spot.at_height(between(edit rng, 0.0, 40.0))}, "radii": {radii},
+    "droplet_mm": {droplet_mm}, "visibility": {[10.0, 60.0, 300.0][rng.below(3)]}}
+    """
+}
+
+// A wall that roughly faces this azimuth. A quarter of them are slabs that hang in the air.
+fn block(edit rng: random.Rng, spot: Spot, azimuth: F64) -> Text {
+  half = between(edit rng, 1.0, 90.0)
+  from = Spot { east: spot.east + half, north: spot.north - 2.0 }
+  to = Spot { east: spot.east - half, north: spot.north + 2.0 }
+  foot = if rng.below(4) == 0 { between(edit rng, 5.0, 30.0) } else { 0.0 }
+  """
+    \{"from": {from.at_height(foot)}, "to": {to.at_height(foot + between(edit rng, 3.0, 110.0))},
+    "turn": {azimuth - 180.0 + between(edit rng, -40.0, 40.0)}}
+    """
+}
+
+// The spray is mostly across from the moon, and the cliffs before or behind the viewer, since
+// anywhere else they'd seldom matter.
+fn source(edit rng: random.Rng, has_one_size: Bool) -> Text {
+  eye = Spot { east: between(edit rng, -500.0, 500.0), north: between(edit rng, -500.0, 500.0) }
+  height = between(edit rng, 0.0, if rng.below(3) == 0 { 60.0 } else { 3.0 })
+  azimuth = between(edit rng, 0.0, 360.0)
+  altitude = between(edit rng, -5.0, if rng.below(2) == 0 { 85.0 } else { 40.0 })
+  brightness = between(edit rng, 0.0, if rng.below(6) == 0 { 0.2 } else { 2.0 })
+
+  sizes = List.filled_by(1 + rng.below(3), _ => droplet_sizes[rng.below(droplet_sizes.size)])
+  spray = sizes.map(size => {
+    spot = eye.moved(azimuth + between(edit rng, 100.0, 260.0), between(edit rng, 20.0, 90.0))
+    cloud(edit rng, spot, if has_one_size { sizes[0] } else { size })
+  })
+
+  cliffs = List.filled_by(rng.below(4), _ => {
+    spot = eye.moved(azimuth + between(edit rng, -40.0, 40.0), between(edit rng, -40.0, 40.0))
+    block(edit rng, spot, azimuth)
+  })
+
+  """
+    \{"moon": [
+      \{"time": "1:00", "azimuth": {azimuth}, "altitude": {altitude}, "brightness": {brightness}}
+    ],
+    "viewpoints": [\{"name": "A", "at": {eye.at_height(height)}}],
+    "cliffs": [{cliffs.join(",")}], "spray": [{spray.join(",")}]}
+    """
+}
+
+// One viewpoint and one time, with up to three clouds and three cliffs.
+pub fn gorge(seed: Int, has_one_size: Bool = false) -> Scene {
+  var rng = random.new(seed)
+  loop {
+    return scene.parse(source(edit rng, has_one_size)) catch e {
+      if not e.message.contains("is inside cliffs") { panic("a drawn scene is wrong") }
+      continue
+    }
+  }
+}

@@ -1,0 +1,147 @@
+// A slow, plain version of what a viewer sees, worked out from the scene as it's written. It shares
+// only the droplets' profiles and the full moon's illuminance with the program, and has its own
+// geometry. Keep it that way, or one slip would change both.
+import ./bow { Profile }
+import ./geometry { Bearing, Vector, vector }
+import ./light { Moon }
+import ./scene { Block, Scene, Spray }
+
+pub data Model {
+  eye: Vector,
+  to_moon: Vector,
+  illuminance: F64,
+  spray: List<Spray>,
+  profiles: List<Profile>,
+  hiding: List<Block>,   // The cliffs that can block the view.
+  shading: List<Block>,  // The cliffs that can block the moon.
+}
+
+fn point_of(xyz: [F64]) -> Vector { vector(xyz[0], xyz[1], xyz[2]) }
+
+pub fn toward(azimuth: F64, altitude: F64) -> Vector {
+  level = altitude.to_radians().cos()
+  up = altitude.to_radians().sin()
+  vector(level * azimuth.to_radians().sin(), level * azimuth.to_radians().cos(), up)
+}
+
+// This is for the scene's first viewpoint and time.
+pub fn Model.new(given: Scene) -> Model {
+  moon = given.moon[0]
+  full = Moon { bearing: Bearing { azimuth: 0.0, altitude: moon.altitude }, brightness: 1.0 }
+  Model {
+    eye: point_of(given.viewpoints[0].at),
+    to_moon: toward(moon.azimuth, moon.altitude),
+    illuminance: full.illuminance() * moon.brightness,
+    spray: given.spray,
+    profiles: given.spray.map(cloud => Profile(cloud.droplet_mm)),
+    hiding: given.cliffs,
+    shading: given.cliffs,
+  }
+}
+
+// Undoes a clockwise turn.
+fn unturned(v: Vector, degrees: F64) -> Vector {
+  cosine = degrees.to_radians().cos()
+  sine = degrees.to_radians().sin()
+  vector(v.x * cosine - v.y * sine, v.x * sine + v.y * cosine, v.z)
+}
+
+// How far a ray goes before it's in the block, if it ever is.
+fn distance_to(block: Block, origin: Vector, direction: Vector) -> F64? {
+  half = (point_of(block.to) - point_of(block.from)).abs() * 0.5
+  start = unturned(origin - (point_of(block.to) + point_of(block.from)) * 0.5, block.turn)
+  way = unturned(direction, block.turn)
+  one = (-half - start).over(way)
+  other = (half - start).over(way)
+  enter = max(max(min(one.x, other.x), min(one.y, other.y)), max(min(one.z, other.z), 0.0))
+  leave = min(min(max(one.x, other.x), max(one.y, other.y)), max(one.z, other.z))
+  if enter < leave { enter } else { none }
+}
+
+// The distances at which a ray enters and leaves a cloud, if it does before `end`.
+fn path_through(cloud: Spray, origin: Vector, direction: Vector, end: F64) -> (F64, F64)? {
+  start = (origin - point_of(cloud.center)).over(point_of(cloud.radii))
+  way = direction.over(point_of(cloud.radii))
+  (a, b, c) = (way.dot(way), start.dot(way), start.dot(start) - 1.0)
+  if b * b <= a * c { return none }
+  root = (b * b - a * c).sqrt()
+  (enter, leave) = (max((-b - root) / a, 0.0), min((-b + root) / a, end))
+  if enter < leave { (enter, leave) } else { none }
+}
+
+fn extinction_at(cloud: Spray, point: Vector) -> F64 {
+  offset = (point - point_of(cloud.center)).over(point_of(cloud.radii))
+  thickness = max(1.0 - offset.dot(offset), 0.0)
+  3.0 / cloud.visibility * thickness * thickness
+}
+
+// Gauss's rule for three points, which is exact for a cloud's density.
+const gauss_points = [(0.1127016654, 5.0 / 18.0), (0.5, 8.0 / 18.0), (0.8872983346, 5.0 / 18.0)]
+
+fn Model.depth(self, origin: Vector, direction: Vector, end: F64) -> F64 {
+  var depth = 0.0
+  for cloud in @spray {
+    (enter, leave) = path_through(cloud, origin, direction, end) else continue
+    for (share, weight) in gauss_points {
+      point = origin + direction * (enter + share * (leave - enter))
+      depth += extinction_at(cloud, point) * weight * (leave - enter)
+    }
+  }
+
+  depth
+}
+
+// The part of a cloud that's above the ground and not behind a cliff.
+fn Model.path_in_view(self, cloud: Size, direction: Vector) -> (F64, F64)? {
+  var end = if direction.z < 0.0 { -@eye.z / direction.z } else { F64.infinity() }
+  for block in @hiding { end = min(end, distance_to(block, @eye, direction) else end) }
+  path_through(@spray[cloud], @eye, direction, end)
+}
+
+const steps = 400
+
+// Walks through one cloud in small steps, and asks at each one whether a cliff hides the moon.
+fn Model.gather(self, cloud: Size, direction: Vector) -> F64 {
+  (enter, leave) = @path_in_view(cloud, direction) else return 0.0
+  stride = (leave - enter) / F64(steps)
+  var share = 0.0
+  for step in 0..steps {
+    distance = enter + (F64(step) + 0.5) * stride
+    point = @eye + direction * distance
+    if @shading.any(block => distance_to(block, point, @to_moon) is not none) { continue }
+    dimming = @depth(@eye, direction, distance) + @depth(point, @to_moon, F64.infinity())
+    share += extinction_at(@spray[cloud], point) * stride * (-dimming).exp()
+  }
+
+  share * @illuminance
+}
+
+// The direction that's `radius` degrees from the point opposite the moon, and `tenths` of a degree
+// clockwise from the top.
+pub fn Model.on_circle(self, radius: F64, tenths: Int) -> Vector {
+  up = (vector(0.0, 0.0, 1.0) - @to_moon * @to_moon.z).normalize_or_zero()
+  turn = (F64(tenths) / 10.0).to_radians()
+  outward = up * turn.cos() + up.cross(@to_moon) * turn.sin()
+  outward * radius.to_radians().sin() - @to_moon * radius.to_radians().cos()
+}
+
+// Each cloud's luminance at a point of the bow, at that cloud's own radius.
+pub fn Model.levels(self, tenths: Int) -> List<F64> {
+  List.filled_by(@spray.size, cloud => {
+    @gather(cloud, @on_circle(@profiles[cloud].radius, tenths)) * @profiles[cloud].peak
+  })
+}
+
+pub fn Model.level(self, tenths: Int) -> F64 { @levels(tenths).sum() }
+
+// Whether any spray that's above the ground lies on the circle, whatever cliffs are in the way.
+pub fn Model.meets_spray(self) -> Bool {
+  open = Model { ..self, hiding: [] }
+  for cloud, profile in @profiles {
+    for tenths in 0..3600 {
+      if open.path_in_view(cloud, @on_circle(profile.radius, tenths)) is not none { return true }
+    }
+  }
+
+  false
+}
