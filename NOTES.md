@@ -25,7 +25,8 @@ The spec leaves these open. Each has the answer that the program gives today.
 - The reason for no bow is the first of these that applies:
   1. The moon is below the horizon, if its altitude is 0 or less.
   2. No spray lies on the bow's circle. This is put down to a high moon if the whole circle is below
-     the horizon and every cloud reaches the viewer's height.
+     the horizon, every cloud reaches the viewer's height, and the bow's top would pass under all
+     the spray whatever the moon's azimuth.
   3. The spray is in shadow, if the bow would show without the shadows. Some of it may still be lit.
   4. A cliff hides the spray, if the bow would show without the cliffs.
   5. It's too faint.

@@ -2,6 +2,7 @@
 import ./arcs
 import ./geometry { Bearing, Frame, Ray, Vector }
 import ./light { Falls, Moon, Stage }
+import ./spray { Cloud }
 
 // The bow's circle is tried at every tenth of a degree.
 pub const points_per_degree = 10
@@ -154,10 +155,7 @@ fn Ring.shows_bow(self, stage: Stage) -> Bool { @levels(stage).any(level => is_v
 fn Ring.meets_spray(self, falls: Falls) -> Bool {
   for at, cloud in falls.clouds {
     for point in 0..ring_size {
-      ray = @ray(falls.profiles[at].radius, point)
-      if cloud.chord(ray) is some(chord) and chord.span.from < ray.distance_to_ground() {
-        return true
-      }
+      if meets(@ray(falls.profiles[at].radius, point), cloud) { return true }
     }
   }
 
@@ -168,7 +166,7 @@ fn Ring.meets_spray(self, falls: Falls) -> Bool {
 // then the cliffs themselves.
 fn why_unseen(stage: Stage, ring: Ring, moon: Moon) -> Reason {
   if not ring.meets_spray(stage.falls) {
-    return if is_below_all_spray(stage.falls, ring, moon) { :moon_too_high } else { :no_spray }
+    return if is_below_all_spray(stage.falls, ring.eye, moon) { :moon_too_high } else { :no_spray }
   }
 
   if ring.shows_bow(Stage { ..stage, shadows: [] }) { return :in_shadow }
@@ -176,10 +174,23 @@ fn why_unseen(stage: Stage, ring: Ring, moon: Moon) -> Reason {
   :too_faint
 }
 
-// Whether even the top of the bow is below the horizon, while all the spray reaches the viewer's
-// level. From above the spray, a high moon can still give a bow.
-fn is_below_all_spray(falls: Falls, ring: Ring, moon: Moon) -> Bool {
+// Whether even the top of the bow passes under the spray, whatever the moon's azimuth. A cloud that
+// reaches the viewer's level lies wholly above that line if it's nowhere on it. From above the
+// spray, a high moon can still give a bow.
+fn is_below_all_spray(falls: Falls, eye: Vector, moon: Moon) -> Bool {
+  for at, cloud in falls.clouds {
+    top = falls.profiles[at].radius - moon.bearing.altitude
+    if not (top < 0.0 and cloud.center.z + cloud.radii.z >= eye.z) { return false }
+    for point in 0..ring_size {
+      direction = Bearing { azimuth: turn_at(F64(point)), altitude: top }.direction()
+      if meets(Ray { origin: eye, direction }, cloud) { return false }
+    }
+  }
+
   not falls.clouds.is_empty()
-    and falls.profiles.all(profile => moon.bearing.altitude > profile.radius)
-    and falls.clouds.all(cloud => cloud.center.z + cloud.radii.z >= ring.eye.z)
+}
+
+// Whether the ray enters the cloud before it comes down to the ground.
+fn meets(ray: Ray, cloud: Cloud) -> Bool {
+  cloud.chord(ray) is some(chord) and chord.span.from < ray.distance_to_ground()
 }

@@ -4,7 +4,6 @@ import ./drawn
 import ./geometry { vector }
 import ./model { Model }
 import ./scene { Scene }
-import ./spray { Cloud }
 
 const raindrops = Profile(1.0)
 
@@ -190,4 +189,28 @@ test "the drawn scenes have bows, and every reason for none" {
   seen = List.filled_by(drawn_scenes, seed => first_sighting(drawn.gorge(seed)))
   expect seen.count(one => one is :bow(_)) >= 30
   for reason in Reason.all { expect seen.count(one => one == :no_bow(reason)) >= 4 }
+}
+
+// A viewer who's told this gives up on every moon that's as high, wherever it stands.
+test "a moon that's called too high would miss the spray from any azimuth" {
+  set_time_limit(120s)
+  given = drawn.gorge(each(0..drawn_scenes))
+  if first_sighting(given) != :no_bow(:moon_too_high) { return }
+  plain = Model(given)
+  for azimuth in 0..360 by 10 {
+    to_moon = model.toward(F64(azimuth), given.moon[0].altitude)
+    expect not Model { ..plain, to_moon }.meets_spray()
+  }
+}
+
+test "a high moon isn't blamed when the spray reaches down to the bow, but lies to one side" {
+  ledge = vector(0.0, 0.0, 100.0)
+  expect look(moon_at(180.0, 45.0), eye: ledge) is :bow(_)
+  expect look(moon_at(0.0, 45.0), eye: ledge) == :no_bow(:no_spray)
+}
+
+test "a high moon is blamed from just the height at which the bow's top sinks under the spray" {
+  // The curtain meets the ground 40.07 m from the viewer, which is 2.86° below the horizon.
+  expect look(moon_at(0.0, raindrops.radius + 2.8)) == :no_bow(:no_spray)
+  expect look(moon_at(0.0, raindrops.radius + 2.9)) == :no_bow(:moon_too_high)
 }
