@@ -60,6 +60,14 @@ pub fn observe(falls: Falls, moon: Moon, eye: Vector) -> Sighting {
   claim if result is :bow(bow) { is_longest_arc(bow, seen.map(level => level >= 1.0)) }
   claim if result is :bow(bow) { is_highest(bow.brightness, seen, bow.start, bow.length) }
 
+  // With the moon up, the reason is the first of NOTES.md's that applies.
+  claim if result is :no_bow(reason) and moon.bearing.altitude > 0.0 {
+    reason == why_unseen(Stage(falls, moon), Ring(eye, moon), moon)
+  }
+
+  // A scene that has no cliffs is never told that one is in the way.
+  claim if falls.cliffs.is_empty() { result is not :no_bow(:in_shadow | :hidden) }
+
   if not moon.is_up() { return :no_bow(:moon_down) }
 
   stage = Stage(falls, moon)
@@ -153,6 +161,10 @@ fn Ring.shows_bow(self, stage: Stage) -> Bool { @levels(stage).any(level => is_v
 
 // Whether any spray above the ground lies on the circle, however thin it is.
 fn Ring.meets_spray(self, falls: Falls) -> Bool {
+  claim result == any at, cloud in falls.clouds {
+    any point in 0..ring_size { meets(@ray(falls.profiles[at].radius, point), cloud) }
+  }
+
   for at, cloud in falls.clouds {
     for point in 0..ring_size {
       if meets(@ray(falls.profiles[at].radius, point), cloud) { return true }
@@ -165,6 +177,18 @@ fn Ring.meets_spray(self, falls: Falls) -> Bool {
 // A cliff is only blamed if the bow would show without it. So the shadows are taken away first, and
 // then the cliffs themselves.
 fn why_unseen(stage: Stage, ring: Ring, moon: Moon) -> Reason {
+  spec is_on_circle = ring.meets_spray(stage.falls)
+  spec shows_unshaded = reaches_visible(ring.levels(Stage { ..stage, shadows: [] }))
+  spec shows_bare = reaches_visible(ring.levels(Stage { ..stage, shadows: [], rocks: [] }))
+  claim match result {
+    :moon_down => false
+    :moon_too_high => not is_on_circle and is_below_all_spray(stage.falls, ring.eye, moon)
+    :no_spray => not is_on_circle and not is_below_all_spray(stage.falls, ring.eye, moon)
+    :in_shadow => is_on_circle and shows_unshaded
+    :hidden => is_on_circle and not shows_unshaded and shows_bare
+    :too_faint => is_on_circle and not shows_unshaded and not shows_bare
+  }
+
   if not ring.meets_spray(stage.falls) {
     return if is_below_all_spray(stage.falls, ring.eye, moon) { :moon_too_high } else { :no_spray }
   }
@@ -178,6 +202,11 @@ fn why_unseen(stage: Stage, ring: Ring, moon: Moon) -> Reason {
 // reaches the viewer's level lies wholly above that line if it's nowhere on it. From above the
 // spray, a high moon can still give a bow.
 fn is_below_all_spray(falls: Falls, eye: Vector, moon: Moon) -> Bool {
+  // A moon is never called too high while any of a bow is above the horizon.
+  claim if result {
+    every profile in falls.profiles { profile.radius - moon.bearing.altitude < 0.0 }
+  }
+
   for at, cloud in falls.clouds {
     top = falls.profiles[at].radius - moon.bearing.altitude
     if not (top < 0.0 and cloud.center.z + cloud.radii.z >= eye.z) { return false }
