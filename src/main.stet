@@ -55,6 +55,13 @@ fn save_all(folder: Path, options: Options, falls: Falls, nights: [Night]) {
 }
 
 fn run(options: Options) {
+  // What's printed is the timetable of the scene that was read, and nothing else.
+  claim if succeeds {
+    any scene.parse(_) returned parsed {
+      io.printed() == report.text(timetable.plan(parsed, parsed.falls())).bytes
+    }
+  }
+
   given = read_scene(options.scene.path())
   falls = given.falls()
   nights = timetable.plan(given, falls)

@@ -13,24 +13,63 @@ const legend = """
   """
 
 pub fn text(nights: [Night]) -> Text {
-  var report = ""
-  for at, night in nights {
-    report.add("{at + 1}. {heading(night)}\n{columns}\n")
-    for line in entry_lines(night) { report.add("{line}\n") }
-    report.add("\n")
-  }
+  // Each viewpoint has one section, in order and under its own number.
+  claim result.bytes
+    == range_list(0, nights.size).flat_map(at => section(at + 1, nights[at]).bytes)
+      + "{legend}\n".bytes
 
+  var report = ""
+  for at, night in nights { report.add(section(at + 1, night)) }
   "{report}{legend}\n"
 }
 
+fn section(number: Int, night: Night) -> Text {
+  claim result.bytes
+    == "{number}. {heading(night)}\n{columns}\n".bytes
+      + entry_lines(night).flat_map(line => "{line}\n".bytes)
+      + ['\n']
+
+  "{number}. {heading(night)}\n{columns}\n{joined(entry_lines(night))}\n"
+}
+
+fn joined(lines: [Text]) -> Text {
+  claim result.bytes == lines.flat_map(line => "{line}\n".bytes)
+
+  var all = ""
+  for line in lines { all.add("{line}\n") }
+  all
+}
+
 fn heading(night: Night) -> Text {
+  // It names the viewpoint, and the time of the best entry.
+  spec shown = printf.replace_control_chars(night.viewpoint.name)
+  claim if night.best() is some(best) {
+    result == "{shown}: the longest arc is at {night.entries[best].position.time}"
+  } else {
+    result == "{shown}: no bow all night"
+  }
+
   name = printf.replace_control_chars(night.viewpoint.name)
   best = night.best() else return "{name}: no bow all night"
   "{name}: the longest arc is at {night.entries[best].position.time}"
 }
 
+// After its mark, the line has this entry's time, and then its numbers or its reason.
+spec fn is_line_for(line: [u8], entry: Entry, details: [u8]) -> Bool {
+  line.size >= 9 and line[2..7] == scene.clock_digits(entry.position.time) and line[9..] == details
+}
+
 fn entry_lines(night: Night) -> List<Text> {
   claim result.size == night.entries.size
+  claim every at, entry in night.entries {
+    match entry.sighting {
+      :bow(bow) => is_line_for(result[at].bytes, entry, bow_columns(bow).bytes)
+      :no_bow(reason) => is_line_for(result[at].bytes, entry, "no bow: {reason.message}".bytes)
+    }
+  }
+
+  // The best entry has a star, and no other does.
+  claim every at, line in result { line.size > 0 and (line[0] == '*') == (night.best() == at) }
 
   best = night.best()
   List.filled_by(night.entries.size, at => entry_line(night.entries[at], best == at))

@@ -23,8 +23,23 @@ fn vector_of(point: Point) -> Vector { vector(point[0], point[1], point[2]) }
 
 pub data ClockTime { hour: time.Hour, minute: time.MinuteOrSecond }
 
+// HH:MM, digit by digit.
+pub spec fn clock_digits(at: ClockTime) -> [u8] {
+  [
+    u8(48 + at.hour / 10),
+    u8(48 + at.hour % 10),
+    ':',
+    u8(48 + at.minute / 10),
+    u8(48 + at.minute % 10),
+  ]
+}
+
 pub ClockTime is Shown {
-  fn text(self) -> Text { "{@hour.zero_pad(2)}:{@minute.zero_pad(2)}" }
+  fn text(self) -> Text {
+    claim result.bytes == clock_digits(self)
+
+    "{@hour.zero_pad(2)}:{@minute.zero_pad(2)}"
+  }
 }
 
 pub ClockTime is FromText {

@@ -1,0 +1,124 @@
+// These tests read the printed text back, as a photographer would, and compare it with the entries.
+import ./geometry { angle_between }
+import ./scene { MoonPosition, Viewpoint }
+import ./sighting { ArcLength, Reason, Sighting }
+
+type Tenths = Int where 0 <= it < 3600
+type Share = Int where 0 <= it <= 1000
+
+data Arc { start: Tenths, length: ArcLength, radius: Share, width: Share, brightness: Share }
+
+// Arcs that are `usual` tie with each other.
+type Seen = arc(Arc) | usual | nothing(Reason)
+
+data Row { time: ClockTime, azimuth: Share, altitude: Share, seen: Seen }
+data Section { name: Text, rows: List<Row> }
+
+fn scaled(share: Share, low: F64, high: F64) -> F64 { low + (high - low) * F64(share) / 1000.0 }
+
+fn Row.entry(self) -> Entry {
+  center = Bearing {
+    azimuth: scaled(@azimuth, 0.0, 359.99),
+    altitude: scaled(@altitude, -0.01, -90.0),
+  }
+
+  seen: Sighting = match @seen {
+    :nothing(reason) => :no_bow(reason)
+    :usual =>
+      :bow(Bow { center, start: 0, length: 3000, radius: 42.0, width: 1.0, brightness: 5.0 })
+    :arc(arc) => :bow(Bow {
+      center,
+      start: arc.start,
+      length: arc.length,
+      radius: scaled(arc.radius, 33.0, 42.5),
+      width: scaled(arc.width, 0.8, 17.0),
+      brightness: scaled(arc.brightness, 1.0, 70.0),
+    })
+  }
+
+  Entry { position: MoonPosition { time: @time, azimuth: 0.0, altitude: 0.0 }, sighting: seen }
+}
+
+fn Section.night(self) -> Night {
+  Night {
+    viewpoint: Viewpoint { name: "Rim{@name}", at: [0.0, 0.0, 2.0] },
+    entries: @rows.map(row => row.entry()),
+  }
+}
+
+fn numbers_in(line: Str) -> List<F64> {
+  line[9..].replace("°", "").words().map(word => word.to_float() else panic("it's a number"))
+}
+
+// Half of the last place that's printed.
+const rounding = 0.05001
+
+fn check_numbers(line: Str, bow: Bow) {
+  [arc, azimuth, altitude, center_azimuth, center_altitude, radius, width, brightness] =
+    numbers_in(line) else panic("a bow has eight numbers")
+  expect line.char_count() == columns.char_count()
+  expect arc.is_near(F64(bow.length) / 10.0, 1e-9)
+  expect radius.is_near(bow.radius, rounding) and width.is_near(bow.width, rounding)
+  expect brightness.is_near(bow.brightness, rounding)
+  expect 0.0 <= azimuth < 360.0 and 0.0 <= center_azimuth < 360.0
+  expect center_altitude.is_near(bow.center.altitude, rounding)
+  expect (center_azimuth - bow.center.azimuth + 180.0).floor_mod(360.0).is_near(180.0, rounding)
+
+  turn = (F64(bow.start) + F64(bow.length - 1) / 2.0) / 10.0
+  middle = geometry.Frame.facing(bow.center).on_circle(bow.radius, turn)
+  expect angle_between(Bearing { azimuth, altitude }.direction(), middle) < 1.5 * rounding
+}
+
+table words_for(reason: Reason) -> Str {
+  :moon_down     => "below the horizon"
+  :moon_too_high => "too high"
+  :no_spray      => "no spray"
+  :too_faint     => "too faint"
+  :hidden        => "cliff hides"
+  :in_shadow     => "shadow"
+}
+
+fn check_row(line: Str, entry: Entry) {
+  expect ClockTime.read(line[2..7]) == entry.position.time
+  match entry.sighting {
+    :bow(bow) => check_numbers(line, bow)
+    :no_bow(reason) => expect line[9..].starts_with("no bow: ") and line.contains(words_for(reason))
+  }
+}
+
+// This goes by the printed arcs alone.
+fn check_best(title: Str, rows: [Str]) {
+  arcs = rows.map(row => if row.contains("no bow") { 0.0 } else { numbers_in(row)[0] })
+  best = arcs.find_where(arc => arc > 0.0 and arcs.all(other => other <= arc))
+  for at, row in rows {
+    expect row[..2] == if best == at { "* " } else { "  " }
+  }
+
+  if best is some(at) {
+    expect title.ends_with(": the longest arc is at {rows[at][2..7]}")
+  } else {
+    expect title.ends_with(": no bow all night")
+  }
+}
+
+test "the printed timetable reads back as its entries, whatever the names hold" (
+  sections: List<Section>,
+) {
+  nights = sections.map(one => one.night())
+  printed = text(nights)
+  parts = printed.split_text("\n\n").list()
+  expect parts.size == nights.size + 1 and parts.last() == "{legend}\n"
+  for at, night in nights {
+    lines = parts[at].lines()
+    expect lines.size == night.entries.size + 2
+    expect lines[0].starts_with("{at + 1}. Rim") and lines[1] == columns
+    for row, entry in night.entries { check_row(lines[row + 2], entry) }
+    check_best(lines[0], lines[2..])
+  }
+}
+
+test "a name can't add a line of its own" {
+  forged = Section { name: "\n* 23:00  360.0°\r\u{1b}[2J", rows: [] }
+  expect heading(forged.night())
+    == "Rim\u{fffd}* 23:00  360.0°\u{fffd}\u{fffd}[2J: no bow all night"
+}
