@@ -7,7 +7,13 @@ import ./light { Falls, Stage }
 import ./picture
 import ./report
 import ./scene
+import ./sighting
 import ./timetable { Night }
+
+// The claims on these functions cover all that's saved, and all the light that's gathered.
+claim never uses files except [files.read, io.make_folders, io.is_same_file, save]
+claim never uses save except [save_all]
+claim never uses Stage.gather except [sighting.Ring.levels_by_cloud, picture.light_along]
 
 // Predicts the moonbow in a waterfall's spray, and prints when each viewpoint sees the longest arc.
 data Options {
@@ -27,9 +33,18 @@ fn read_scene(path: Path) -> scene.Scene {
   scene.parse(source) catch e { fail Failure.bad_input(e.message) }
 }
 
+fn file_in(folder: Path, name: Str) -> Path { "{folder}/{name}" }
+
 // These can all be made again, so none of them waits for the disk.
 fn save(folder: Path, name: Str, contents: [u8], scene_path: Path) {
-  path: Path = "{folder}/{name}"
+  claim if succeeds { io.save returned _ }
+  claim before io.save(to, bytes, _) {
+    to == file_in(folder, name)
+      and bytes == contents
+      and io.is_same_file(to, scene_path) returned false
+  }
+
+  path = file_in(folder, name)
   if io.is_same_file(path, scene_path) {
     fail Failure.bad_input("{name} would overwrite the scene")
   }
@@ -38,8 +53,34 @@ fn save(folder: Path, name: Str, contents: [u8], scene_path: Path) {
 }
 
 fn save_all(folder: Path, options: Options, falls: Falls, nights: [Night]) {
+  // Each file is the timetable, or the picture of the entry that it's named for.
+  claim before save(_, name, contents, _) {
+    (name == report.timetable_name and contents == report.text(nights).bytes)
+      or any at, night in nights {
+        any entry in night.entries {
+          name == report.picture_name(at, night.viewpoint.name, entry.position.time)
+            and contents == picture.render(
+              Stage(falls, entry.position.moon()),
+              Camera.aimed(night.viewpoint.eye(), entry.sighting, falls),
+              options.width,
+            )
+        }
+      }
+  }
+
+  // No entry goes without its picture.
+  claim if succeeds {
+    every at, night in nights {
+      every entry in night.entries {
+        any save(_, name, _, _) returned _ {
+          name == report.picture_name(at, night.viewpoint.name, entry.position.time)
+        }
+      }
+    }
+  }
+
   io.make_folders(folder)
-  save(folder, "timetable.txt", report.text(nights), options.scene.path())
+  save(folder, report.timetable_name, report.text(nights), options.scene.path())
   for at, night in nights {
     for entry in night.entries {
       view = Camera.aimed(night.viewpoint.eye(), entry.sighting, falls)
@@ -59,6 +100,13 @@ fn run(options: Options) {
   claim if succeeds {
     any scene.parse(_) returned parsed {
       io.printed() == report.text(timetable.plan(parsed, parsed.falls())).bytes
+    }
+  }
+
+  // What's saved is for that scene too.
+  claim before save_all(_, _, falls, nights) {
+    any scene.parse(_) returned parsed {
+      identical(falls, parsed.falls()) and identical(nights, timetable.plan(parsed, falls))
     }
   }
 

@@ -57,6 +57,53 @@ test "the folder gets the timetable, and a picture for each entry" with scenario
   })
 }
 
+const two_moons = [
+  ("0105", `{"time": "1:05", "azimuth": 160, "altitude": 20}`),
+  ("1050", `{"time": "10:50", "azimuth": 200, "altitude": 30, "brightness": 0.7}`),
+]
+
+// In a file's name, both of these come out as "rim".
+const two_viewpoints = [`{"name": "Rim", "at": [0, 0, 2]}`, `{"name": "rim!", "at": [20, 9, 30]}`]
+
+fn scene_of(moons: [Str], viewpoints: [Str]) -> Text {
+  """
+    \{"moon": [{moons.join(",")}], "viewpoints": [{viewpoints.join(",")}],
+    "spray": [\{"center": [0, 60, 10], "radii": [60, 20, 40], "droplet_mm": 0.5}]}
+    """
+}
+
+test "each picture is the one that its viewpoint and time would get alone" with scenarios {
+  with_tool(() => {
+    write_file("all.json", scene_of(two_moons.map(moon => moon.1), two_viewpoints))
+    expect run_command("all.json --out all --width 30").exit_code == 0
+
+    var pictures = Set<List<u8>>()
+    for at, viewpoint in two_viewpoints {
+      for (time, moon) in two_moons {
+        write_file("one.json", scene_of([moon], [viewpoint]))
+        expect run_command("one.json --out one --width 30").exit_code == 0
+        alone = read_file_bytes("one/1-rim-{time}.ppm") else panic("there's a picture")
+        expect read_file_bytes("all/{at + 1}-rim-{time}.ppm") == alone
+        pictures.add(alone)
+      }
+    }
+
+    expect pictures.size == 4
+  })
+}
+
+test "a second run replaces its own files, and leaves others alone" with scenarios {
+  with_tool(() => {
+    expect run_command("gorge.json --out . --width 30").exit_code == 0
+    write_file("timetable.txt", "stale")
+    write_file("3-meadow-2200.ppm", "from an earlier scene")
+    expect run_command("gorge.json --out . --width 33").exit_code == 0
+    expect read_file("timetable.txt") == gorge_timetable
+    expect read_file_bytes("2-camp-2200.ppm") is some(file) and file.starts_with("P6\n33 22\n")
+    expect read_file("3-meadow-2200.ppm") == "from an earlier scene"
+  })
+}
+
 test "the scene is never overwritten" with scenarios {
   with_tool(() => {
     write_file("timetable.txt", gorge)

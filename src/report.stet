@@ -107,10 +107,17 @@ fn degrees(angle: F64, width: Size) -> Text {
 
 expect direction(Bearing { azimuth: 359.99, altitude: -0.01 }) == "  0.0°   0.0°"
 
+pub const timetable_name = "timetable.txt"
+
 const max_name_bytes = 40
 
 // The number is the viewpoint's in the timetable. It keeps apart names that come out the same here.
 pub fn picture_name(viewpoint: Size, name: Str, time: ClockTime) -> Text {
+  claim result.bytes.cut('-').0 == "{viewpoint + 1}".bytes
+  claim result.size >= 8
+    and result.bytes[result.size - 8..]
+      == scene.clock_digits(time)[..2] + scene.clock_digits(time)[3..] + ".ppm".bytes
+
   var plain = ""
   for letter in name.lower_ascii().first_bytes(max_name_bytes).bytes {
     if letter is 'a'..='z' | '0'..='9' { plain.push(letter) } else { plain.push(' ') }
@@ -118,6 +125,24 @@ pub fn picture_name(viewpoint: Size, name: Str, time: ClockTime) -> Text {
 
   words = plain.words().map(word => "{word}-").join("")
   "{viewpoint + 1}-{words}{time.hour.zero_pad(2)}{time.minute.zero_pad(2)}.ppm"
+}
+
+// No picture replaces another or the timetable, whatever the viewpoints are called.
+pub proof fn file_names_differ(
+  one: Size,
+  one_name: Str,
+  one_time: ClockTime,
+  other: Size,
+  other_name: Str,
+  other_time: ClockTime,
+) {
+  claim if picture_name(one, one_name, one_time) == picture_name(other, other_name, other_time) {
+    one == other and one_time == other_time
+  }
+
+  claim picture_name(one, one_name, one_time) != timetable_name
+
+  distinct_ints_print_differently(one + 1, other + 1)
 }
 
 expect picture_name(0, "../Old  Bridge", ClockTime { hour: 1, minute: 5 })
