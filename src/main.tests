@@ -92,6 +92,68 @@ test "each picture is the one that its viewpoint and time would get alone" with 
   })
 }
 
+// The bow's top is straight ahead, against a cliff so that no star is mistaken for it. Returns the
+// saved picture's middle column, from the top down.
+fn middle_column(droplet_mm: F64) -> List<[Int; 3]> {
+  write_file(
+    "bow.json",
+    """
+      \{"moon": [\{"time": "23:00", "azimuth": 180, "altitude": 25}],
+      "viewpoints": [\{"name": "A", "at": [0, 0, 2]}],
+      "cliffs": [\{"from": [-900, 200, 0], "to": [900, 210, 900]}],
+      "spray": [\{"center": [0, 60, 20], "radii": [200, 20, 120], "droplet_mm": {droplet_mm}}]}
+      """,
+  )
+  expect run_command("bow.json --out night --width 300").exit_code == 0
+  file = read_file_bytes("night/1-a-2300.ppm") else panic("there's a picture")
+  pixels = file.strip_prefix("P6\n300 200\n255\n") else panic("there's a header")
+  List.filled_by(200, y => {
+    at = (y * 300 + 150) * 3
+    [Int(pixels[at]), Int(pixels[at + 1]), Int(pixels[at + 2])]
+  })
+}
+
+// The rows at which red, green and blue are each brightest.
+fn peak_rows(column: [[Int; 3]]) -> List<Size> {
+  [0, 1, 2].map(channel => column.find_max_by(pixel => pixel[channel]) else panic("there are rows"))
+}
+
+test "a saved bow runs from red down to blue, and the one above it the other way" with scenarios {
+  set_time_limit(120s)
+  with_tool(() => {
+    column = middle_column(1.0)
+    primary = peak_rows(column)
+    expect primary[0] < primary[1] < primary[2] <= primary[0] + 8
+
+    // A row is about 0.3°, and the bows are 9° apart.
+    secondary = peak_rows(column[primary[1] - 50..primary[1] - 20])
+    expect secondary[2] < secondary[1] < secondary[0]
+  })
+}
+
+// How many rows around the primary bow are over halfway from the dark band above it to its peak.
+fn bright_rows(column: [[Int; 3]]) -> Int {
+  greens = column.map(pixel => pixel[1])
+  peak = peak_rows(column)[1]
+  half = ((greens[peak - 25..peak].min() else panic("there are rows")) + greens[peak]) / 2
+  above = greens[..peak].find_last_where(green => green < half) else panic("it has an outside")
+  below = greens[peak..].find_where(green => green < half) else panic("it has an inside")
+  peak + below - above - 1
+}
+
+test "a saved bow is narrow and vivid in large drops, and broad and white in mist" with scenarios {
+  set_time_limit(120s)
+  with_tool(() => {
+    // The timetable gives these widths as 1.1° and 5.2°, and a row is about 0.3°.
+    drops = middle_column(1.0)
+    mist = middle_column(0.03)
+    expect 3 <= bright_rows(drops) <= 5
+    expect 15 <= bright_rows(mist) <= 23
+    expect drops.any(pixel => pixel[0] > max(pixel[1], pixel[2]) + 30)
+    expect mist.all(pixel => pixel[0] < max(pixel[1], pixel[2]) + 10)
+  })
+}
+
 test "a second run replaces its own files, and leaves others alone" with scenarios {
   with_tool(() => {
     expect run_command("gorge.json --out . --width 30").exit_code == 0

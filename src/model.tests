@@ -1,7 +1,7 @@
 // A slow, plain version of what a viewer sees, worked out from the scene as it's written. It shares
 // only the droplets' profiles and the full moon's illuminance with the program, and has its own
 // geometry. Keep it that way, or one slip would change both.
-import ./bow { Profile }
+import ./bow { Color, Profile }
 import ./geometry { Bearing, Vector, vector }
 import ./light { Moon }
 import ./scene { Block, Scene, Spray }
@@ -114,6 +114,14 @@ fn Model.gather(self, cloud: Size, direction: Vector) -> F64 {
   }
 
   share * @illuminance
+}
+
+// The color of all the bows in one direction.
+pub fn Model.bows(self, direction: Vector) -> Color {
+  angle = (-direction.dot(@to_moon)).clamp(-1.0, 1.0).acos().to_degrees()
+  var sum = bow.color(0.0, 0.0, 0.0)
+  for cloud, profile in @profiles { sum += profile.color_at(angle) * @gather(cloud, direction) }
+  sum
 }
 
 // The direction that's `radius` degrees from the point opposite the moon, and `tenths` of a degree

@@ -1,8 +1,11 @@
 import ./bow { Profile, color }
 import ./cliffs { Cliff }
-import ./geometry { Bearing, Frame, vector }
+import ./drawn
+import ./geometry { Bearing, Frame, Vector, vector }
 import ./light { Falls, Moon }
-import ./sighting
+import ./model { Model }
+import ./scene { Scene }
+import ./sighting { Sighting }
 import ./spray { Cloud }
 
 const eye = vector(0.0, 0.0, 2.0)
@@ -61,8 +64,106 @@ test "spray in shadow looks the same whatever bow its droplets would make" {
 expect exposed(-1.0) == 0
 expect exposed(1e6) == 255
 
+// The faintest bow that counts has to stand out from the sky.
+expect exposed(4.0 + 1.0) >= exposed(4.0) + 10
+
 test "a pixel and its neighbors are on an edge, but not the end of the row before" {
   var pixels: List<Pixel> = List.filled(90, [0, 0, 0])
   pixels[30] = [0, 0, 200]
   expect List.filled_by(90, at => at).filter(at => is_on_edge(pixels, 30, at)) == [0, 30, 31, 60]
+}
+
+// A scene's first entry, and what its picture is made from.
+data Shot { falls: Falls, moon: Moon, seen: Sighting, view: Camera }
+
+fn Shot.new(given: Scene) -> Shot {
+  falls = given.falls()
+  moon = given.moon[0].moon()
+  seen = sighting.observe(falls, moon, given.viewpoints[0].eye())
+  Shot { falls, moon, seen, view: Camera.aimed(given.viewpoints[0].eye(), seen, falls) }
+}
+
+// All but the bow, along one ray.
+fn backdrop(stage: Stage, ray: Ray, pixel_size: F64) -> Color {
+  line = stage.sightline(ray)
+  scenery.light_along(stage, line, stage.spray_light(line).gathered, pixel_size)
+}
+
+// Whether a pixel could show this light, given that the model's steps blur a shadow's edge.
+fn could_show(shown: [u8], light: Color) -> Bool {
+  slack = 0.1 + 0.02 * light.max_abs_component()
+  [0, 1, 2].all(channel => {
+    level = light.component(channel)
+    exposed(level - slack) <= shown[channel] <= exposed(level + slack)
+  })
+}
+
+test "in a drawn scene, each pixel has the bow that a plain model gives it" {
+  set_time_limit(120s)
+  given = drawn.gorge(each(0..40))
+  plain = Model(given)
+  shot = Shot(given)
+  stage = Stage(shot.falls, shot.moon)
+  file = render(stage, shot.view, 45)
+  pixels = file.strip_prefix("P6\n45 30\n255\n") else panic("there's a header")
+  expect pixels.size == 45 * 30 * 3
+
+  // A pixel is either the ray through its middle, or the mean of nine.
+  for at in 0..45 * 30 {
+    expect [1, 3].any(across => {
+      var sum = color(0.0, 0.0, 0.0)
+      for i in 0..across * across {
+        x = F64(at % 45) + (F64(i % across) + 0.5) / F64(across)
+        y = F64(at / 45) + (F64(i / across) + 0.5) / F64(across)
+        ray = shot.view.ray(x, y, 45)
+        sum += plain.bows(ray.direction) + backdrop(stage, ray, shot.view.pixel_size(45))
+      }
+
+      could_show(pixels[3 * at..], sum * (1.0 / F64(across * across)))
+    })
+  }
+}
+
+// The luminance that the bow adds to the widest picture, at the pixel that lies in this direction.
+// It's none if that's outside the picture.
+fn bow_in_picture(stage: Stage, view: Camera, direction: Vector) -> F64? {
+  ahead = direction.dot(view.frame.forward)
+  if ahead <= 0.0 { return none }
+  x = (6000.0 * (1.0 + direction.dot(view.frame.right) / ahead / view.half_width)).floor()
+  y = (4000.0 - 6000.0 * direction.dot(view.frame.up) / ahead / view.half_width).floor()
+  if not (0.0 <= x < 12_000.0 and 0.0 <= y < 8000.0) { return none }
+
+  ray = view.ray(x + 0.5, y + 0.5, 12_000)
+  size = view.pixel_size(12_000)
+  bow.luminance(light_along(stage, ray, size) - backdrop(stage, ray, size))
+}
+
+// Where sizes are mixed, the timetable adds up bows that a picture shows side by side. So these
+// scenes each have one size.
+test "a picture has a visible bow along its entry's arc, and none if its entry has none" {
+  set_time_limit(120s)
+  var with_bow = 0, without = 0
+  for seed in 0..100 {
+    given = drawn.gorge(seed, has_one_size: true)
+    plain = Model(given)
+    shot = Shot(given)
+    stage = Stage(shot.falls, shot.moon)
+    if shot.seen is :bow(arc) {
+      with_bow += 1
+      for tenth in 1..10 {
+        expect bow_in_picture(stage, shot.view, arc.direction_at(F64(tenth) / 10.0)) is some(level)
+          and 0.97 < level < 1.03 * arc.brightness
+      }
+    } else {
+      circle = List.filled_by(360, turn => plain.on_circle(plain.profiles[0].radius, turn * 10))
+      levels = circle.filter_map(direction => bow_in_picture(stage, shot.view, direction))
+      if not levels.is_empty() { without += 1 }
+      expect levels.all(level => level < 1.03)
+      if shot.seen is :no_bow(:moon_down | :moon_too_high | :no_spray) {
+        expect levels.all(level => level < 0.001)
+      }
+    }
+  }
+
+  expect with_bow >= 20 and without >= 20
 }
