@@ -2,6 +2,11 @@
 
 ## Open questions
 The spec leaves these open. Each has the answer that the program gives today.
+- **Is Airy's theory close enough for the finest mist?** It's used down to 0.01 mm, but under 0.03 mm
+  it falls short of rule 6. Against Mie's exact theory the bow is about 20% too narrow at 0.02 mm and
+  30% at 0.01 mm, and the band just inside it is too dark and too colorful. Its place, its brightness
+  and the color of its peak still hold. Closing that would take Mie's theory in the program, or
+  refusing those sizes.
 - **What is "the longest arc"?** The longest unbroken stretch of the primary bow, in degrees around
   its circle. Two stretches with a gap between them don't add up. A tie goes to the time listed first.
 - **When is a bow "visible"?** When it reaches 1 mcd/m², about a quarter of the glow of a moonlit sky,

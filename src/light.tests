@@ -113,3 +113,9 @@ test "a bank of spray sends back the same light however thick it is" {
   line = stage.sightline(Ray { origin: vector(0.0, -1.0, 5.0), direction: vector(0.0, 1.0, 0.0) })
   expect (stage.gather(line, 0) / stage.illuminance).is_near(0.5, 0.01)
 }
+
+test "the air dims the moon by its published mass" {
+  (altitude, air_mass) = each((30.0, 1.994), (10.0, 5.586), (2.0, 19.43))
+  half_moon = Moon { ..full_moon_at(0.0, altitude), brightness: 0.5 }
+  expect (half_moon.illuminance() / (150.0 * (-0.18 * air_mass).exp())).is_near(1.0, 0.005)
+}
