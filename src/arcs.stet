@@ -29,6 +29,8 @@ pub fn longest(ring: [Bool]) -> Arc? {
   var best = Arc { start: 0, length: 0 }, run_start = 0
   for at in 0..2 * ring.size {
     invariant 0 <= run_start <= at
+
+    // The current run is all seen, and begins just after a gap.
     invariant every i in run_start..at { is_seen_at(ring, i) }
     invariant run_start == 0 or not is_seen_at(ring, run_start - 1)
 
