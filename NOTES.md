@@ -12,6 +12,9 @@ The spec leaves these open. Each has the answer that the program gives today.
 - **When is a bow "visible"?** When it reaches 1 mcd/m², about a quarter of the glow of a moonlit sky,
   whatever is behind it. Nobody has checked that figure against real photographs. A picture can still
   show a trace of a fainter bow, where the timetable says that there's none.
+- **Does a bow's edge count, when its brightest circle is out of sight?** No, only that circle is
+  measured. In mist the edge is degrees wide, so a picture can show a clear band where the timetable
+  says that there's no bow: nearly 4 mcd/m² at the foot of 0.03 mm mist, under a moon at 42°.
 - **Is there a ground?** Yes. It's flat, at height 0, and no spray lies below it.
 
 ## Rules that must always hold

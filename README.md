@@ -51,28 +51,60 @@ Overlap clouds to mix sizes. For the falling water itself, use a tall, thin clou
 of a few meters.
 
 ## What's proved
-- Each viewpoint and time gets exactly one entry, worked out for that place and that moon. A scene
-  that repeats a time or a name is refused. An entry holds either a bow or a reason, by its type.
-  Turning the entries into text is only tested, apart from there being one line for each.
-- The entry that's chosen as best has the longest arc of the night, and is the first if there's a
-  tie. There's no best only if there's no bow.
-- Given which points of the bow's circle are bright enough, the arc that's found is unbroken, and no
-  other is longer. How bright each point is, is only tested.
-- Along a line of sight, no light is gathered from a stretch that was found to be in shadow or
-  behind a cliff. Finding those stretches is only tested.
-- An entry's center is directly opposite the moon. That the light lies around that center is only
-  tested.
-- The reason is "the moon is below the horizon" exactly when its altitude is 0 or less.
+Each of these holds for any scene, in a run that doesn't crash.
+- **Entries.** Each viewpoint and time gets exactly one, worked out for that place and that moon. A
+  scene that repeats a time or a name is refused. An entry holds either a bow or a reason, by its type.
+- **Shadows.** Every block in the scene hides what's behind it, and casts a shadow under that entry's
+  moon. Neither an arc nor a picture gathers light from a stretch of spray that's in one of those
+  shadows, behind a block or under the ground, and no other stretch of a line of sight is left out.
+  A shadow's shape, where a line crosses a shadow, a block or a cloud, and how much light a stretch
+  gives are only tested.
+- **The arc.** With the moon up, there's a bow exactly when one of 3,600 points on its circle reaches
+  1 mcd/m². The entry's arc is an unbroken run of such points, no run is longer, and its brightness is
+  the highest on it. How bright each point is, and the entry's radius and width, are only tested.
+- **The center** of an entry is directly opposite the moon. That the light lies around that center is
+  only tested.
+- **The reason** is "the moon is below the horizon" exactly when its altitude is 0 or less. Otherwise
+  it's the first in NOTES.md that applies, given the points' brightness with and without the shadows
+  and cliffs. A scene with no cliffs is never told that one is in the way, and the moon is never
+  called too high unless it's higher than every bow's radius. The rest of telling a high moon from
+  "no spray" is only tested.
+- **The best time** has the longest arc of the night, and is the first if there's a tie. There's no
+  best only if there's no bow.
+- **What's printed** is that scene's timetable, with a section for each viewpoint and a line for each
+  entry, in order. The heading names the best time, and only that line has a star. Each line has its
+  own entry's time, and its reason or its numbers. How those numbers are written out, and the middle
+  of the arc, are only tested.
+- **What's saved** is the same timetable, and a picture for each entry, drawn from that viewpoint
+  under that moon. Different viewpoints or times never share a file name. What a picture shows is
+  only tested.
 
 ## What's only tested
-- Shadows, against sending a ray to the moon from each point, and the light that's gathered, against
-  a walk along the ray in small steps.
-- That the bow is a circle around the point opposite the moon, and that the pictures show it there.
-- The primary bow's place, width and brightness, which come from Airy's theory. They're within 15% of
-  Mie's exact theory (for its place, 10% of its width) in yellow light, for droplets of 0.05, 0.2 and
-  0.6 mm. For other sizes, the colors and the secondary bow, the tests check only their known angles,
-  order and trends.
-- The other five reasons for no bow.
+- The arc and the reason, on 160 random scenes that have every reason among them, against a plain
+  model with its own geometry, which walks each ray in small steps. They agree to about 0.1 mcd/m².
+  The model takes the droplets' colors and the moon's light from the program.
+- Shadows, against sending a ray to the moon from each point.
+- The numbers in each line, by reading generated timetables back.
+- Every pixel of 40 random scenes, against that model. In 100 more, each with one size of droplet,
+  the picture has a visible bow along its entry's arc, and none on that circle if the entry has none.
+  A picture can still show the edge of a broad bow there (see NOTES.md).
+- The order of the colors in both bows of a saved picture, and its width in mist and in large drops.
+- The bow's place, width, brightness and colors, which come from Airy's theory, against Mie's exact
+  theory:
 
-The scene's numbers are checked against their ranges as it's read. Nothing has been compared with a
-real photograph, and the sky, rock and white water in the pictures are only there to look plausible.
+  | Droplets tried, in mm | Light | Place, as a share of the width | Width | Brightness | Colors |
+  |-|-|-|-|-|-|
+  | 0.01, 0.02 | white | 10% | 30% | 10% | only at the peak |
+  | 0.03, 0.05, 0.1, 0.3, 1 | white | 5% | 15% | 5% | across the width |
+  | 0.05, 0.2, 0.6 | yellow | 10% | 15% | 15% | |
+  | 6 | blue, green, red | 10% | 15% | 15% | |
+  | 0.1, 0.3, 1 (the secondary bow) | white | 25% of the primary's | | 10% | where each peaks |
+
+  So in mist finer than 0.03 mm, a real bow is broader than the one that's predicted.
+
+## What's checked as it runs
+The scene's numbers are checked against their ranges as it's read, and each file is checked not to be
+the scene before it's saved.
+
+Nothing has been compared with a real photograph, and the sky, rock and white water in the pictures
+are only there to look plausible.
