@@ -56,9 +56,9 @@ Each of these holds for any scene, in a run that doesn't crash.
   scene that repeats a time or a name is refused. An entry holds either a bow or a reason, by its type.
 - **Shadows.** Every block in the scene hides what's behind it, and casts a shadow under that entry's
   moon. Neither an arc nor a picture gathers light from a stretch of spray that's in one of those
-  shadows, behind a block or under the ground, and no other stretch of a line of sight is left out.
-  A shadow's shape, where a line crosses a shadow, a block or a cloud, and how much light a stretch
-  gives are only tested.
+  shadows, behind a block or under the ground, and gathering from a cloud skips no other stretch. A
+  shadow's shape, where a line crosses a shadow, a block or a cloud, how much light a stretch gives
+  and how the clouds' light is added up are only tested.
 - **The arc.** With the moon up, there's a bow exactly when one of 3,600 points on its circle reaches
   1 mcd/m². The entry's arc is an unbroken run of such points, no run is longer, and its brightness is
   the highest on it. How bright each point is, and the entry's radius and width, are only tested.
@@ -75,9 +75,10 @@ Each of these holds for any scene, in a run that doesn't crash.
   entry, in order. The heading names the best time, and only that line has a star. Each line has its
   own entry's time, and its reason or its numbers. How those numbers are written out, and the middle
   of the arc, are only tested.
-- **What's saved** is the same timetable, and a picture for each entry, drawn from that viewpoint
-  under that moon. Different viewpoints or times never share a file name. What a picture shows is
-  only tested.
+- **What's saved** by a run with `--out` that succeeds is the same timetable, and a picture for each
+  entry, drawn from that viewpoint under that moon. Different viewpoints or times never share a file
+  name. What a picture shows is only tested, including that its pixels, which are drawn in parallel,
+  are each given its camera and shadows.
 
 ## What's only tested
 - The arc and the reason, on 160 random scenes that have every reason among them, against a plain

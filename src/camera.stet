@@ -15,6 +15,8 @@ const headroom = 8.0  // In degrees.
 
 // Faces the arc, with a lens that's wide enough to hold all of it. With no bow, it faces the spray.
 pub fn Camera.aimed(eye: Vector, seen: Sighting, falls: Falls) -> Camera {
+  claim identical(result.eye, eye)
+
   :bow(bow) = seen else {
     toward_spray = falls.clouds.map(cloud => (cloud.center - eye).normalize_or_zero())
     return Camera { eye, frame: facing_middle_of(toward_spray), half_width: usual_half_width }

@@ -68,7 +68,11 @@ fn save_all(folder: Path, options: Options, falls: Falls, nights: [Night]) {
       }
   }
 
-  // No entry goes without its picture.
+  // Neither the timetable nor any entry's picture is left out.
+  claim if succeeds {
+    any save(_, name, _, _) returned _ { name == report.timetable_name }
+  }
+
   claim if succeeds {
     every at, night in nights {
       every entry in night.entries {
@@ -103,7 +107,8 @@ fn run(options: Options) {
     }
   }
 
-  // What's saved is for that scene too.
+  // With --out it's saved too, and is for that scene.
+  claim if succeeds and options.out is not none { save_all returned _ }
   claim before save_all(_, _, falls, nights) {
     any scene.parse(_) returned parsed {
       identical(falls, parsed.falls()) and identical(nights, timetable.plan(parsed, falls))

@@ -53,6 +53,11 @@ fn differ(a: Pixel, b: Pixel) -> Bool {
 
 // Averages a square grid of rays. Pixels are numbered row by row.
 fn pixel(stage: Stage, view: Camera, width: Width, at: Size, rays_across: Int) -> Pixel {
+  // Every ray starts at the camera, among this stage's cliffs and shadows.
+  claim before light_along(lit, ray, _) {
+    identical(lit, stage) and identical(ray.origin, view.eye)
+  }
+
   var sum = bow.color(0.0, 0.0, 0.0)
   for down in 0..rays_across {
     for across in 0..rays_across {

@@ -154,6 +154,10 @@ fn Ring.levels_by_cloud(self, stage: Stage, point: Int) -> List<F64> {
 
 // The bow's luminance at each point of the circle.
 fn Ring.levels(self, stage: Stage) -> List<F64> {
+  claim before Ring.levels_by_cloud(ring, measured, _) {
+    identical(ring, self) and identical(measured, stage)
+  }
+
   List.filled_by(ring_size, point => @levels_by_cloud(stage, point).sum())
 }
 
