@@ -214,3 +214,11 @@ test "a high moon is blamed from just the height at which the bow's top sinks un
   expect look(moon_at(0.0, raindrops.radius + 2.8)) == :no_bow(:no_spray)
   expect look(moon_at(0.0, raindrops.radius + 2.9)) == :no_bow(:moon_too_high)
 }
+
+test "a wall of two blocks shades the spray when the moon is in line with their seam" {
+  west = Cliff(vector(-292.7, 13.0, 0.0), vector(7.3, 18.0, 200.0), 0.0)
+  east = Cliff(vector(7.3, 13.0, 0.0), vector(307.3, 18.0, 200.0), 0.0)
+  cloud = Cloud(vector(7.3, -57.0, 10.0), vector(40.0, 40.0, 40.0), 60.0)
+  expect look(moon_at(0.0, 20.0), [west, east], [cloud], vector(7.3, 3.0, 2.0))
+    == :no_bow(:in_shadow)
+}
