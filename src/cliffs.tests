@@ -54,3 +54,44 @@ test "a ray crosses a shadow just where the moon is hidden" (seed: Int, is_squar
     }
   }
 }
+
+// The block that fills the box between these corners once it has made this many quarter turns.
+fn filling(corner: Vector, opposite: Vector, quarters: Int) -> Cliff {
+  middle = (corner + opposite) * 0.5
+  half = (opposite - corner) * 0.5
+  unturned = if quarters % 2 == 0 { half } else { vector(half.y, half.x, half.z) }
+  Cliff(middle - unturned, middle + unturned, 90.0 * F64(quarters))
+}
+
+// A place on the ground, to a tenth of a meter, either near 0 or on a map's grid.
+fn random_place(edit rng: random.Rng) -> Vector {
+  reach = [1000, 99_000_000][rng.below(2)]
+  vector(F64(rng.below(reach)) / 10.0, F64(rng.below(reach)) / 10.0, 0.0)
+}
+
+fn covers(solid: Solid, ray: Ray, distance: F64) -> Bool {
+  solid.crossing(ray) is some(span) and span.from <= distance < span.to
+}
+
+test "a wall that's cut in two hides and shades along the cut, as it does when whole" (seed: Int) {
+  var rng = random.new(seed)
+  for _ in 0..20 {
+    azimuth = 90.0 * F64(rng.below(5))
+    to_moon = toward(azimuth, F64(1 + rng.below(40)))
+    away = toward(azimuth + 180.0, 0.0)
+    along = toward(azimuth + 90.0, 0.0)
+    foot = random_place(edit rng)
+    top = foot + away * 5.0 + geometry.zenith * 200.0
+    halves = [-30.0, 70.0].map(end => filling(foot + along * end, top, rng.below(9) - 4))
+
+    // The ray starts 10 m from the wall on its moonlit side, and runs through the cut.
+    ray = Ray {
+      origin: foot - away * 10.0 + geometry.zenith,
+      direction: toward(azimuth + 180.0, F64(rng.below(30))),
+    }
+
+    expect halves.any(half => covers(half.rock, ray, 13.0))
+    expect halves.any(half => covers(half.shadow(to_moon), ray, 60.0))
+    expect not halves.any(half => covers(half.shadow(to_moon), ray, 9.0))
+  }
+}
