@@ -4,24 +4,33 @@ import ./geometry { Bearing, Ray, Vector, vector }
 import ./spans { Span }
 
 // The points p for which `normal.dot(p) <= offset`. The boundary is included, so that no light
-// slips between two blocks that touch.
+// slips between two blocks that touch. `normal` has length 1, or 0 for all of space.
 data HalfSpace { normal: Vector, offset: F64 }
+
+// Rounding would still open a crack between such blocks. So a point within this many meters of a
+// boundary is on it, and a ray within this many radians of it runs along it.
+const touching = 1e-6
+const grazing = 1e-12
+
+// How far inside the point is.
+fn HalfSpace.room(self, point: Vector) -> F64 {
+  room = @offset - @normal.dot(point)
+  if room.abs() < touching { 0.0 } else { room }
+}
 
 pub type Solid { sides: List<HalfSpace> }
 
-pub fn Solid.contains(self, point: Vector) -> Bool {
-  @sides.all(side => side.normal.dot(point) <= side.offset)
-}
+pub fn Solid.contains(self, point: Vector) -> Bool { @sides.all(side => side.room(point) >= 0.0) }
 
 // Returns the part of the ray, from its origin on, that's inside the solid.
 pub fn Solid.crossing(self, ray: Ray) -> Span? {
   var from = 0.0, to = F64.infinity()
   for side in @sides {
-    room = side.offset - side.normal.dot(ray.origin)
+    room = side.room(ray.origin)
     rate = side.normal.dot(ray.direction)
-    if rate > 0.0 {
+    if rate > grazing {
       to = min(to, room / rate)
-    } else if rate < 0.0 {
+    } else if rate < -grazing {
       from = max(from, room / rate)
     } else if room < 0.0 {
       return none
@@ -33,7 +42,7 @@ pub fn Solid.crossing(self, ray: Ray) -> Span? {
 
 // Which way the surface faces, at a point on it.
 pub fn Solid.normal_at(self, point: Vector) -> Vector {
-  side = @sides.max_by(side => side.normal.dot(point) - side.offset) else panic("a solid has sides")
+  side = @sides.min_by(side => side.room(point)) else panic("a solid has sides")
   side.normal
 }
 
@@ -77,7 +86,8 @@ pub fn Cliff.buries(self, point: Vector) -> Bool {
 pub fn Cliff.shadow(self, to_moon: Vector) -> Solid {
   var sides = @rock.sides.filter(side => side.normal.dot(to_moon) >= 0.0)
   for axis in @axes {
-    for normal in [axis.cross(to_moon), to_moon.cross(axis)] {
+    across = axis.cross(to_moon).normalize_or_zero()
+    for normal in [across, -across] {
       var offset = -F64.infinity()
       for corner in @corners { offset = max(offset, normal.dot(corner)) }
       sides.push(HalfSpace { normal, offset })
