@@ -58,3 +58,13 @@ test "there has to be a moon and a viewer" {
     `{"moon": [{"time": "1:00", "azimuth": 0, "altitude": 0}], "viewpoints": [], "spray": []}`
   ) fails Invalid { message: "there are no viewpoints" }
 }
+
+test "a viewpoint can't be under a cliff, where it meets the ground" {
+  expect refusal("85, 100", "85, 0") == `viewpoint "Rim" is inside cliffs[0]`
+}
+
+test "a viewer may stand against the face of a block that's turned" {
+  turned = `{"from": [-10, -20, 0], "to": [10, 0, 5], "turn": 270}`
+  source = sample.replace(`{"from": [-50, 80, 0], "to": [50, 120, 100]}`, turned)
+  expect parse(source.replace("[0, 0, 2]", "[7, 0, 2]")).viewpoints[0].at == [7.0, 0.0, 2.0]
+}
