@@ -68,3 +68,43 @@ test "a viewer may stand against the face of a block that's turned" {
   source = sample.replace(`{"from": [-50, 80, 0], "to": [50, 120, 100]}`, turned)
   expect parse(source.replace("[0, 0, 2]", "[7, 0, 2]")).viewpoints[0].at == [7.0, 0.0, 2.0]
 }
+
+type Quarters = Int where -4 <= it <= 4
+
+// A cube 10 m across, which looks the same after any quarter turn.
+data Cube { is_missing: Bool, quarters: Quarters }
+
+// The cubes are stacked two by two by two, and this is one's lowest corner.
+fn corner_of(cube: Int) -> List<Int> { [cube % 2 * 10, cube / 2 % 2 * 10, cube / 4 * 10] }
+
+fn is_air(cubes: [Cube], point: [Int]) -> Bool {
+  if point[2] < 0 { return false }
+  if point.any(part => not 0 < part < 20) { return true }
+  cubes[point[0] / 10 + point[1] / 10 * 2 + point[2] / 10 * 4].is_missing
+}
+
+test "among stacked blocks, a viewpoint is accepted just if there's air beside it" (
+  cubes: [Cube; 8],
+) {
+  var blocks = List<Text>()
+  for at, cube in cubes {
+    if cube.is_missing { continue }
+    to = corner_of(at).map(part => part + 10)
+    blocks.push("\{\"from\": {corner_of(at)}, \"to\": {to}, \"turn\": {90 * cube.quarters}}")
+  }
+
+  source = sample.replace(`{"from": [-50, 80, 0], "to": [50, 120, 100]}`, blocks.join(","))
+
+  // These are each cube's corners, and the middles of it and its edges and faces.
+  for i in 0..125 {
+    eye = [i % 5 * 5, i / 5 % 5 * 5, i / 25 * 5]
+    beside =
+      List.filled_by(8, way => [0, 1, 2].map(axis => eye[axis] + corner_of(way)[axis] / 5 - 1))
+    is_accepted = (parse(source.replace("[0, 0, 2]", "{eye}")).viewpoints.size == 2) catch e {
+      expect e.message.starts_with(`viewpoint "Bridge" is inside cliffs[`)
+      false
+    }
+
+    expect is_accepted == beside.any(point => is_air(cubes, point))
+  }
+}
