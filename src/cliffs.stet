@@ -76,9 +76,23 @@ pub fn Cliff.new(corner: Vector, opposite: Vector, turn: F64) -> Cliff {
   Cliff { rock: Solid { sides }, axes, corners }
 }
 
-// Whether the point is inside the rock, and not just on its surface.
-pub fn Cliff.buries(self, point: Vector) -> Bool {
-  @rock.sides.all(side => side.normal.dot(point) < side.offset)
+// Whether the ray is in the rock from its very start.
+fn Cliff.stops(self, ray: Ray) -> Bool { @rock.crossing(ray)?.from == 0.0 }
+
+// Which cliff a point is buried in, if there's no way from it into the air. A point on a block's
+// surface can be buried too, where that meets the ground or another block.
+pub fn find_burying(cliffs: [Cliff], point: Vector) -> Size? {
+  var ways = List<Ray>()
+  for azimuth in 0..360 {
+    for altitude in [45.0, -45.0] {
+      direction = Bearing { azimuth: F64(azimuth), altitude }.direction()
+      ray = Ray { origin: point, direction }
+      if ray.distance_to_ground() > 0.0 { ways.push(ray) }
+    }
+  }
+
+  if not ways.all(ray => cliffs.any(cliff => cliff.stops(ray))) { return none }
+  cliffs.find_max_by(cliff => ways.count(ray => cliff.stops(ray)))
 }
 
 // Returns all the points from which the cliff hides the moon. That's the block swept away from the

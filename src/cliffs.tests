@@ -16,9 +16,9 @@ test "a wall casts a shadow as long as it's tall when the moon is at 45 degrees"
 
 test "a turned block swings clockwise" {
   spur = Cliff(vector(-1.0, -10.0, 0.0), vector(1.0, 10.0, 5.0), 45.0)
-  expect spur.buries(vector(6.0, 6.0, 1.0))
-  expect not spur.buries(vector(-6.0, 6.0, 1.0))
-  expect not spur.buries(vector(6.0, 6.0, 5.0))
+  expect find_burying([spur], vector(6.0, 6.0, 1.0)) == 0
+  expect find_burying([spur], vector(-6.0, 6.0, 1.0)) is none
+  expect find_burying([spur], vector(6.0, 6.0, 5.0)) is none
 }
 
 test "no light slips between blocks that touch" {

@@ -24,7 +24,7 @@ fn plain_gather(falls: Falls, moon: Moon, ray: Ray, cloud: Cloud, visibility: F6
   for step in 0..4000 {
     distance = (F64(step) + 0.5) * 0.02
     point = ray.at(distance)
-    if point.z < 0.0 or falls.cliffs.any(cliff => cliff.buries(point)) { break }
+    if point.z < 0.0 or falls.cliffs.any(cliff => cliff.rock.contains(point)) { break }
     moonbeam = Ray { origin: point, direction: moon.bearing.direction() }
     if falls.cliffs.any(cliff => cliff.rock.crossing(moonbeam) is not none) { continue }
 

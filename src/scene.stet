@@ -169,7 +169,7 @@ fn check_open_air(viewpoint: Viewpoint, blocks: [Block]) {
     fail Invalid { message: "viewpoint {name} is below the ground" }
   }
 
-  if blocks.find_where(block => block.cliff().buries(viewpoint.eye())) is some(at) {
+  if cliffs.find_burying(blocks.map(block => block.cliff()), viewpoint.eye()) is some(at) {
     fail Invalid { message: "viewpoint {name} is inside cliffs[{at}]" }
   }
 }
