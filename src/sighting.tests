@@ -222,3 +222,18 @@ test "a wall of two blocks shades the spray when the moon is in line with their 
   expect look(moon_at(0.0, 20.0), [west, east], [cloud], vector(7.3, 3.0, 2.0))
     == :no_bow(:in_shadow)
 }
+
+test "the shade of a narrow fall doesn't break the arc in a wide cloud" {
+  given = scene.parse(`
+    {
+      "moon": [{"time": "1:00", "azimuth": 179, "altitude": 24}],
+      "viewpoints": [{"name": "A", "at": [0, 0, 2]}],
+      "spray": [
+        {"center": [13, 102, 17], "radii": [200, 200, 168], "droplet_mm": 1},
+        {"center": [-5, -11, 20], "radii": [9, 3, 72], "droplet_mm": 1, "visibility": 1},
+        {"center": [9, 3, 20], "radii": [5, 4, 66], "droplet_mm": 1, "visibility": 1}
+      ]
+    }
+    `)
+  check_bow(Model(given), first_sighting(given).expect_bow())
+}
