@@ -78,3 +78,25 @@ pub fn gorge(seed: Int, has_one_size: Bool = false) -> Scene {
     }
   }
 }
+
+// A bank of spray up to a kilometer across, with a few columns of falling water near the viewer.
+pub fn falls_in_bank(seed: Int) -> Scene {
+  var rng = random.new(seed)
+  reach = [40.0, 80.0, 200.0, 500.0][rng.below(4)]
+  bank = """
+    \{"center": [0, {between(edit rng, 0.0, reach)}, 10], "droplet_mm": 1,
+    "radii": [{reach}, {reach}, {between(edit rng, 20.0, reach)}],
+    "visibility": {[10.0, 30.0, 60.0, 200.0][rng.below(4)]}}
+    """
+  columns = List.filled_by(1 + rng.below(3), _ => """
+    \{"center": [{between(edit rng, -20.0, 20.0)}, {between(edit rng, -30.0, 30.0)}, 20],
+    "radii": [{between(edit rng, 2.0, 15.0)}, {between(edit rng, 2.0, 8.0)}, 60],
+    "droplet_mm": 1, "visibility": {between(edit rng, 0.5, 3.0)}}
+    """)
+  source = """
+    \{"moon": [\{"time": "1:00", "azimuth": {between(edit rng, 150.0, 210.0)},
+    "altitude": {between(edit rng, 8.0, 40.0)}}],
+    "viewpoints": [\{"name": "A", "at": [0, 0, 2]}], "spray": [{bank}, {columns.join(",")}]}
+    """
+  scene.parse(source) catch _ { panic("a drawn scene is wrong") }
+}

@@ -14,6 +14,7 @@ pub data Model {
   profiles: List<Profile>,
   hiding: List<Block>,   // The cliffs that can block the view.
   shading: List<Block>,  // The cliffs that can block the moon.
+  steps: Size = 400,     // How many a ray takes through each cloud.
 }
 
 fn point_of(xyz: [F64]) -> Vector { vector(xyz[0], xyz[1], xyz[2]) }
@@ -98,14 +99,12 @@ fn Model.path_in_view(self, cloud: Size, direction: Vector) -> (F64, F64)? {
   path_through(@spray[cloud], @eye, direction, end)
 }
 
-const steps = 400
-
 // Walks through one cloud in small steps, and asks at each one whether a cliff hides the moon.
 fn Model.gather(self, cloud: Size, direction: Vector) -> F64 {
   (enter, leave) = @path_in_view(cloud, direction) else return 0.0
-  stride = (leave - enter) / F64(steps)
+  stride = (leave - enter) / F64(@steps)
   var share = 0.0
-  for step in 0..steps {
+  for step in 0..@steps {
     distance = enter + (F64(step) + 0.5) * stride
     point = @eye + direction * distance
     if @shading.any(block => distance_to(block, point, @to_moon) is not none) { continue }

@@ -237,3 +237,16 @@ test "the shade of a narrow fall doesn't break the arc in a wide cloud" {
     `)
   check_bow(Model(given), first_sighting(given).expect_bow())
 }
+
+test "among clouds of very different sizes, each point is as bright as a plain model finds" {
+  set_time_limit(120s)
+  given = drawn.falls_in_bank(each(0..100))
+  plain = Model { ..Model(given), steps: 1500 }
+  falls = given.falls()
+  stage = Stage(falls, given.moon[0].moon())
+  ring = Ring(plain.eye, given.moon[0].moon())
+  for point in -900..900 by 30 {
+    expected = plain.level(point)
+    expect ring.levels_by_cloud(stage, point).sum().is_near(expected, 0.05 + 0.02 * expected)
+  }
+}
