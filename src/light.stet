@@ -179,23 +179,45 @@ pub fn Stage.gather(self, line: Sightline, cloud: Size) -> F64 {
   share * @illuminance
 }
 
-// A point on a sightline. `passed` is one cloud's optical depth from the eye to there, and
-// `dimming` is all the spray's, from the moon to there and on to the eye.
-data Sample { distance: F64, passed: F64, dimming: F64 }
+// A point on a sightline. `passed` is one cloud's optical depth from the eye to there. `way_in`
+// is all the spray's from the moon to there, and `way_out` is from there to the eye.
+data Sample { distance: F64, passed: F64, way_in: F64, way_out: F64 }
+
+fn Sample.dimming(self) -> F64 { @way_in + @way_out }
 
 fn Stage.sample(self, line: Sightline, chord: Chord, distance: F64) -> Sample {
   moonbeam = Ray { origin: line.ray.at(distance), direction: @to_moon }
-  dimming = line.depth_to(distance) + spray.depth_along(@falls.clouds, moonbeam)
-  Sample { distance, passed: chord.depth_to(distance), dimming }
+  Sample {
+    distance,
+    passed: chord.depth_to(distance),
+    way_in: spray.depth_along(@falls.clouds, moonbeam),
+    way_out: line.depth_to(distance),
+  }
 }
 
 const steps_per_span = 12
+const steps_per_shade = 8
 const max_halvings = 32
+
+// Where to sample a span, from near to far. A small cloud's shade could fall between two of the
+// span's own steps, so it gets steps of its own.
+fn Stage.stops(self, ray: Ray, span: Span) -> List<F64> {
+  var stops = span.divided(steps_per_span)
+  for cloud in @falls.clouds {
+    shade = cloud.shade(ray, @to_moon) else continue
+    if shade.length() / F64(steps_per_shade) < span.length() / F64(steps_per_span) {
+      stops.extend(shade.divided(steps_per_shade).filter(stop => span.from < stop < span.to))
+    }
+  }
+
+  stops.sort_by(stop => stop)
+  stops
+}
 
 fn Stage.gather_span(self, line: Sightline, chord: Chord, span: Span) -> F64 {
   var share = 0.0, near = @sample(line, chord, span.from)
-  for step in 1..=steps_per_span {
-    far = @sample(line, chord, span.from + (span.to - span.from) * F64(step) / F64(steps_per_span))
+  for stop in @stops(line.ray, span)[1..] {
+    far = @sample(line, chord, stop)
     share += @gather_step(line, chord, near, far, max_halvings)
     near = far
   }
@@ -204,7 +226,8 @@ fn Stage.gather_span(self, line: Sightline, chord: Chord, span: Span) -> F64 {
 }
 
 // In thick spray the light dies away within a single step, so such a step is split until it
-// doesn't, unless it's too dark to matter.
+// doesn't, unless it's too dark to matter. The ways in and out are judged apart, since a step
+// can be shaded at one end, hidden at the other and bright in between.
 fn Stage.gather_step(
   self,
   line: Sightline,
@@ -214,14 +237,14 @@ fn Stage.gather_step(
   halvings: Int,
 ) -> F64 {
   if halvings > 0
-      and (far.dimming - near.dimming).abs() > 0.4
-      and min(near.dimming, far.dimming) < 8.0 {
+      and (far.way_in - near.way_in).abs() + (far.way_out - near.way_out) > 0.4
+      and min(near.way_in, far.way_in) + near.way_out < 8.0 {
     middle = @sample(line, chord, (near.distance + far.distance) / 2.0)
     return @gather_step(line, chord, near, middle, halvings - 1)
       + @gather_step(line, chord, middle, far, halvings - 1)
   }
 
-  max(far.passed - near.passed, 0.0) * (-(near.dimming + far.dimming) / 2.0).exp()
+  max(far.passed - near.passed, 0.0) * (-(near.dimming() + far.dimming()) / 2.0).exp()
 }
 
 // `gathered[i]` is the light from cloud i, and `bows` is the color that they make together.

@@ -7,6 +7,13 @@ pub fn Span.between(from: F64, to: F64) -> Span? {
   if from < to { Span { from, to } } else { none }
 }
 
+pub fn Span.length(self) -> F64 { @to - @from }
+
+// The ends of this many equal steps, from one end of the span to the other.
+pub fn Span.divided(self, steps: Size) -> List<F64> {
+  List.filled_by(steps + 1, step => @from + @length() * F64(step) / F64(steps))
+}
+
 pub spec fn Span.has(self, distance: F64) -> Bool { @from <= distance < @to }
 
 pub spec fn covers(spans: [Span], distance: F64) -> Bool {

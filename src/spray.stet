@@ -33,6 +33,21 @@ pub fn Cloud.chord(self, ray: Ray) -> Chord? {
   Chord { span, middle, reach, scale: @extinction * inside * inside * reach }
 }
 
+// The part of the ray's line that's in line with this cloud and the moon. Only there can the cloud
+// dim the moon. It's none for a ray along the moonbeams, which never enters or leaves that shade.
+pub fn Cloud.shade(self, ray: Ray, to_moon: Vector) -> Span? {
+  // In these coordinates, the moon sees the cloud as a disc of radius 1.
+  axis = to_moon.over(@radii).normalize_or_zero()
+  origin = (ray.origin - @center).over(@radii).cross(axis)
+  direction = ray.direction.over(@radii).cross(axis)
+  middle = -origin.dot(direction) / direction.length_squared()
+  inside = 1.0 - (origin + direction * middle).length_squared()
+  if not (inside > 0.0) { return none }
+
+  reach = (inside / direction.length_squared()).sqrt()
+  Span.between(middle - reach, middle + reach)
+}
+
 // The optical depth of the cloud between the ray's origin and this distance, which may be infinite.
 pub fn Chord.depth_to(self, distance: F64) -> F64 {
   if distance <= @span.from { return 0.0 }
