@@ -250,3 +250,10 @@ test "among clouds of very different sizes, each point is as bright as a plain m
     expect ring.levels_by_cloud(stage, point).sum().is_near(expected, 0.05 + 0.02 * expected)
   }
 }
+
+test "two bows that are too faint don't add up to one, when they're 6° apart in the sky" {
+  drops = Cloud(vector(0.0, 279.0, 113.0), vector(40.0, 8.0, 8.0), 800.0)
+  mist = Cloud(vector(0.0, 289.0, 82.0), vector(40.0, 8.0, 8.0), 260.0)
+  falls = Falls { cliffs: [], clouds: [drops, mist], profiles: [raindrops, Profile(0.01)] }
+  expect observe(falls, moon_at(180.0, 20.0), viewer) == :no_bow(:too_faint)
+}
