@@ -167,3 +167,33 @@ test "a picture has a visible bow along its entry's arc, and none if its entry h
 
   expect with_bow >= 20 and without >= 20
 }
+
+// The most that the picture has at one point of an arc, on any cloud's circle.
+fn Shot.level_at(self, stage: Stage, arc: sighting.Bow, point: Int) -> F64 {
+  var level = 0.0
+  for profile in @falls.profiles {
+    direction = Frame.facing(arc.center).on_circle(profile.radius, F64(arc.start + point) / 10.0)
+    if bow_in_picture(stage, @view, direction) is some(shown) { level = max(level, shown) }
+  }
+
+  level
+}
+
+test "where sizes are mixed, a picture has all the light that its entry promises" {
+  set_time_limit(120s)
+  var mixed = 0
+  for seed in 0..160 {
+    shot = Shot(drawn.gorge(seed))
+    :bow(arc) = shot.seen else continue
+    if shot.falls.profiles.all(profile => profile.radius == arc.radius) { continue }
+    mixed += 1
+    stage = Stage(shot.falls, shot.moon)
+    levels = List.filled_by(arc.length, point => shot.level_at(stage, arc, point))
+    expect levels.any(level => level > 0.97 * arc.brightness)
+
+    // The pixel at either end may lie just past the edge of a cliff or the ground.
+    for point in 1..arc.length - 1 { expect levels[point] > 0.97 }
+  }
+
+  expect mixed >= 20
+}
