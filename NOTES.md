@@ -41,8 +41,10 @@ The spec leaves these open. Each has the answer that the program gives today.
 - Shadows have sharp edges. Spray in shadow still dims what's behind it, and is lit by the sky.
 - A low moon is dimmed by the air, but not reddened.
 - Within a cloud, droplets vary by about 15% around the size that's given.
-- Each cloud's bow is measured at its own radius, and their light is added. So an arc that runs from
-  mist into large drops counts as unbroken. Its radius and width are those at its brightest point.
+- Where sizes are mixed, each point of the bow is measured at the radius of each cloud whose own bow
+  is lit there, and the brightest counts. Another cloud adds the light that it sends from that same
+  direction, up to the brightness of its own bow at that point. So an arc that runs from mist into
+  large drops counts as unbroken.
 - The width is that of the band that's at least half as bright as the bow's peak.
 - The secondary bow is drawn, but isn't counted in the timetable.
 - The camera faces the arc and zooms out to hold it, or faces the spray if there's no bow. Every

@@ -15,8 +15,8 @@ The timetable begins like this:
       19:00  no bow: the moon is below the horizon
       20:00  no bow: the spray is in a cliff's shadow
       21:00   74.7°  329.8°  15.7°  300.1° -13.6°   41.5°   0.9°     9.1
-      22:00   97.6°  327.3°  15.3°  311.8° -23.3°   41.5°   0.9°    16.0
-    * 23:00  113.8°  327.4°  10.4°  325.5° -31.1°   41.5°   0.9°    18.0
+      22:00   97.6°  327.3°  15.3°  311.8° -23.3°   41.5°   0.9°    15.1
+    * 23:00  113.8°  327.4°  10.4°  325.5° -31.1°   41.5°   0.9°    16.9
 
 The arc is the longest unbroken part of the bow, out of a full circle of 360°. Point your camera at
 its middle, which is given as an azimuth and an altitude. The last column is its peak brightness.

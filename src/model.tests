@@ -132,11 +132,24 @@ pub fn Model.on_circle(self, radius: F64, tenths: Int) -> Vector {
   outward * radius.to_radians().sin() - @to_moon * radius.to_radians().cos()
 }
 
-// Each cloud's luminance at a point of the bow, at that cloud's own radius.
+fn Model.luminance(self, cloud: Size, radius: F64, tenths: Int) -> F64 {
+  @gather(cloud, @on_circle(radius, tenths)) * bow.luminance(@profiles[cloud].color_at(radius))
+}
+
+// Each cloud's luminance at a point of the bow, by the rule for mixed sizes in NOTES.md.
 pub fn Model.levels(self, tenths: Int) -> List<F64> {
-  List.filled_by(@spray.size, cloud => {
-    @gather(cloud, @on_circle(@profiles[cloud].radius, tenths)) * @profiles[cloud].peak
-  })
+  own = List.filled_by(@spray.size, cloud => @luminance(cloud, @profiles[cloud].radius, tenths))
+  var best = List.filled(@spray.size, 0.0)
+  for at, profile in @profiles {
+    if own[at] == 0.0 { continue }
+    levels = List.filled_by(@spray.size, cloud => {
+      if cloud == at { own[at] } else { min(own[cloud], @luminance(cloud, profile.radius, tenths)) }
+    })
+
+    if levels.sum() > best.sum() { best = levels }
+  }
+
+  best
 }
 
 pub fn Model.level(self, tenths: Int) -> F64 { @levels(tenths).sum() }

@@ -1,5 +1,6 @@
 // What can be seen of the primary bow from one place at one time, or why there's nothing to see.
 import ./arcs
+import ./bow { luminance }
 import ./geometry { Bearing, Frame, Ray, Vector }
 import ./light { Falls, Moon, Stage }
 import ./spray { Cloud }
@@ -136,20 +137,46 @@ fn Ring.ray(self, radius: F64, point: Int) -> Ray {
   Ray { origin: @eye, direction: @frame.on_circle(radius, turn_at(F64(point))) }
 }
 
+// Each cloud's share of the bow at one point. Only light from the same direction adds up, so this
+// tries the circle of each cloud that shines there, and takes the brightest.
 fn Ring.levels_by_cloud(self, stage: Stage, point: Int) -> List<F64> {
   // An arc gets no moonlight from spray that's in a shadow, behind a cliff or under the ground.
   claim before Stage.gather_span(_, line, _, span) {
     identical(line.ray.origin, @eye) and stage.is_clear(line.ray, span)
   }
 
-  List.filled_by(stage.falls.clouds.size, cloud => {
-    profile = stage.falls.profiles[cloud]
-    ray = @ray(profile.radius, point)
-
-    // Most rays miss the cloud, and this spares them the cost of a sightline.
-    if stage.falls.clouds[cloud].chord(ray) is none { return 0.0 }
-    stage.gather(stage.sightline(ray), cloud) * profile.peak
+  profiles = stage.falls.profiles
+  peaks = List.filled_by(profiles.size, cloud => {
+    @gather(stage, cloud, profiles[cloud].radius, point) * profiles[cloud].peak
   })
+
+  var radii = List<F64>()
+  for cloud, peak in peaks {
+    if peak > 0.0 { radii.push_unique(profiles[cloud].radius) }
+  }
+
+  circles = radii.map(radius => List.filled_by(profiles.size, cloud => {
+    if peaks[cloud] == 0.0 or profiles[cloud].radius == radius { return peaks[cloud] }
+
+    // A cloud counts for no more than its own bow, or the glow inside a bow would pass for one.
+    level = @gather(stage, cloud, radius, point) * luminance(profiles[cloud].color_at(radius))
+    min(level, peaks[cloud])
+  }))
+
+  circles.max_by(levels => levels.sum()) else peaks
+}
+
+// One cloud's moonlight, at a point of the circle that has this radius.
+fn Ring.gather(self, stage: Stage, cloud: Size, radius: F64, point: Int) -> F64 {
+  claim before Stage.gather_span(_, line, _, span) {
+    identical(line.ray.origin, @eye) and stage.is_clear(line.ray, span)
+  }
+
+  ray = @ray(radius, point)
+
+  // Most rays miss the cloud, and this spares them the cost of a sightline.
+  if stage.falls.clouds[cloud].chord(ray) is none { return 0.0 }
+  stage.gather(stage.sightline(ray), cloud)
 }
 
 // The bow's luminance at each point of the circle.
