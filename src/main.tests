@@ -94,14 +94,15 @@ test "each picture is the one that its viewpoint and time would get alone" with 
 
 // The bow's top is straight ahead, against a cliff so that no star is mistaken for it. Returns the
 // saved picture's middle column, from the top down.
-fn middle_column(droplet_mm: F64) -> List<[Int; 3]> {
+fn middle_column(droplet_mm: F64, visibility: F64 = 60.0) -> List<[Int; 3]> {
   write_file(
     "bow.json",
     """
       \{"moon": [\{"time": "23:00", "azimuth": 180, "altitude": 25}],
       "viewpoints": [\{"name": "A", "at": [0, 0, 2]}],
       "cliffs": [\{"from": [-900, 200, 0], "to": [900, 210, 900]}],
-      "spray": [\{"center": [0, 60, 20], "radii": [200, 20, 120], "droplet_mm": {droplet_mm}}]}
+      "spray": [\{"center": [0, 60, 20], "radii": [200, 20, 120], "droplet_mm": {droplet_mm},
+      "visibility": {visibility}}]}
       """,
   )
   expect run_command("bow.json --out night --width 300").exit_code == 0
@@ -234,4 +235,12 @@ test "the oddest scenes get a picture, and a brightness that's possible" {
   }
 
   expect accepted > 300
+}
+
+test "a saved bow shows in spray that's as thick as the falling water" with scenarios {
+  set_time_limit(120s)
+  with_tool(() => {
+    column = middle_column(1.0, visibility: 3.0)
+    expect column.any(pixel => pixel[0] > max(pixel[1], pixel[2]) + 10)
+  })
 }
