@@ -197,3 +197,26 @@ test "where sizes are mixed, a picture has all the light that its entry promises
 
   expect mixed >= 20
 }
+
+test "however thick the spray, the bow brightens the pixels along its entry's arc" {
+  set_time_limit(120s)
+  visibility = each(0.5, 5.0, 50.0)
+  var with_bow = 0
+  for seed in 0..60 {
+    var given = drawn.gorge(seed, has_one_size: true)
+    for edit cloud in given.spray { cloud.visibility = visibility }
+    shot = Shot(given)
+    :bow(arc) = shot.seen else continue
+    with_bow += 1
+    stage = Stage(shot.falls, shot.moon)
+    size = shot.view.pixel_size(900)
+    for tenth in 1..10 {
+      ray = Ray { origin: shot.view.eye, direction: arc.direction_at(F64(tenth) / 10.0) }
+      shown = exposed(bow.luminance(light_along(stage, ray, size)))
+      behind = exposed(bow.luminance(backdrop(stage, ray, size)))
+      expect Int(shown) >= Int(behind) + 3
+    }
+  }
+
+  expect with_bow >= 10
+}
