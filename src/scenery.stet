@@ -25,6 +25,9 @@ pub fn light_along(stage: Stage, line: Sightline, gathered: [F64], pixel: F64) -
     + color(0.9, 0.96, 1.1) * white_glow(stage, line, gathered, pixel)
 }
 
+// In mcd/m². The glow levels off here, which leaves room in the exposure for a bow on top of it.
+const max_glow = 16.0
+
 // In thick spray light bounces many times, which turns it white. It's streaked, as falling water
 // is.
 fn white_glow(stage: Stage, line: Sightline, gathered: [F64], pixel: F64) -> F64 {
@@ -40,7 +43,7 @@ fn white_glow(stage: Stage, line: Sightline, gathered: [F64], pixel: F64) -> F64
     glow += gathered[at] * (0.002 + bounced * (3.0 * (streaks - 0.5)).exp())
   }
 
-  glow
+  max_glow * (glow / max_glow).tanh()
 }
 
 fn sky(stage: Stage, direction: Vector, pixel: F64) -> Color {
