@@ -44,7 +44,8 @@ The spec leaves these open. Each has the answer that the program gives today.
 - Where sizes are mixed, each point of the bow is measured at the radius of each cloud whose own bow
   is lit there, and the brightest counts. Another cloud adds the light that it sends from that same
   direction, up to the brightness of its own bow at that point. So an arc that runs from mist into
-  large drops counts as unbroken.
+  large drops counts as unbroken. If over three radii are lit at a point, only that of the brightest
+  cloud and the two likeliest others are measured.
 - The width is that of the band that's at least half as bright as the bow's peak.
 - The secondary bow is drawn, but isn't counted in the timetable.
 - The camera faces the arc and zooms out to hold it, or faces the spray if there's no bow. Every

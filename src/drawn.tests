@@ -79,6 +79,15 @@ pub fn gorge(seed: Int, has_one_size: Bool = false) -> Scene {
   }
 }
 
+fn under_southern_moon(edit rng: random.Rng, spray: [Text]) -> Scene {
+  source = """
+    \{"moon": [\{"time": "1:00", "azimuth": {between(edit rng, 150.0, 210.0)},
+    "altitude": {between(edit rng, 8.0, 40.0)}}],
+    "viewpoints": [\{"name": "A", "at": [0, 0, 2]}], "spray": [{spray.join(",")}]}
+    """
+  scene.parse(source) catch _ { panic("a drawn scene is wrong") }
+}
+
 // A bank of spray up to a kilometer across, with a few columns of falling water near the viewer.
 pub fn falls_in_bank(seed: Int) -> Scene {
   var rng = random.new(seed)
@@ -93,10 +102,17 @@ pub fn falls_in_bank(seed: Int) -> Scene {
     "radii": [{between(edit rng, 2.0, 15.0)}, {between(edit rng, 2.0, 8.0)}, 60],
     "droplet_mm": 1, "visibility": {between(edit rng, 0.5, 3.0)}}
     """)
-  source = """
-    \{"moon": [\{"time": "1:00", "azimuth": {between(edit rng, 150.0, 210.0)},
-    "altitude": {between(edit rng, 8.0, 40.0)}}],
-    "viewpoints": [\{"name": "A", "at": [0, 0, 2]}], "spray": [{bank}, {columns.join(",")}]}
-    """
-  scene.parse(source) catch _ { panic("a drawn scene is wrong") }
+  under_southern_moon(edit rng, [bank] + columns)
+}
+
+// Eight clouds to the north of the viewer, each with a size of droplet of its own.
+pub fn many_sizes(seed: Int) -> Scene {
+  var rng = random.new(seed)
+  spray = List.filled_by(8, _ => {
+    spot = Spot { east: between(edit rng, -40.0, 40.0), north: between(edit rng, 40.0, 90.0) }
+    droplet_mm = 0.01 * 600.0.pow(rng.float())
+    cloud(edit rng, spot, droplet_mm)
+  })
+
+  under_southern_moon(edit rng, spray)
 }

@@ -1,6 +1,6 @@
 // What can be seen of the primary bow from one place at one time, or why there's nothing to see.
 import ./arcs
-import ./bow { luminance }
+import ./bow { Profile, luminance }
 import ./geometry { Bearing, Frame, Ray, Vector }
 import ./light { Falls, Moon, Stage }
 import ./spray { Cloud }
@@ -138,7 +138,7 @@ fn Ring.ray(self, radius: F64, point: Int) -> Ray {
 }
 
 // Each cloud's share of the bow at one point. Only light from the same direction adds up, so this
-// tries the circle of each cloud that shines there, and takes the brightest.
+// tries the circles of the clouds that shine there, and takes the brightest.
 fn Ring.levels_by_cloud(self, stage: Stage, point: Int) -> List<F64> {
   // An arc gets no moonlight from spray that's in a shadow, behind a cliff or under the ground.
   claim before Stage.gather_span(_, line, _, span) {
@@ -150,12 +150,7 @@ fn Ring.levels_by_cloud(self, stage: Stage, point: Int) -> List<F64> {
     @gather(stage, cloud, profiles[cloud].radius, point) * profiles[cloud].peak
   })
 
-  var radii = List<F64>()
-  for cloud, peak in peaks {
-    if peak > 0.0 { radii.push_unique(profiles[cloud].radius) }
-  }
-
-  circles = radii.map(radius => List.filled_by(profiles.size, cloud => {
+  circles = radii_to_try(profiles, peaks).map(radius => List.filled_by(profiles.size, cloud => {
     if peaks[cloud] == 0.0 or profiles[cloud].radius == radius { return peaks[cloud] }
 
     // A cloud counts for no more than its own bow, or the glow inside a bow would pass for one.
@@ -164,6 +159,30 @@ fn Ring.levels_by_cloud(self, stage: Stage, point: Int) -> List<F64> {
   }))
 
   circles.max_by(levels => levels.sum()) else peaks
+}
+
+// Each circle takes a ray through all of the spray, so trying every one would be far too slow.
+const max_circles = 3
+
+// `peaks[i]` is the luminance of cloud i's own bow. The brightest of those is always tried, and
+// then the circles that would have most light if each cloud were as thick there as on its own.
+fn radii_to_try(profiles: [Profile], peaks: [F64]) -> List<F64> {
+  brightest = peaks.find_max_by(peak => peak) else return []
+  var radii = List<F64>()
+  for cloud, peak in peaks {
+    if peak > 0.0 { radii.push_unique(profiles[cloud].radius) }
+  }
+
+  radii.sort_by(radius => {
+    var estimate = 0.0
+    for cloud, profile in profiles {
+      estimate += peaks[cloud] * luminance(profile.color_at(radius)) / profile.peak
+    }
+
+    (radius != profiles[brightest].radius, -estimate)
+  })
+
+  radii.first_items(max_circles)
 }
 
 // One cloud's moonlight, at a point of the circle that has this radius.

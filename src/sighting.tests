@@ -238,10 +238,8 @@ test "the shade of a narrow fall doesn't break the arc in a wide cloud" {
   check_bow(Model(given), first_sighting(given).expect_bow())
 }
 
-test "among clouds of very different sizes, each point is as bright as a plain model finds" {
-  set_time_limit(120s)
-  given = drawn.falls_in_bank(each(0..100))
-  plain = Model { ..Model(given), steps: 1500 }
+// Tries every third degree of the bow's upper half.
+fn check_levels(given: Scene, plain: Model) {
   falls = given.falls()
   stage = Stage(falls, given.moon[0].moon())
   ring = Ring(plain.eye, given.moon[0].moon())
@@ -251,9 +249,38 @@ test "among clouds of very different sizes, each point is as bright as a plain m
   }
 }
 
+test "among clouds of very different sizes, each point is as bright as a plain model finds" {
+  set_time_limit(120s)
+  given = drawn.falls_in_bank(each(0..100))
+  check_levels(given, Model { ..Model(given), steps: 1500 })
+}
+
+test "among many sizes of droplet, each point is as bright as a model that tries every circle" {
+  set_time_limit(120s)
+  given = drawn.many_sizes(each(0..40))
+  check_levels(given, Model(given))
+}
+
 test "two bows that are too faint don't add up to one, when they're 6° apart in the sky" {
   drops = Cloud(vector(0.0, 279.0, 113.0), vector(40.0, 8.0, 8.0), 800.0)
   mist = Cloud(vector(0.0, 289.0, 82.0), vector(40.0, 8.0, 8.0), 260.0)
   falls = Falls { cliffs: [], clouds: [drops, mist], profiles: [raindrops, Profile(0.01)] }
   expect observe(falls, moon_at(180.0, 20.0), viewer) == :no_bow(:too_faint)
+}
+
+test "a bow that's visible alone isn't lost among faint ones of many other sizes" {
+  drops = Cloud(vector(0.0, 279.0, 113.0), vector(40.0, 8.0, 8.0), 400.0)
+  var clouds: List<Cloud> = [drops], profiles: List<Profile> = [raindrops]
+  alone = observe(Falls { cliffs: [], clouds, profiles }, moon_at(180.0, 20.0), viewer)
+
+  // Each wisp is on its own circle, and is too small to reach another's.
+  for i in 0..8 {
+    mist = Profile(0.01 + 0.002 * F64(i))
+    center = viewer + model.toward(0.0, mist.radius - 20.0) * 300.0
+    clouds.push(Cloud(center, vector(40.0, 0.2, 0.2), 7.0))
+    profiles.push(mist)
+  }
+
+  expect alone is :bow(_)
+  expect observe(Falls { cliffs: [], clouds, profiles }, moon_at(180.0, 20.0), viewer) == alone
 }
