@@ -202,15 +202,27 @@ const max_halvings = 32
 // Where to sample a span, from near to far. A small cloud's shade could fall between two of the
 // span's own steps, so it gets steps of its own.
 fn Stage.stops(self, ray: Ray, span: Span) -> List<F64> {
-  var stops = span.divided(steps_per_span)
+  // Each is a distance, and how close to it an earlier stop has to be to stand in for it.
+  var wanted = span.divided(steps_per_span).map(stop => (stop, 0.0))
   for cloud in @falls.clouds {
     shade = cloud.shade(ray, @to_moon) else continue
-    if shade.length() / F64(steps_per_shade) < span.length() / F64(steps_per_span) {
-      stops.extend(shade.divided(steps_per_shade).filter(stop => span.from < stop < span.to))
+    step = shade.length() / F64(steps_per_shade)
+    if step >= span.length() / F64(steps_per_span) { continue }
+    for at, stop in shade.divided(steps_per_shade) {
+      // An edge always gets its own, since there may be a bright gap between two shades.
+      leeway = if 0 < at < steps_per_shade { step / 2.0 } else { 0.0 }
+      if span.from < stop < span.to { wanted.push((stop, leeway)) }
     }
   }
 
-  stops.sort_by(stop => stop)
+  // Shades that overlap share their stops, since each stop takes a ray through all of the spray.
+  wanted.sort_by(((stop, _)) => stop)
+  var stops = List<F64>()
+  for (stop, leeway) in wanted {
+    if stops.last() is some(last) and stop - last < leeway { continue }
+    stops.push(stop)
+  }
+
   stops
 }
 
