@@ -129,6 +129,9 @@ fn is_visible(level: F64) -> Bool { level >= faintest_visible }
 data Ring { eye: Vector, frame: Frame }
 
 fn Ring.new(eye: Vector, moon: Moon) -> Ring {
+  // The claims on `observe` measure this ring, so they rely on its being the right one.
+  claim identical(result.eye, eye) and identical(result.frame, Frame.facing(moon.bow_center()))
+
   Ring { eye, frame: Frame.facing(moon.bow_center()) }
 }
 
