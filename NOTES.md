@@ -11,11 +11,20 @@ The spec leaves these open. Each has the answer that the program gives today.
   its circle. Two stretches with a gap between them don't add up. A tie goes to the time listed first.
 - **When is a bow "visible"?** When it reaches 1 mcd/m², about a quarter of the glow of a moonlit sky,
   whatever is behind it. Nobody has checked that figure against real photographs. A picture can still
-  show a trace of a fainter bow, where the timetable says that there's none.
+  show a trace of a fainter bow, where the timetable says that there's none. And a white bow in fine
+  mist can count, though it's hard to pick out from the spray's glow.
 - **Does a bow's edge count, when its brightest circle is out of sight?** No, only that circle is
   measured. In mist the edge is degrees wide, so a picture can show a clear band where the timetable
   says that there's no bow: nearly 4 mcd/m² at the foot of 0.03 mm mist, under a moon at 42°.
-- **Is there a ground?** Yes. It's flat, at height 0, and no spray lies below it.
+- **Does the secondary bow count?** No. It's drawn, but the timetable ignores it. So from level ground
+  under a moon at 47°, the timetable says that there's no bow while the picture shows that one.
+- **Is an arc unbroken where it runs from mist into large drops?** Yes, though the two bows' radii can
+  be 6° apart. The entry gives the radius at its brightest point, and places the arc's middle by that.
+- **Is there a ground?** Yes. It's flat, at height 0, and no spray lies below it. Nothing warns of
+  heights that are measured from elsewhere. Given from sea level, a 138° arc became 315°, since the
+  bow carried on below the real ground. A cloud that's wholly below 0 is accepted, and gives no bow.
+- **Should a run clear out old pictures?** It doesn't, since it can't tell which are its own. So after
+  a viewpoint is renamed or a run is stopped, a folder has pictures that its timetable doesn't match.
 
 ## Rules that must always hold
 1. Spray in a cliff's shadow adds nothing to the bow.
@@ -29,6 +38,8 @@ The spec leaves these open. Each has the answer that the program gives today.
 ## Other rules
 - Times stay in the order that they're listed. Nothing is worked out between them.
 - A scene needs at least one time and one viewpoint. An unknown field is refused.
+- A viewpoint may be on a cliff's surface, unless the ground or another block covers it there.
+- Blocks that are under a micrometer apart count as touching, and let no light between them.
 - Coordinates are within 10,000 km of 0. Radii and visibility run from 1 cm to 10,000 km.
 - The reason for no bow is the first of these that applies:
   1. The moon is below the horizon, if its altitude is 0 or less.
@@ -43,12 +54,10 @@ The spec leaves these open. Each has the answer that the program gives today.
 - Within a cloud, droplets vary by about 15% around the size that's given.
 - Where sizes are mixed, each point of the bow is measured at the radius of each cloud whose own bow
   is lit there, and the brightest counts. Another cloud adds the light that it sends from that same
-  direction, up to the brightness of its own bow at that point. So an arc that runs from mist into
-  large drops counts as unbroken. If over three radii are lit at a point, only that of the brightest
-  cloud and the two likeliest others are measured.
+  direction, up to the brightness of its own bow at that point. If over three radii are lit at a
+  point, only that of the brightest cloud and the two likeliest others are measured.
 - The width is that of the band that's at least half as bright as the bow's peak.
-- The secondary bow is drawn, but isn't counted in the timetable.
 - The camera faces the arc and zooms out to hold it, or faces the spray if there's no bow. Every
-  picture has the same exposure.
+  picture has the same exposure, and the spray's white glow levels off so that a bow shows on it.
 - A run replaces files of the same name in its folder, but never the scene. It leaves other files
   alone, including pictures from an earlier scene.

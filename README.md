@@ -22,8 +22,9 @@ The arc is the longest unbroken part of the bow, out of a full circle of 360°. 
 its middle, which is given as an azimuth and an altitude. The last column is its peak brightness.
 
 The folder gets timetable.txt, and a PPM picture for each entry, such as 1-footbridge-2300.ppm.
-Pictures are 900 pixels wide unless `-w` says otherwise (30 to 12,000). The example's take about half
-a second each on four cores, but a scene with 200 clouds takes two minutes a picture.
+Pictures are 900 pixels wide unless `-w` says otherwise (30 to 12,000). The example's take about a
+second each on four cores. Time grows at least with the square of the number of clouds that overlap:
+50 take about a minute a picture, and with 200 even the timetable takes up to a minute an entry.
 
 It exits with 2 for a wrong scene or option, and with 3 if it can't write.
 
@@ -36,8 +37,8 @@ It exits with 2 for a wrong scene or option, and with 3 if it can't write.
   "spray": [{"center": [0, 55, 5], "radii": [60, 25, 40], "droplet_mm": 0.5}]
 }
 ```
-Points are `[east, north, up]` in meters, and the ground is flat at height 0. Angles are in degrees,
-with azimuths clockwise from north.
+Points are `[east, north, up]` in meters. The ground is flat at height 0, so measure heights from the
+foot of the falls, and not from sea level. Angles are in degrees, with azimuths clockwise from north.
 
 | List | Fields |
 |-|-|
@@ -67,8 +68,8 @@ Each of these holds for any scene, in a run that doesn't crash.
 - **The reason** is "the moon is below the horizon" exactly when its altitude is 0 or less. Otherwise
   it's the first in NOTES.md that applies, given the points' brightness with and without the shadows
   and cliffs. A scene with no cliffs is never told that one is in the way, and the moon is never
-  called too high unless it's higher than every bow's radius. The rest of telling a high moon from
-  "no spray" is only tested.
+  called too high unless it's higher than every bow's radius. Whether spray lies on the circle, the
+  rest of telling a high moon from "no spray", and each reason's wording are only tested.
 - **The best time** has the longest arc of the night, and is the first if there's a tie. There's no
   best only if there's no bow.
 - **What's printed** is that scene's timetable, with a section for each viewpoint and a line for each
@@ -84,11 +85,17 @@ Each of these holds for any scene, in a run that doesn't crash.
 - The arc and the reason, on 160 random scenes that have every reason among them, against a plain
   model with its own geometry, which walks each ray in small steps. They agree to about 0.1 mcd/m².
   The model takes the droplets' colors and the moon's light from the program.
-- Shadows, against sending a ray to the moon from each point.
+- The brightness around the bow against that model, to 2% plus 0.05 mcd/m², in 100 scenes with narrow
+  falls in wide banks of spray and 40 with eight sizes of droplet. In 400 more of the first kind,
+  tried once, 7 points of 24,400 were further off, by about 0.2 mcd/m² at most.
+- Shadows, against sending a ray to the moon from each point, and along the seams between blocks.
+- Which viewpoints are buried, at every face, edge and corner of stacked blocks.
 - The numbers in each line, by reading generated timetables back.
 - Every pixel of 40 random scenes, against that model. In 100 more, each with one size of droplet,
   the picture has a visible bow along its entry's arc, and none on that circle if the entry has none.
-  A picture can still show the edge of a broad bow there (see NOTES.md).
+  A picture can still show the edge of a broad bow there (see NOTES.md). Where sizes are mixed, it has
+  all the light that its entry promises, and thick spray doesn't wash the bow out.
+- That mixing 60 sizes of droplet takes only a few times as long as having one.
 - The order of the colors in both bows of a saved picture, and its width in mist and in large drops.
 - The bow's place, width, brightness and colors, which come from Airy's theory, against Mie's exact
   theory:

@@ -138,8 +138,7 @@ fn bow_in_picture(stage: Stage, view: Camera, direction: Vector) -> F64? {
   bow.luminance(light_along(stage, ray, size) - backdrop(stage, ray, size))
 }
 
-// Where sizes are mixed, the timetable adds up bows that a picture shows side by side. So these
-// scenes each have one size.
+// These scenes each have one size of droplet, so the whole arc lies on one circle.
 test "a picture has a visible bow along its entry's arc, and none if its entry has none" {
   set_time_limit(120s)
   var with_bow = 0, without = 0
