@@ -244,3 +244,78 @@ test "a saved bow shows in spray that's as thick as the falling water" with scen
     expect column.any(pixel => pixel[0] > max(pixel[1], pixel[2]) + 10)
   })
 }
+
+// Runs the command on this scene, and saves small pictures in night/.
+fn run_scene(source: Str) -> CommandResult {
+  write_file("scene.json", source)
+  run_command("scene.json --out night --width 30")
+}
+
+// What's printed for a scene whose one viewpoint is the footbridge.
+fn footbridge(heading: Str, lines: [Str]) -> CommandResult {
+  stdout = """
+    1. Footbridge: {heading}
+      Time      Arc  Middle of arc  Center of bow  Radius  Width  mcd/m²
+    {lines.join("\n")}
+
+    Arc is the longest unbroken part of the bow, out of a full circle of 360°.
+    Directions are azimuth and altitude. A moonlit sky is about 4 mcd/m².
+
+    """
+  CommandResult { stdout }
+}
+
+// README.md's scene, with its heights given from sea level.
+const from_a_map = `
+  {
+    "ground": 1200,
+    "moon": [{"time": "23:00", "azimuth": 170, "altitude": 25}],
+    "viewpoints": [{"name": "Footbridge", "at": [0, 0, 1202]}],
+    "cliffs": [{"from": [-100, 80, 1200], "to": [100, 120, 1260]}],
+    "spray": [{"center": [0, 55, 1205], "radii": [60, 25, 40], "droplet_mm": 0.5}]
+  }
+  `
+
+test "heights from a map give the right arc, with the ground's height" with scenarios {
+  with_tool(() => {
+    expect run_scene(from_a_map) == footbridge("the longest arc is at 23:00", [
+      "* 23:00  124.4°  350.7°  16.4°  350.0° -25.0°   41.5°   1.0°    12.8",
+    ])
+  })
+}
+
+test "a scene that doesn't fit its ground exits with 2, and saves nothing" with scenarios {
+  sunken = `0.5}, {"center": [0, 55, 1190], "radii": [20, 20, 10], "droplet_mm": 1}`
+  (text, replacement, message) = each(
+    (
+      `"ground": 1200,`,
+      "",
+      `all of the spray is above height 0, so give the ground's height as "ground"`,
+    ),
+    ("1202", "1199", `viewpoint "Footbridge" is below the ground`),
+    ("0.5}", sunken, "spray[1] is below the ground"),
+  )
+  with_tool(() => {
+    expect run_scene(from_a_map.replace(text, replacement))
+      == CommandResult { exit_code: 2, stderr: "moonbow: {message}\n" }
+    expect read_file("night/timetable.txt") is none
+    expect read_file_bytes("night/1-footbridge-2300.ppm") is none
+  })
+}
+
+test "all of the spray may hang in the air, if the ground is given" with scenarios {
+  hanging = `
+    {
+      "ground": 0,
+      "moon": [{"time": "23:00", "azimuth": 170, "altitude": 25}],
+      "viewpoints": [{"name": "Footbridge", "at": [0, 0, 2]}],
+      "cliffs": [{"from": [-100, 80, 0], "to": [100, 120, 60]}],
+      "spray": [{"center": [0, 55, 22], "radii": [40, 20, 15], "droplet_mm": 0.5}]
+    }
+    `
+  with_tool(() => {
+    expect run_scene(hanging) == footbridge("the longest arc is at 23:00", [
+      "* 23:00   67.4°  353.9°  16.3°  350.0° -25.0°   41.5°   1.0°     9.7",
+    ])
+  })
+}
