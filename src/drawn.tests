@@ -1,5 +1,6 @@
 // Scenes drawn at random, for other tests to use. They're written as JSON and read back, so that
 // those tests start from what a photographer would give.
+import json
 import random
 import ./scene { Scene }
 
@@ -115,4 +116,25 @@ pub fn many_sizes(seed: Int) -> Scene {
   })
 
   under_southern_moon(edit rng, spray)
+}
+
+// The file for a scene whose ground was at 0, with every height raised by `lift`. It leaves out
+// the ground's height unless `gives_ground` is set.
+pub fn lifted(given: Scene, lift: F64, gives_ground: Bool) -> Text {
+  var moved = Scene {
+    moon: given.moon,
+    viewpoints: given.viewpoints,
+    cliffs: given.cliffs,
+    spray: given.spray,
+  }
+
+  for edit viewpoint in moved.viewpoints { viewpoint.at[2] += lift }
+  for edit cloud in moved.spray { cloud.center[2] += lift }
+  for edit cliff in moved.cliffs {
+    cliff.from[2] += lift
+    cliff.to[2] += lift
+  }
+
+  file = json.encode(moved)
+  if gives_ground { "\{\"ground\": {lift}, {file[1..]}" } else { file }
 }

@@ -1,6 +1,7 @@
 // These tests run the real main on a simulated machine.
 import random
 import server/scenarios { CommandResult, read_file, read_file_bytes, run_command, write_file }
+import ./drawn
 
 // Spray lies north of the bridge, and a wall to the west shades it at the end of the night. The
 // camp is behind that wall.
@@ -317,5 +318,32 @@ test "all of the spray may hang in the air, if the ground is given" with scenari
     expect run_scene(hanging) == footbridge("the longest arc is at 23:00", [
       "* 23:00   67.4°  353.9°  16.3°  350.0° -25.0°   41.5°   1.0°     9.7",
     ])
+  })
+}
+
+test "raising or lowering a drawn scene with its ground changes nothing" with scenarios {
+  set_time_limit(120s)
+  given = drawn.gorge(each(0..40))
+  with_tool(() => {
+    level = run_scene(drawn.lifted(given, 0.0, gives_ground: true))
+    expect level.exit_code == 0
+    picture = read_file_bytes("night/1-a-0100.ppm") else panic("there's a picture")
+    for lift in [1200.0, -430.7, 9_999_000.3] {
+      expect run_scene(drawn.lifted(given, lift, gives_ground: true)) == level
+      moved = read_file_bytes("night/1-a-0100.ppm") else panic("there's a picture")
+      expect moved.size == picture.size
+      for at, byte in moved { expect (Int(byte) - Int(picture[at])).abs() <= 1 }
+    }
+  })
+}
+
+test "a drawn scene that's raised or lowered without its ground gets no timetable" with scenarios {
+  set_time_limit(120s)
+  given = drawn.gorge(each(0..40))
+  with_tool(() => {
+    for lift in [50.0, 1200.0, -430.7] {
+      refused = run_scene(drawn.lifted(given, lift, gives_ground: false))
+      expect refused.exit_code == 2 and refused.stderr.contains("ground")
+    }
   })
 }
