@@ -20,9 +20,6 @@ The spec leaves these open. Each has the answer that the program gives today.
   under a moon at 47°, the timetable says that there's no bow while the picture shows that one.
 - **Is an arc unbroken where it runs from mist into large drops?** Yes, though the two bows' radii can
   be 6° apart. The entry gives the radius at its brightest point, and places the arc's middle by that.
-- **Is there a ground?** Yes. It's flat, at height 0, and no spray lies below it. Nothing warns of
-  heights that are measured from elsewhere. Given from sea level, a 138° arc became 315°, since the
-  bow carried on below the real ground. A cloud that's wholly below 0 is accepted, and gives no bow.
 - **Should a run clear out old pictures?** It doesn't, since it can't tell which are its own. So after
   a viewpoint is renamed or a run is stopped, a folder has pictures that its timetable doesn't match.
 
@@ -34,13 +31,16 @@ The spec leaves these open. Each has the answer that the program gives today.
 5. No time has a longer arc than the one that I'm told to come for.
 6. The bow has the width and colors that my droplets would really give.
 7. The preview shows the bow where the timetable says it is.
+8. Raising or lowering the whole scene together with its ground changes no entry, beyond rounding.
 
 ## Other rules
 - Times stay in the order that they're listed. Nothing is worked out between them.
 - A scene needs at least one time and one viewpoint. An unknown field is refused.
 - A viewpoint may be on a cliff's surface, unless the ground or another block covers it there.
 - Blocks that are under a micrometer apart count as touching, and let no light between them.
-- Coordinates are within 10,000 km of 0. Radii and visibility run from 1 cm to 10,000 km.
+- The part of a cloud that's below the ground isn't seen. A cloud whose top is under a micrometer
+  above the ground counts as at it, and is refused.
+- Coordinates, and the ground, are within 10,000 km of 0. Radii and visibility run from 1 cm to 10,000 km.
 - The reason for no bow is the first of these that applies:
   1. The moon is below the horizon, if its altitude is 0 or less.
   2. No spray lies on the bow's circle. This is put down to a high moon if the whole circle is below

@@ -37,15 +37,19 @@ It exits with 2 for a wrong scene or option, and with 3 if it can't write.
   "spray": [{"center": [0, 55, 5], "radii": [60, 25, 40], "droplet_mm": 0.5}]
 }
 ```
-Points are `[east, north, up]` in meters. The ground is flat at height 0, so measure heights from the
-foot of the falls, and not from sea level. Angles are in degrees, with azimuths clockwise from north.
+Points are `[east, north, up]` in meters. Angles are in degrees, with azimuths clockwise from north.
+
+The ground is flat. If your heights are from a map, give its height too, as in `"ground": 1200`. It's
+0 if you leave it out, but then a scene is refused if every cloud's bottom is above 0. Write
+`"ground": 0` if the spray really does hang in the air. **A wrong ground isn't noticed otherwise,**
+unless it buries a viewpoint or a whole cloud, and it can change the arcs and the best time.
 
 | List | Fields |
 |-|-|
 | `moon` | `time`, `azimuth` and `altitude`. `brightness` is optional, from 0 to 2, where a full moon is 1. |
 | `viewpoints` | `name`, and `at`, which is where the camera is. It can't be underground or inside a cliff. |
-| `cliffs`, which is optional | `from` and `to`, a block's opposite corners. An optional `turn` swings it clockwise about its middle. |
-| `spray` | `center` and `radii` of an ellipsoid that thins toward its edge, and `droplet_mm`, the typical diameter, from 0.01 to 6. `visibility` is how many meters you could see through spray as thick as the center's, 60 by default. |
+| `cliffs`, which is optional | `from` and `to`, a block's opposite corners. An optional `turn` swings it clockwise about its middle. It may go below the ground. |
+| `spray` | `center` and `radii` of an ellipsoid that thins toward its edge, and `droplet_mm`, the typical diameter, from 0.01 to 6. `visibility` is how many meters you could see through spray as thick as the center's, 60 by default. Its top has to be above the ground. |
 
 Drops of 0.5 mm or more make a narrow, vivid bow, and mist of 0.05 mm makes a broad white one.
 Overlap clouds to mix sizes. For the falling water itself, use a tall, thin cloud with a visibility
@@ -55,6 +59,9 @@ of a few meters.
 Each of these holds for any scene, in a run that doesn't crash.
 - **Entries.** Each viewpoint and time gets exactly one, worked out for that place and that moon. A
   scene that repeats a time or a name is refused. An entry holds either a bow or a reason, by its type.
+- **The ground.** Every viewpoint, block and cloud is placed by its height above the scene's ground.
+  That moving a scene with its ground changes nothing beyond rounding, and which scenes are refused
+  for their ground, are only tested.
 - **Shadows.** Every block in the scene hides what's behind it, and casts a shadow under that entry's
   moon. Neither an arc nor a picture gathers light from a stretch of spray that's in one of those
   shadows, behind a block or under the ground, and gathering from a cloud skips no other stretch. A
@@ -88,6 +95,8 @@ Each of these holds for any scene, in a run that doesn't crash.
 - The brightness around the bow against that model, to 2% plus 0.05 mcd/m², in 100 scenes with narrow
   falls in wide banks of spray and 40 with eight sizes of droplet. In 400 more of the first kind,
   tried once, 7 points of 24,400 were further off, by about 0.2 mcd/m² at most.
+- That 40 of those scenes keep their timetables and pictures when they're raised or lowered with
+  their ground, by up to 9,999 km, and are refused when they're moved 50 m or more without it.
 - Shadows, against sending a ray to the moon from each point, and along the seams between blocks.
 - Which viewpoints are buried, at every face, edge and corner of stacked blocks.
 - The numbers in each line, by reading generated timetables back.

@@ -9,7 +9,7 @@ data HalfSpace { normal: Vector, offset: F64 }
 
 // Rounding would still open a crack between such blocks. So a point within this many meters of a
 // boundary is on it, and a ray within this many radians of it runs along it.
-const touching = 1e-6
+pub const touching = 1e-6
 const grazing = 1e-12
 
 // How far inside the point is.

@@ -61,7 +61,7 @@ fn source(edit rng: random.Rng, has_one_size: Bool) -> Text {
   })
 
   """
-    \{"moon": [
+    \{"ground": 0, "moon": [
       \{"time": "1:00", "azimuth": {azimuth}, "altitude": {altitude}, "brightness": {brightness}}
     ],
     "viewpoints": [\{"name": "A", "at": {eye.at_height(height)}}],
@@ -82,7 +82,7 @@ pub fn gorge(seed: Int, has_one_size: Bool = false) -> Scene {
 
 fn under_southern_moon(edit rng: random.Rng, spray: [Text]) -> Scene {
   source = """
-    \{"moon": [\{"time": "1:00", "azimuth": {between(edit rng, 150.0, 210.0)},
+    \{"ground": 0, "moon": [\{"time": "1:00", "azimuth": {between(edit rng, 150.0, 210.0)},
     "altitude": {between(edit rng, 8.0, 40.0)}}],
     "viewpoints": [\{"name": "A", "at": [0, 0, 2]}], "spray": [{spray.join(",")}]}
     """

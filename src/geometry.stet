@@ -1,4 +1,5 @@
-// Points, directions and rays. Distances are in meters, with x east, y north and z up.
+// Points, directions and rays. Distances are in meters, with x east, y north and z up from the
+// ground.
 import vectors
 
 pub type Vector = vectors.Vec3<F64>

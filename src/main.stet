@@ -61,7 +61,7 @@ fn save_all(folder: Path, options: Options, falls: Falls, nights: [Night]) {
           name == report.picture_name(at, night.viewpoint.name, entry.position.time)
             and contents == picture.render(
               Stage(falls, entry.position.moon()),
-              Camera.aimed(night.viewpoint.eye(), entry.sighting, falls),
+              Camera.aimed(night.eye, entry.sighting, falls),
               options.width,
             )
         }
@@ -87,7 +87,7 @@ fn save_all(folder: Path, options: Options, falls: Falls, nights: [Night]) {
   save(folder, report.timetable_name, report.text(nights), options.scene.path())
   for at, night in nights {
     for entry in night.entries {
-      view = Camera.aimed(night.viewpoint.eye(), entry.sighting, falls)
+      view = Camera.aimed(night.eye, entry.sighting, falls)
       file = picture.render(Stage(falls, entry.position.moon()), view, options.width)
       save(
         folder,

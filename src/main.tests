@@ -212,7 +212,7 @@ fn odd_scene(edit rng: random.Rng) -> Text {
     """)
   """
     \{"moon": [\{"time": "1:00", "azimuth": {azimuth}, "altitude": {altitude}}],
-    "viewpoints": [\{"name": "A", "at": {triple(edit rng, coordinates)}}],
+    "ground": 0, "viewpoints": [\{"name": "A", "at": {triple(edit rng, coordinates)}}],
     "cliffs": [{cliffs.join(",")}], "spray": [{spray.join(",")}]}
     """
 }
@@ -231,7 +231,7 @@ test "the oddest scenes get a picture, and a brightness that's possible" {
     // Spray can't intercept more than all of the moonlight.
     moon = entry.position.moon()
     if entry.sighting is :bow(bow) { expect bow.brightness <= 0.14 * moon.illuminance() }
-    view = Camera.aimed(night.viewpoint.eye(), entry.sighting, falls)
+    view = Camera.aimed(night.eye, entry.sighting, falls)
     expect picture.render(Stage(falls, moon), view, 30).size == 13 + 30 * 20 * 3
   }
 

@@ -7,6 +7,7 @@ import ./light { Moon }
 import ./scene { Block, Scene, Spray }
 
 pub data Model {
+  ground: F64,
   eye: Vector,
   to_moon: Vector,
   illuminance: F64,
@@ -30,6 +31,7 @@ pub fn Model.new(given: Scene) -> Model {
   moon = given.moon[0]
   full = Moon { bearing: Bearing { azimuth: 0.0, altitude: moon.altitude }, brightness: 1.0 }
   Model {
+    ground: given.ground else 0.0,
     eye: point_of(given.viewpoints[0].at),
     to_moon: toward(moon.azimuth, moon.altitude),
     illuminance: full.illuminance() * moon.brightness,
@@ -94,7 +96,7 @@ fn Model.depth(self, origin: Vector, direction: Vector, end: F64) -> F64 {
 
 // The part of a cloud that's above the ground and not behind a cliff.
 fn Model.path_in_view(self, cloud: Size, direction: Vector) -> (F64, F64)? {
-  var end = if direction.z < 0.0 { -@eye.z / direction.z } else { F64.infinity() }
+  var end = if direction.z < 0.0 { (@ground - @eye.z) / direction.z } else { F64.infinity() }
   for block in @hiding { end = min(end, distance_to(block, @eye, direction) else end) }
   path_through(@spray[cloud], @eye, direction, end)
 }

@@ -79,8 +79,8 @@ data Shot { falls: Falls, moon: Moon, seen: Sighting, view: Camera }
 fn Shot.new(given: Scene) -> Shot {
   falls = given.falls()
   moon = given.moon[0].moon()
-  seen = sighting.observe(falls, moon, given.viewpoints[0].eye())
-  Shot { falls, moon, seen, view: Camera.aimed(given.viewpoints[0].eye(), seen, falls) }
+  seen = sighting.observe(falls, moon, given.eye(given.viewpoints[0]))
+  Shot { falls, moon, seen, view: Camera.aimed(given.eye(given.viewpoints[0]), seen, falls) }
 }
 
 // All but the bow, along one ray.

@@ -42,6 +42,7 @@ fn Row.entry(self) -> Entry {
 fn Section.night(self) -> Night {
   Night {
     viewpoint: Viewpoint { name: "Rim{@name}", at: [0.0, 0.0, 2.0] },
+    eye: geometry.vector(0.0, 0.0, 2.0),
     entries: @rows.map(row => row.entry()),
   }
 }

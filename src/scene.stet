@@ -19,7 +19,12 @@ type Name = Text where not it.is_blank(), "can't be blank"
 // East, north and up.
 type Point = [Coordinate; 3]
 
-fn vector_of(point: Point) -> Vector { vector(point[0], point[1], point[2]) }
+// Outside this module the ground is always at 0, so every point leaves it through here.
+fn above(ground: Coordinate, point: Point) -> Vector {
+  claim result.x == point[0] and result.y == point[1] and result.z == point[2] - ground
+
+  vector(point[0], point[1], point[2] - ground)
+}
 
 pub data ClockTime { hour: time.Hour, minute: time.MinuteOrSecond }
 
@@ -72,17 +77,13 @@ pub fn MoonPosition.moon(self) -> Moon {
 
 pub data Viewpoint { name: Name, at: Point }
 
-pub fn Viewpoint.eye(self) -> Vector {
-  claim result.x == @at[0] and result.y == @at[1] and result.z == @at[2]
-
-  vector_of(@at)
-}
-
 pub data Block { from: Point, to: Point, turn: Turn = 0.0 }
   where from[0] != to[0] and from[1] != to[1] and from[2] != to[2],
     "must have a width, a depth and a height"
 
-fn Block.cliff(self) -> Cliff { Cliff(vector_of(@from), vector_of(@to), @turn) }
+fn Block.cliff(self, ground: Coordinate) -> Cliff {
+  Cliff(above(ground, @from), above(ground, @to), @turn)
+}
 
 pub data Spray {
   center: Point,
@@ -91,34 +92,54 @@ pub data Spray {
   visibility: Length = 60.0,
 }
 
+fn Spray.top(self) -> F64 { @center[2] + @radii[2] }
+fn Spray.bottom(self) -> F64 { @center[2] - @radii[2] }
+
 pub data Scene {
+  ground: Coordinate? = none,
   moon: List<MoonPosition>,
   viewpoints: List<Viewpoint>,
   cliffs: List<Block> = [],
   spray: List<Spray>,
 }
 
-Scene is Json
+Scene is Json { null_is_none = false }
+
+fn Scene.ground_height(self) -> Coordinate { @ground else 0.0 }
+
+pub fn Scene.eye(self, viewpoint: Viewpoint) -> Vector {
+  claim identical(result, above(@ground else 0.0, viewpoint.at))
+
+  above(@ground_height(), viewpoint.at)
+}
 
 pub fn Scene.falls(self) -> Falls {
   // No block or cloud is left out, and each cloud has the bow of its own droplets.
+  spec ground = @ground else 0.0
   claim result.cliffs.size == @cliffs.size and result.clouds.size == @spray.size
   claim every at, block in @cliffs {
-    identical(result.cliffs[at], Cliff(vector_of(block.from), vector_of(block.to), block.turn))
+    identical(
+      result.cliffs[at],
+      Cliff(above(ground, block.from), above(ground, block.to), block.turn),
+    )
   }
 
   claim every at, cloud in @spray {
     identical(
       result.clouds[at],
-      Cloud(vector_of(cloud.center), vector_of(cloud.radii), cloud.visibility),
+      Cloud(
+        above(ground, cloud.center),
+        vector(cloud.radii[0], cloud.radii[1], cloud.radii[2]),
+        cloud.visibility,
+      ),
     ) and identical(result.profiles[at], Profile(cloud.droplet_mm))
   }
 
   Falls {
-    cliffs: @cliffs.map(block => block.cliff()),
+    cliffs: @cliffs.map(block => block.cliff(@ground_height())),
     clouds: @spray.map(cloud => {
       Cloud(
-        vector_of(cloud.center),
+        above(@ground_height(), cloud.center),
         vector(cloud.radii[0], cloud.radii[1], cloud.radii[2]),
         cloud.visibility,
       )
@@ -157,19 +178,39 @@ pub fn parse(source: [u8]) -> Scene {
       fail Invalid { message: "two viewpoints are named {json.quote(viewpoint.name)}" }
     }
 
-    check_open_air(viewpoint, scene.cliffs)
+    check_open_air(scene, viewpoint)
   }
 
+  check_spray_heights(scene)
   scene
 }
 
-fn check_open_air(viewpoint: Viewpoint, blocks: [Block]) {
+fn check_open_air(scene: Scene, viewpoint: Viewpoint) {
   name = json.quote(viewpoint.name)
-  if viewpoint.eye().z < 0.0 {
+  if scene.eye(viewpoint).z < 0.0 {
     fail Invalid { message: "viewpoint {name} is below the ground" }
   }
 
-  if cliffs.find_burying(blocks.map(block => block.cliff()), viewpoint.eye()) is some(at) {
+  blocks = scene.cliffs.map(block => block.cliff(scene.ground_height()))
+  if cliffs.find_burying(blocks, scene.eye(viewpoint)) is some(at) {
     fail Invalid { message: "viewpoint {name} is inside cliffs[{at}]" }
+  }
+}
+
+fn check_spray_heights(scene: Scene) {
+  // Heights from a map would otherwise let the bow carry on below the real ground.
+  if scene.ground is none
+      and not scene.spray.is_empty()
+      and scene.spray.all(cloud => cloud.bottom() > 0.0) {
+    fail Invalid {
+      message: `all of the spray is above height 0, so give the ground's height as "ground"`,
+    }
+  }
+
+  // Rounding can leave a top that's at the ground a hair above it.
+  for at, cloud in scene.spray {
+    if cloud.top() - scene.ground_height() < cliffs.touching {
+      fail Invalid { message: "spray[{at}] is below the ground" }
+    }
   }
 }

@@ -20,7 +20,7 @@ test "a scene is read in the order that it's written, and a viewer may stand on 
   scene = parse(sample)
   expect scene.moon.map(position => "{position.time}") == ["23:30", "00:30"]
   expect scene.moon.map(position => position.moon().brightness) == [1.0, 0.9]
-  expect scene.viewpoints[1].eye() == vector(0.0, 85.0, 100.0)
+  expect scene.eye(scene.viewpoints[1]) == vector(0.0, 85.0, 100.0)
   expect scene.falls().clouds == [Cloud(vector(0.0, 60.0, 10.0), vector(40.0, 20.0, 50.0), 60.0)]
 }
 
@@ -67,6 +67,44 @@ test "a viewer may stand against the face of a block that's turned" {
   turned = `{"from": [-10, -20, 0], "to": [10, 0, 5], "turn": 270}`
   source = sample.replace(`{"from": [-50, 80, 0], "to": [50, 120, 100]}`, turned)
   expect parse(source.replace("[0, 0, 2]", "[7, 0, 2]")).viewpoints[0].at == [7.0, 0.0, 2.0]
+}
+
+// The message for the sample with this ground, once its cloud has this center's height and radius.
+fn refusal_on(ground: Str, height: Str, radius: Str) -> Text {
+  refusal(
+    `10], "radii": [40, 20, 50], "droplet_mm": 0.5}]`,
+    "{height}], \"radii\": [40, 20, {radius}], \"droplet_mm\": 0.5}], \"ground\": {ground}",
+  )
+}
+
+test "the ground is a coordinate, and a cliff may go below it" {
+  expect refusal_on(each("1.5", "-1e7"), "10", "50") == "accepted"
+  expect refusal_on(each("10000001", "-10000001"), "10", "50")
+    == `"ground": must be within 10,000 km of 0`
+  expect refusal_on("null", "10", "50").starts_with(`"ground": `)
+}
+
+test "a viewpoint may be on the ground, but not under it or under a cliff there" {
+  expect refusal_on("2", "10", "50") == "accepted"
+  expect refusal_on("2.001", "10", "50") == `viewpoint "Bridge" is below the ground`
+  raised = sample.replace("80, 0]", "80, 1.5]").replace(`"moon"`, `"ground": 1.5, "moon"`)
+  expect parse(raised.replace("85, 100", "85, 1.5")) fails Invalid {
+    message: `viewpoint "Rim" is inside cliffs[0]`,
+  }
+}
+
+test "a cloud has to reach above the ground, however its top is rounded" {
+  expect refusal("60, 10]", each("60, -50]", "60, -51]")) == "spray[0] is below the ground"
+  expect refusal("60, 10]", "60, -49.999]") == "accepted"
+  expect refusal_on("0.3", "0.1", "0.2") == "spray[0] is below the ground"
+  expect refusal_on("-20", "-15", "2") == "accepted"
+}
+
+test "the ground may be left out if any cloud comes down to 0, or there's no spray" {
+  floating = `{"center": [0, 60, 50.001], "radii": [40, 20, 50], "droplet_mm": 0.5}`
+  cloud = `{"center": [0, 60, 10], "radii": [40, 20, 50], "droplet_mm": 0.5}`
+  expect refusal(cloud, each(floating, "{floating}, {floating}")).ends_with(`as "ground"`)
+  expect refusal(cloud, each("", floating.replace(".001", ""), "{floating}, {cloud}")) == "accepted"
 }
 
 type Quarters = Int where -4 <= it <= 4

@@ -170,18 +170,28 @@ fn check_reason(plain: Model, reason: Reason) {
 }
 
 fn first_sighting(given: Scene) -> Sighting {
-  observe(given.falls(), given.moon[0].moon(), given.viewpoints[0].eye())
+  observe(given.falls(), given.moon[0].moon(), given.eye(given.viewpoints[0]))
+}
+
+fn check_entry(given: Scene) {
+  match first_sighting(given) {
+    :bow(bow) => check_bow(Model(given), bow)
+    :no_bow(reason) => check_reason(Model(given), reason)
+  }
 }
 
 const drawn_scenes = 160
 
 test "in a drawn scene, the arc or the reason is the one that a plain model finds" {
   set_time_limit(120s)
-  given = drawn.gorge(each(0..drawn_scenes))
-  match first_sighting(given) {
-    :bow(bow) => check_bow(Model(given), bow)
-    :no_bow(reason) => check_reason(Model(given), reason)
-  }
+  check_entry(drawn.gorge(each(0..drawn_scenes)))
+}
+
+test "on high or low ground too, the arc or the reason is the one that a plain model finds" {
+  set_time_limit(120s)
+  seed = each(0..40)
+  lift = if seed % 2 == 0 { 1200.0 } else { -430.7 }
+  check_entry(scene.parse(drawn.lifted(drawn.gorge(seed), lift, gives_ground: true)))
 }
 
 test "the drawn scenes have bows, and every reason for none" {

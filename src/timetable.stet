@@ -1,5 +1,6 @@
 // What each viewpoint sees at each time, and when its arc is longest.
 import parallel
+import ./geometry { Vector }
 import ./light { Falls }
 import ./scene { MoonPosition, Scene, Viewpoint }
 import ./sighting { Sighting }
@@ -11,8 +12,8 @@ fn Entry.arc_length(self) -> Int {
   if @sighting is :bow(bow) { bow.length } else { 0 }
 }
 
-// One viewpoint's part of the timetable.
-pub data Night { viewpoint: Viewpoint, entries: List<Entry> }
+// One viewpoint's part of the timetable. `eye` is its place, measured from the ground.
+pub data Night { viewpoint: Viewpoint, eye: Vector, entries: List<Entry> }
 
 // Which entry has the longest arc. A tie goes to the first.
 pub fn Night.best(self) -> Size? {
@@ -36,21 +37,23 @@ pub fn plan(scene: Scene, falls: Falls) -> List<Night> {
   claim result.size == scene.viewpoints.size
   claim every v, night in result {
     identical(night.viewpoint, scene.viewpoints[v])
+      and identical(night.eye, scene.eye(scene.viewpoints[v]))
       and night.entries.size == scene.moon.size
       and every t, entry in night.entries {
         identical(entry.position, scene.moon[t])
           and identical(
             entry.sighting,
-            sighting.observe(falls, scene.moon[t].moon(), scene.viewpoints[v].eye()),
+            sighting.observe(falls, scene.moon[t].moon(), scene.eye(scene.viewpoints[v])),
           )
       }
   }
 
   scene.viewpoints.map(viewpoint => Night {
     viewpoint,
+    eye: scene.eye(viewpoint),
     entries: parallel.map(scene.moon, position => Entry {
       position,
-      sighting: sighting.observe(falls, position.moon(), viewpoint.eye()),
+      sighting: sighting.observe(falls, position.moon(), scene.eye(viewpoint)),
     }),
   })
 }

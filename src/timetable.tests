@@ -13,7 +13,11 @@ fn night_of(lengths: [Int]) -> Night {
     }
   })
 
-  Night { viewpoint: Viewpoint { name: "Bridge", at: [0.0, 0.0, 2.0] }, entries }
+  Night {
+    viewpoint: Viewpoint { name: "Bridge", at: [0.0, 0.0, 2.0] },
+    eye: geometry.vector(0.0, 0.0, 2.0),
+    entries,
+  }
 }
 
 expect night_of([0, 300, 900, 0, 900, 20]).best() == 2
