@@ -347,3 +347,45 @@ test "a drawn scene that's raised or lowered without its ground gets no timetabl
     }
   })
 }
+
+// README.md's scene under these moons, with any more cliffs after its own.
+fn falls_under(moons: [Str], more_cliffs: Str = "") -> Text {
+  """
+    \{"moon": [{moons.join(",")}], "viewpoints": [\{"name": "Footbridge", "at": [0, 0, 2]}],
+    "cliffs": [\{"from": [-100, 80, 0], "to": [100, 120, 60]}{more_cliffs}],
+    "spray": [\{"center": [0, 55, 5], "radii": [60, 25, 40], "droplet_mm": 0.5}]}
+    """
+}
+
+test "a secondary bow that's bright enough is mentioned, but not starred" with scenarios {
+  source = falls_under([
+    `{"time": "23:00", "azimuth": 180, "altitude": 42}`,
+    `{"time": "00:00", "azimuth": 180, "altitude": 47}`,
+    `{"time": "01:00", "azimuth": 180, "altitude": 60}`,
+    `{"time": "02:00", "azimuth": 180, "altitude": 47, "brightness": 0.25}`,
+  ])
+  with_tool(() => {
+    expect run_scene(source) == footbridge("the longest arc is at 23:00", [
+      "* 23:00   47.3°    0.0°  -0.6°    0.0° -42.0°   41.5°   1.0°    13.0",
+      "  00:00  secondary bow only: the moon is too high, so the bow falls below the spray",
+      "  01:00  no bow: the moon is too high, so the bow falls below the spray",
+      "  02:00  no bow: the moon is too high, so the bow falls below the spray",
+    ])
+  })
+}
+
+test "a night may have only the secondary bow, until that's in shadow" with scenarios {
+  source = falls_under(
+    [
+      `{"time": "23:00", "azimuth": 150, "altitude": 47}`,
+      `{"time": "01:00", "azimuth": 210, "altitude": 47}`,
+    ],
+    `, {"from": [-200, -30, 0], "to": [10, -10, 200]}`,
+  )
+  with_tool(() => {
+    expect run_scene(source) == footbridge("only the secondary bow shows", [
+      "  23:00  secondary bow only: the moon is too high, so the bow falls below the spray",
+      "  01:00  no bow: the moon is too high, so the bow falls below the spray",
+    ])
+  })
+}
