@@ -80,6 +80,15 @@ pub fn gorge(seed: Int, has_one_size: Bool = false) -> Scene {
   }
 }
 
+// The same, under a bright moon that's too high for a primary bow from level ground.
+pub fn gorge_under_high_moon(seed: Int) -> Scene {
+  var given = gorge(seed)
+  given.moon[0].altitude = 43.0 + F64(seed % 10)
+  given.moon[0].brightness = 2.0
+  for edit cloud in given.spray { cloud.center[2] = 0.0 }
+  given
+}
+
 fn under_southern_moon(edit rng: random.Rng, spray: [Text]) -> Scene {
   source = """
     \{"ground": 0, "moon": [\{"time": "1:00", "azimuth": {between(edit rng, 150.0, 210.0)},

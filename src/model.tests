@@ -13,6 +13,7 @@ pub data Model {
   illuminance: F64,
   spray: List<Spray>,
   profiles: List<Profile>,
+  radii: List<F64>,      // Of each cloud's circle, for the bow that's being measured.
   hiding: List<Block>,   // The cliffs that can block the view.
   shading: List<Block>,  // The cliffs that can block the moon.
   steps: Size = 400,     // How many a ray takes through each cloud.
@@ -30,16 +31,32 @@ pub fn toward(azimuth: F64, altitude: F64) -> Vector {
 pub fn Model.new(given: Scene) -> Model {
   moon = given.moon[0]
   full = Moon { bearing: Bearing { azimuth: 0.0, altitude: moon.altitude }, brightness: 1.0 }
+  profiles = given.spray.map(cloud => Profile(cloud.droplet_mm))
   Model {
     ground: given.ground else 0.0,
     eye: point_of(given.viewpoints[0].at),
     to_moon: toward(moon.azimuth, moon.altitude),
     illuminance: full.illuminance() * moon.brightness,
     spray: given.spray,
-    profiles: given.spray.map(cloud => Profile(cloud.droplet_mm)),
+    profiles,
+    radii: profiles.map(profile => profile.radius),
     hiding: given.cliffs,
     shading: given.cliffs,
   }
+}
+
+// Goes outward from the primary bow, down into the dark band and up to the next crest.
+fn secondary_radius(profile: Profile) -> F64 {
+  levels = List.filled_by(1800, step => bow.luminance(profile.color_at(F64(step) / 20.0)))
+  var step = (profile.radius * 20.0).round().to_int() else panic("a radius is a number")
+  while levels[step + 1] <= levels[step] { step += 1 }
+  while levels[step + 1] >= levels[step] { step += 1 }
+  F64(step) / 20.0
+}
+
+// The same viewer, looking at the secondary bow.
+pub fn Model.secondary(self) -> Model {
+  Model { ..self, radii: @profiles.map(profile => secondary_radius(profile)) }
 }
 
 // Undoes a clockwise turn.
@@ -140,12 +157,12 @@ fn Model.luminance(self, cloud: Size, radius: F64, tenths: Int) -> F64 {
 
 // Each cloud's luminance at a point of the bow, by the rule for mixed sizes in NOTES.md.
 pub fn Model.levels(self, tenths: Int) -> List<F64> {
-  own = List.filled_by(@spray.size, cloud => @luminance(cloud, @profiles[cloud].radius, tenths))
+  own = List.filled_by(@spray.size, cloud => @luminance(cloud, @radii[cloud], tenths))
   var best = List.filled(@spray.size, 0.0)
-  for at, profile in @profiles {
+  for at, radius in @radii {
     if own[at] == 0.0 { continue }
     levels = List.filled_by(@spray.size, cloud => {
-      if cloud == at { own[at] } else { min(own[cloud], @luminance(cloud, profile.radius, tenths)) }
+      if cloud == at { own[at] } else { min(own[cloud], @luminance(cloud, radius, tenths)) }
     })
 
     if levels.sum() > best.sum() { best = levels }
@@ -159,9 +176,9 @@ pub fn Model.level(self, tenths: Int) -> F64 { @levels(tenths).sum() }
 // Whether any spray that's above the ground lies on the circle, whatever cliffs are in the way.
 pub fn Model.meets_spray(self) -> Bool {
   open = Model { ..self, hiding: [] }
-  for cloud, profile in @profiles {
+  for cloud, radius in @radii {
     for tenths in 0..3600 {
-      if open.path_in_view(cloud, @on_circle(profile.radius, tenths)) is not none { return true }
+      if open.path_in_view(cloud, @on_circle(radius, tenths)) is not none { return true }
     }
   }
 

@@ -1,3 +1,4 @@
+import ./arcs
 import ./bow { Profile, color }
 import ./cliffs { Cliff }
 import ./drawn
@@ -218,4 +219,32 @@ test "however thick the spray, the bow brightens the pixels along its entry's ar
   }
 
   expect with_bow >= 10
+}
+
+// The longest run of whole degrees around the circle at which the model's bow is plainly visible.
+fn longest_run(plain: Model) -> List<Int> {
+  arc = arcs.longest(List.filled_by(360, turn => plain.level(10 * turn) > 1.1)) else return []
+  List.filled_by(arc.length, i => arc.start + i)
+}
+
+test "where only the secondary bow shows, its longest arc is in the picture" {
+  set_time_limit(120s)
+  var checked = 0
+  for seed in 0..160 {
+    given = drawn.gorge_under_high_moon(seed)
+    shot = Shot(given)
+    if shot.seen is :bow(_) { continue }
+    plain = Model(given).secondary()
+    stage = Stage(shot.falls, shot.moon)
+    turns = longest_run(plain)
+    if not turns.is_empty() { checked += 1 }
+    for turn in turns {
+      expect plain.radii.any(radius => {
+        bow_in_picture(stage, shot.view, plain.on_circle(radius, 10 * turn)) is some(level)
+          and level > 0.97
+      })
+    }
+  }
+
+  expect checked >= 15
 }

@@ -3,7 +3,9 @@ import ./cliffs { Cliff }
 import ./drawn
 import ./geometry { vector }
 import ./model { Model }
+import ./report
 import ./scene { Scene }
+import ./timetable
 
 const raindrops = Profile(1.0)
 
@@ -199,6 +201,28 @@ test "the drawn scenes have bows, and every reason for none" {
   seen = List.filled_by(drawn_scenes, seed => first_sighting(drawn.gorge(seed)))
   expect seen.count(one => one is :bow(_)) >= 30
   for reason in Reason.all { expect seen.count(one => one == :no_bow(reason)) >= 4 }
+}
+
+// Returns whether the scene's one line says that there's only the secondary bow.
+fn check_words(given: Scene) -> Bool {
+  plain = Model(given)
+  printed = report.text(timetable.plan(given, given.falls()))
+  if printed.contains("no bow") { expect stays_faint(plain) and stays_faint(plain.secondary()) }
+  if not printed.contains("secondary bow") { return false }
+  expect stays_faint(plain) and shows_somewhere(plain.secondary())
+  true
+}
+
+test "a timetable says that there's no bow only if a plain model finds neither" {
+  set_time_limit(120s)
+  var only_secondary = 0
+  for seed in 0..drawn_scenes {
+    for given in [drawn.gorge(seed), drawn.gorge_under_high_moon(seed)] {
+      if check_words(given) { only_secondary += 1 }
+    }
+  }
+
+  expect only_secondary >= 20
 }
 
 // A viewer who's told this gives up on every moon that's as high, wherever it stands.
