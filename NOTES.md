@@ -16,22 +16,21 @@ The spec leaves these open. Each has the answer that the program gives today.
 - **Does a bow's edge count, when its brightest circle is out of sight?** No, only that circle is
   measured. In mist the edge is degrees wide, so a picture can show a clear band where the timetable
   says that there's no bow: nearly 4 mcd/m² at the foot of 0.03 mm mist, under a moon at 42°.
-- **Does the secondary bow count?** No. It's drawn, but the timetable ignores it. So from level ground
-  under a moon at 47°, the timetable says that there's no bow while the picture shows that one.
 - **Is an arc unbroken where it runs from mist into large drops?** Yes, though the two bows' radii can
   be 6° apart. The entry gives the radius at its brightest point, and places the arc's middle by that.
 - **Should a run clear out old pictures?** It doesn't, since it can't tell which are its own. So after
   a viewpoint is renamed or a run is stopped, a folder has pictures that its timetable doesn't match.
 
 ## Rules that must always hold
-1. Spray in a cliff's shadow adds nothing to the bow.
+1. Spray in a cliff's shadow adds nothing to either bow.
 2. The bow is always centered directly opposite the moon.
 3. Each viewpoint and time gets exactly one timetable entry.
-4. An entry with no bow gives the reason, and the reason is true.
+4. An entry with no primary arc gives the reason, and the reason is true.
 5. No time has a longer arc than the one that I'm told to come for.
 6. The bow has the width and colors that my droplets would really give.
 7. The preview shows the bow where the timetable says it is.
 8. Raising or lowering the whole scene together with its ground changes no entry, beyond rounding.
+9. An entry says "no bow" only when neither bow is visible.
 
 ## Other rules
 - Times stay in the order that they're listed. Nothing is worked out between them.
@@ -41,7 +40,9 @@ The spec leaves these open. Each has the answer that the program gives today.
 - The part of a cloud that's below the ground isn't seen. A cloud whose top is under a micrometer
   above the ground counts as at it, and is refused.
 - Coordinates, and the ground, are within 10,000 km of 0. Radii and visibility run from 1 cm to 10,000 km.
-- The reason for no bow is the first of these that applies:
+- The secondary bow is measured as the primary is, on its own brightest circle, with the same
+  shadows, cliffs, ground and mixing of sizes.
+- The reason is always about the primary bow, and is the first of these that applies:
   1. The moon is below the horizon, if its altitude is 0 or less.
   2. No spray lies on the bow's circle. This is put down to a high moon if the whole circle is below
      the horizon, every cloud reaches the viewer's height, and the bow's top would pass under all
@@ -57,7 +58,9 @@ The spec leaves these open. Each has the answer that the program gives today.
   direction, up to the brightness of its own bow at that point. If over three radii are lit at a
   point, only that of the brightest cloud and the two likeliest others are measured.
 - The width is that of the band that's at least half as bright as the bow's peak.
-- The camera faces the arc and zooms out to hold it, or faces the spray if there's no bow. Every
-  picture has the same exposure, and the spray's white glow levels off so that a bow shows on it.
+- The camera faces the arc and zooms out to hold it. With only the secondary bow, it holds that
+  one's longest arc, and faces its center if the arc curls too far around. With no bow, it faces the
+  spray.
+- Every picture has the same exposure, and the spray's white glow levels off so a bow shows on it.
 - A run replaces files of the same name in its folder, but never the scene. It leaves other files
   alone, including pictures from an earlier scene.

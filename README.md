@@ -21,6 +21,11 @@ The timetable begins like this:
 The arc is the longest unbroken part of the bow, out of a full circle of 360°. Point your camera at
 its middle, which is given as an azimuth and an altitude. The last column is its peak brightness.
 
+Those are for the primary bow. Where it has no arc but the fainter bow outside it is visible, the line
+says `secondary bow only:`, and then why the primary is missing. Such a time is never starred, and
+its picture faces the secondary bow. A viewpoint that has nothing better all night is headed
+`only the secondary bow shows`.
+
 The folder gets timetable.txt, and a PPM picture for each entry, such as 1-footbridge-2300.ppm.
 Pictures are 900 pixels wide unless `-w` says otherwise (30 to 12,000). The example's take about a
 second each on four cores. Time grows at least with the square of the number of clouds that overlap:
@@ -58,18 +63,21 @@ of a few meters.
 ## What's proved
 Each of these holds for any scene, in a run that doesn't crash.
 - **Entries.** Each viewpoint and time gets exactly one, worked out for that place and that moon. A
-  scene that repeats a time or a name is refused. An entry holds either a bow or a reason, by its type.
+  scene that repeats a time or a name is refused. An entry holds either an arc or a reason, by its
+  type.
 - **The ground.** Every viewpoint, block and cloud is placed by its height above the scene's ground.
   That moving a scene with its ground changes nothing beyond rounding, and which scenes are refused
   for their ground, are only tested.
 - **Shadows.** Every block in the scene hides what's behind it, and casts a shadow under that entry's
-  moon. Neither an arc nor a picture gathers light from a stretch of spray that's in one of those
+  moon. Neither bow nor any picture gathers light from a stretch of spray that's in one of those
   shadows, behind a block or under the ground, and gathering from a cloud skips no other stretch. A
   shadow's shape, where a line crosses a shadow, a block or a cloud, how much light a stretch gives
   and how the clouds' light is added up are only tested.
-- **The arc.** With the moon up, there's a bow exactly when one of 3,600 points on its circle reaches
-  1 mcd/m². The entry's arc is an unbroken run of such points, no run is longer, and its brightness is
+- **The arc.** With the moon up, there's one exactly when one of 3,600 points on the primary bow's
+  circle reaches 1 mcd/m². The entry's arc is an unbroken run of such points, no run is longer, and its brightness is
   the highest on it. How bright each point is, and the entry's radius and width, are only tested.
+- **"No bow"** is said, with the moon up, exactly when no point of either bow reaches 1 mcd/m². Where
+  each bow's circle lies, and that a picture holds the secondary bow, are only tested.
 - **The center** of an entry is directly opposite the moon. That the light lies around that center is
   only tested.
 - **The reason** is "the moon is below the horizon" exactly when its altitude is 0 or less. Otherwise
@@ -78,10 +86,10 @@ Each of these holds for any scene, in a run that doesn't crash.
   called too high unless it's higher than every bow's radius. Whether spray lies on the circle, the
   rest of telling a high moon from "no spray", and each reason's wording are only tested.
 - **The best time** has the longest arc of the night, and is the first if there's a tie. There's no
-  best only if there's no bow.
+  best only if there's no primary arc.
 - **What's printed** is that scene's timetable, with a section for each viewpoint and a line for each
-  entry, in order. The heading names the best time, and only that line has a star. Each line has its
-  own entry's time, and its reason or its numbers. How those numbers are written out, and the middle
+  entry, in order. The heading names the best time, and only that line has a star. It says "no bow
+  all night" only if every entry says "no bow". Each line has its own entry's time, and its reason or its numbers. How those numbers are written out, and the middle
   of the arc, are only tested.
 - **What's saved** by a run with `--out` that succeeds is the same timetable, and a picture for each
   entry, drawn from that viewpoint under that moon. Different viewpoints or times never share a file
@@ -93,8 +101,10 @@ Each of these holds for any scene, in a run that doesn't crash.
   model with its own geometry, which walks each ray in small steps. They agree to about 0.1 mcd/m².
   The model takes the droplets' colors and the moon's light from the program.
 - The brightness around the bow against that model, to 2% plus 0.05 mcd/m², in 100 scenes with narrow
-  falls in wide banks of spray and 40 with eight sizes of droplet. In 400 more of the first kind,
+  falls in wide banks of spray and 40 with eight sizes of droplet (both bows). In 400 more of the first kind,
   tried once, 7 points of 24,400 were further off, by about 0.2 mcd/m² at most.
+- That "no bow" and "secondary bow only" agree with that model, in those scenes and in 160 under a
+  high moon, where the picture has to hold the secondary bow's longest arc.
 - That 40 of those scenes keep their timetables and pictures when they're raised or lowered with
   their ground, by up to 9,999 km, and are refused when they're moved 50 m or more without it.
 - Shadows, against sending a ray to the moon from each point, and along the seams between blocks.
@@ -116,6 +126,7 @@ Each of these holds for any scene, in a run that doesn't crash.
   | 0.05, 0.2, 0.6 | yellow | 10% | 15% | 15% | |
   | 6 | blue, green, red | 10% | 15% | 15% | |
   | 0.1, 0.3, 1 (the secondary bow) | white | 25% of the primary's | | 10% | where each peaks |
+  | 0.03, 0.1, 1 (the secondary's brightest circle) | white | 30% of the primary's | | 15% | |
 
   So in mist finer than 0.03 mm, a real bow is broader than the one that's predicted.
 

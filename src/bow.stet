@@ -19,6 +19,12 @@ pub type Diameter = F64 where 0.01 <= it <= 6.0, "must be 0.01 to 6"
 const steps_per_degree = 20
 const last_step = 180 * steps_per_degree
 
+// This step is in the dark band between the bows, for every size of droplet.
+const dark_band = 50 * steps_per_degree
+
+// A bow's brightest circle, and its luminance there.
+pub data Crest { radius: F64, peak: F64 }
+
 // Angles are in degrees from the bow's center. `radius` is where the primary bow is brightest,
 // `peak` is its luminance there, and `width` is the band that's at least half as bright.
 pub type Profile {
@@ -26,6 +32,7 @@ pub type Profile {
   pub readonly radius: F64,
   pub readonly width: F64,
   pub readonly peak: F64,
+  secondary: Crest,
 }
 
 pub fn Profile.new(diameter: Diameter) -> Profile {
@@ -36,11 +43,21 @@ pub fn Profile.new(diameter: Diameter) -> Profile {
   inner =
     levels[..brightest].find_last_where(level => level < half) else panic("a bow has an inside")
   outer = levels[brightest..].find_where(level => level < half) else panic("a bow has an outside")
+  second =
+    dark_band + (levels[dark_band..].find_max_by(level => level) else panic("the table goes on"))
   Profile {
     colors,
     radius: angle_at(brightest),
     width: angle_at(brightest + outer - inner - 1),
     peak: levels[brightest],
+    secondary: Crest { radius: angle_at(second), peak: levels[second] },
+  }
+}
+
+pub fn Profile.crest(self, order: Order) -> Crest {
+  match order {
+    :primary => Crest { radius: @radius, peak: @peak }
+    :secondary => @secondary
   }
 }
 

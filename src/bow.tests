@@ -59,6 +59,16 @@ test "every size of droplet has a bow, with a color in every direction" (microns
   for angle in 0..=180 { expect luminance(profile.color_at(F64(angle))) >= 0.0 }
 }
 
+test "every size of droplet has a secondary bow, beyond a darker band" (microns: Microns) {
+  profile = Profile(F64(microns) / 1000.0)
+  crest = profile.crest(:secondary)
+  expect 51.0 < crest.radius < 63.0
+  expect 0.12 < crest.peak / profile.peak < 0.14
+  for angle in 50..=180 {
+    expect luminance(profile.color_at(F64(angle))) <= crest.peak + 1e-12
+  }
+}
+
 data Band { nm: F64, index: F64, xyz: [F64; 3] }
 
 // Water's measured index at 20 °C, and the CIE 1931 observer, from their published tables.
@@ -174,4 +184,17 @@ test "the secondary bow's red, green and blue agree with Mie's theory" {
       0.1,
     )
   }
+}
+
+test "the secondary bow's brightest circle, and its brightness, agree with Mie's theory" {
+  set_time_limit(120s)
+  diameter: Diameter = each(0.03, 0.1, 1.0)
+  profile = Profile(diameter)
+  crest = profile.crest(:secondary)
+  step = profile.width / 20.0
+  angles = List.filled_by(40, i => crest.radius + F64(i - 20) * step)
+  levels = seen_by_moonlight(exact_colors(diameter, angles), step).map(light => luminance(light))
+  exact = levels.find_max_by(level => level) else panic("there are angles")
+  expect crest.radius.is_near(angles[exact], 0.3 * profile.width)
+  expect (crest.peak / levels[exact]).is_near(1.0, 0.15)
 }

@@ -1,7 +1,7 @@
 // A level camera with an ordinary lens, for pictures that are 3:2.
 import ./geometry { Bearing, Frame, Ray, Vector }
 import ./light { Falls }
-import ./sighting { Sighting }
+import ./sighting { Outline, Sighting }
 
 const aspect = 1.5
 
@@ -13,19 +13,34 @@ const usual_half_width = 0.75
 const margin = 1.2
 const headroom = 8.0  // In degrees.
 
-// Faces the arc, with a lens that's wide enough to hold all of it. With no bow, it faces the spray.
+// No lens can take in what's at a right angle to it, so it takes in no more than this many degrees.
+const max_off_axis = 65.0
+
+// Faces the primary arc, or else the secondary one. With no bow, it faces the spray.
 pub fn Camera.aimed(eye: Vector, seen: Sighting, falls: Falls) -> Camera {
   claim identical(result.eye, eye)
 
-  :bow(bow) = seen else {
-    toward_spray = falls.clouds.map(cloud => (cloud.center - eye).normalize_or_zero())
-    return Camera { eye, frame: facing_middle_of(toward_spray), half_width: usual_half_width }
+  match seen {
+    :bow(bow) => Camera.holding(eye, bow.outline())
+    :secondary_only(_, arc) => Camera.holding(eye, arc)
+    :no_bow(_) => {
+      toward_spray = falls.clouds.map(cloud => (cloud.center - eye).normalize_or_zero())
+      Camera { eye, frame: facing_middle_of(toward_spray), half_width: usual_half_width }
+    }
+  }
+}
+
+// Faces the arc, with a lens that's wide enough to hold all of it.
+fn Camera.holding(eye: Vector, arc: Outline) -> Camera {
+  var frame = facing_middle_of(arc.directions)
+
+  // A long secondary arc can curl around behind a camera that faces it.
+  if arc.directions.any(way => geometry.angle_between(way, frame.forward) > max_off_axis) {
+    frame = Frame.facing(arc.center)
   }
 
-  arc = List.filled_by(61, i => bow.direction_at(F64(i) / 60.0))
-  frame = facing_middle_of(arc)
   var half_width = usual_half_width
-  for direction in arc {
+  for direction in arc.directions {
     off_center = max(direction.dot(frame.right).abs(), aspect * direction.dot(frame.up).abs())
     half_width = max(half_width, margin * off_center / direction.dot(frame.forward))
   }

@@ -159,8 +159,17 @@ test "a picture has a visible bow along its entry's arc, and none if its entry h
       levels = circle.filter_map(direction => bow_in_picture(stage, shot.view, direction))
       if not levels.is_empty() { without += 1 }
       expect levels.all(level => level < 1.03)
-      if shot.seen is :no_bow(:moon_down | :moon_too_high | :no_spray) {
+      if shot.seen.reason() is some(:moon_down | :moon_too_high | :no_spray) {
         expect levels.all(level => level < 0.001)
+      }
+    }
+
+    if shot.seen is :no_bow(_) {
+      radius = plain.secondary().radii[0]
+      for turn in 0..360 {
+        if bow_in_picture(stage, shot.view, plain.on_circle(radius, turn * 10)) is some(level) {
+          expect level < 1.03
+        }
       }
     }
   }

@@ -41,17 +41,24 @@ fn joined(lines: [Text]) -> Text {
 }
 
 fn heading(night: Night) -> Text {
-  // It names the viewpoint, and the time of the best entry.
+  // It names the viewpoint and the best entry's time, and says "no bow" only if every entry does.
   spec shown = printf.replace_control_chars(night.viewpoint.name)
   claim if night.best() is some(best) {
     result == "{shown}: the longest arc is at {night.entries[best].position.time}"
-  } else {
+  } else if every entry in night.entries { entry.sighting is :no_bow(_) } {
     result == "{shown}: no bow all night"
+  } else {
+    result == "{shown}: only the secondary bow shows"
   }
 
   name = printf.replace_control_chars(night.viewpoint.name)
-  best = night.best() else return "{name}: no bow all night"
-  "{name}: the longest arc is at {night.entries[best].position.time}"
+  if night.best() is some(best) {
+    "{name}: the longest arc is at {night.entries[best].position.time}"
+  } else if night.entries.any(entry => entry.sighting is :secondary_only(_, _)) {
+    "{name}: only the secondary bow shows"
+  } else {
+    "{name}: no bow all night"
+  }
 }
 
 // After its mark, the line has this entry's time, and then its numbers or its reason.
@@ -64,6 +71,8 @@ fn entry_lines(night: Night) -> List<Text> {
   claim every at, entry in night.entries {
     match entry.sighting {
       :bow(bow) => is_line_for(result[at].bytes, entry, bow_columns(bow).bytes)
+      :secondary_only(reason, _) =>
+        is_line_for(result[at].bytes, entry, "secondary bow only: {reason.message}".bytes)
       :no_bow(reason) => is_line_for(result[at].bytes, entry, "no bow: {reason.message}".bytes)
     }
   }
@@ -78,6 +87,7 @@ fn entry_lines(night: Night) -> List<Text> {
 fn entry_line(entry: Entry, is_best: Bool) -> Text {
   details = match entry.sighting {
     :bow(bow) => bow_columns(bow)
+    :secondary_only(reason, _) => "secondary bow only: {reason.message}"
     :no_bow(reason) => "no bow: {reason.message}"
   }
 

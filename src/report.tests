@@ -1,7 +1,7 @@
 // These tests read the printed text back, as a photographer would, and compare it with the entries.
 import ./geometry { angle_between }
 import ./scene { MoonPosition, Viewpoint }
-import ./sighting { ArcLength, Reason, Sighting }
+import ./sighting { ArcLength, Outline, Reason, Sighting }
 
 type Tenths = Int where 0 <= it < 3600
 type Share = Int where 0 <= it <= 1000
@@ -9,7 +9,7 @@ type Share = Int where 0 <= it <= 1000
 data Arc { start: Tenths, length: ArcLength, radius: Share, width: Share, brightness: Share }
 
 // Arcs that are `usual` tie with each other.
-type Seen = arc(Arc) | usual | nothing(Reason)
+type Seen = arc(Arc) | usual | secondary(Reason) | nothing(Reason)
 
 data Row { time: ClockTime, azimuth: Share, altitude: Share, seen: Seen }
 data Section { name: Text, rows: List<Row> }
@@ -24,6 +24,7 @@ fn Row.entry(self) -> Entry {
 
   seen: Sighting = match @seen {
     :nothing(reason) => :no_bow(reason)
+    :secondary(reason) => :secondary_only(reason, Outline { center, directions: [] })
     :usual =>
       :bow(Bow { center, start: 0, length: 3000, radius: 42.0, width: 1.0, brightness: 5.0 })
     :arc(arc) => :bow(Bow {
@@ -83,13 +84,15 @@ fn check_row(line: Str, entry: Entry) {
   expect ClockTime.read(line[2..7]) == entry.position.time
   match entry.sighting {
     :bow(bow) => check_numbers(line, bow)
+    :secondary_only(reason, _) =>
+      expect line[9..].starts_with("secondary bow only: ") and line.contains(words_for(reason))
     :no_bow(reason) => expect line[9..].starts_with("no bow: ") and line.contains(words_for(reason))
   }
 }
 
 // This goes by the printed arcs alone.
 fn check_best(title: Str, rows: [Str]) {
-  arcs = rows.map(row => if row.contains("no bow") { 0.0 } else { numbers_in(row)[0] })
+  arcs = rows.map(row => if row.contains(" bow") { 0.0 } else { numbers_in(row)[0] })
   best = arcs.find_where(arc => arc > 0.0 and arcs.all(other => other <= arc))
   for at, row in rows {
     expect row[..2] == if best == at { "* " } else { "  " }
@@ -97,6 +100,8 @@ fn check_best(title: Str, rows: [Str]) {
 
   if best is some(at) {
     expect title.ends_with(": the longest arc is at {rows[at][2..7]}")
+  } else if rows.any(row => row.contains("secondary")) {
+    expect title.ends_with(": only the secondary bow shows")
   } else {
     expect title.ends_with(": no bow all night")
   }

@@ -1,4 +1,5 @@
-// What can be seen of the primary bow from one place at one time, or why there's nothing to see.
+// What can be seen of the bows from one place at one time, or why there's nothing to see.
+import ./airy { Order }
 import ./arcs
 import ./bow { Profile, luminance }
 import ./geometry { Bearing, Frame, Ray, Vector }
@@ -12,7 +13,16 @@ const ring_size = 360 * points_per_degree
 // In mcd/m². A moonlit sky is about 4.
 const faintest_visible = 1.0
 
-pub type Sighting = bow(Bow) | no_bow(Reason)
+// A `Bow` and a `Reason` are both about the primary bow.
+pub type Sighting = bow(Bow) | secondary_only(Reason, Outline) | no_bow(Reason)
+
+// Why there's no primary arc, if there's none.
+pub fn Sighting.reason(self) -> Reason? {
+  match self {
+    :bow(_) => none
+    :secondary_only(reason, _) | :no_bow(reason) => reason
+  }
+}
 
 // The longest arc in view. `start` and `length` count points clockwise from the top of the circle,
 // and the other angles are in degrees. `brightness` is the arc's highest, and `radius` and `width`
@@ -28,6 +38,11 @@ pub data Bow {
 
 pub type ArcLength = Int where 1 <= it <= ring_size
 
+// Directions along an arc, at even steps from one end to the other, for a camera to take in.
+pub data Outline { center: Bearing, directions: List<Vector> }
+
+const outline_steps = 60
+
 pub table Reason | message: Str {
   moon_down      | "the moon is below the horizon"
   moon_too_high  | "the moon is too high, so the bow falls below the spray"
@@ -42,6 +57,13 @@ pub fn Bow.direction_at(self, share: F64) -> Vector {
   Frame.facing(@center).on_circle(@radius, turn_at(F64(@start) + share * F64(@length - 1)))
 }
 
+pub fn Bow.outline(self) -> Outline {
+  Outline {
+    center: @center,
+    directions: List.filled_by(outline_steps + 1, i => @direction_at(F64(i) / F64(outline_steps))),
+  }
+}
+
 fn turn_at(point: F64) -> F64 { point / F64(points_per_degree) }
 
 pub fn observe(falls: Falls, moon: Moon, eye: Vector) -> Sighting {
@@ -53,32 +75,43 @@ pub fn observe(falls: Falls, moon: Moon, eye: Vector) -> Sighting {
 
   // A moon that has set makes no bow, and one that's up is never said to have set.
   claim (result is :no_bow(:moon_down)) == not (moon.bearing.altitude > 0.0)
+  claim result is not :secondary_only(:moon_down, _)
 
   // There's a bow just when some point of its circle is bright enough, under this moon and among
   // these cliffs. Its arc is the longest run of such points, and its brightness is their highest.
-  spec seen = Ring(eye, moon).levels(Stage(falls, moon))
+  spec seen = Ring(eye, moon, :primary).levels(Stage(falls, moon))
   claim if moon.bearing.altitude > 0.0 { (result is :bow(_)) == reaches_visible(seen) }
   claim if result is :bow(bow) { is_longest_arc(bow, seen.map(level => level >= 1.0)) }
   claim if result is :bow(bow) { is_highest(bow.brightness, seen, bow.start, bow.length) }
 
+  // It says that there's no bow just when neither bow is bright enough anywhere.
+  claim if moon.bearing.altitude > 0.0 {
+    (result is :no_bow(_))
+      == not (reaches_visible(seen)
+        or reaches_visible(Ring(eye, moon, :secondary).levels(Stage(falls, moon))))
+  }
+
   // With the moon up, the reason is the first of NOTES.md's that applies.
-  claim if result is :no_bow(reason) and moon.bearing.altitude > 0.0 {
-    reason == why_unseen(Stage(falls, moon), Ring(eye, moon), moon)
+  claim if result.reason() is some(reason) and moon.bearing.altitude > 0.0 {
+    reason == why_unseen(Stage(falls, moon), Ring(eye, moon, :primary), moon)
   }
 
   // A scene that has no cliffs is never told that one is in the way.
-  claim if falls.cliffs.is_empty() { result is not :no_bow(:in_shadow | :hidden) }
+  claim if falls.cliffs.is_empty() { result.reason() is not some(:in_shadow | :hidden) }
 
   if not moon.is_up() { return :no_bow(:moon_down) }
 
   stage = Stage(falls, moon)
-  ring = Ring(eye, moon)
+  ring = Ring(eye, moon, :primary)
   levels = ring.levels(stage)
-  arc = arcs.longest(levels.map(level => is_visible(level)))
-    else return :no_bow(why_unseen(stage, ring, moon))
+  arc = longest_visible(levels) else {
+    reason = why_unseen(stage, ring, moon)
+    outline = secondary_outline(stage, moon, eye) else return :no_bow(reason)
+    return :secondary_only(reason, outline)
+  }
 
   brightest = brightest_point(levels, arc)
-  cloud = ring.levels_by_cloud(stage, brightest).find_max_by(level => level)
+  cloud = ring.lit_reading(stage, brightest).by_cloud.find_max_by(level => level)
     else panic("light comes from a cloud")
   :bow(Bow {
     center: moon.bow_center(),
@@ -88,6 +121,18 @@ pub fn observe(falls: Falls, moon: Moon, eye: Vector) -> Sighting {
     width: falls.profiles[cloud].width,
     brightness: levels[brightest],
   })
+}
+
+// The secondary bow's longest arc, if any of it is visible.
+fn secondary_outline(stage: Stage, moon: Moon, eye: Vector) -> Outline? {
+  ring = Ring(eye, moon, :secondary)
+  arc = try longest_visible(ring.levels(stage))
+  directions = List.filled_by(outline_steps + 1, i => {
+    point = (arc.start + (arc.length - 1) * i / outline_steps) % ring_size
+    ring.ray(ring.lit_reading(stage, point).radius, point).direction
+  })
+
+  Outline { center: moon.bow_center(), directions }
 }
 
 // The claims write out the 1 mcd/m² of NOTES.md, so that they don't follow a slip in the code's.
@@ -125,14 +170,19 @@ fn brightest_point(levels: [F64], arc: arcs.Arc) -> Size {
 
 fn is_visible(level: F64) -> Bool { level >= faintest_visible }
 
-// The bow's circle, as one viewer sees it. The frame faces its center.
-data Ring { eye: Vector, frame: Frame }
+fn longest_visible(levels: [F64]) -> arcs.Arc? {
+  arcs.longest(levels.map(level => is_visible(level)))
+}
 
-fn Ring.new(eye: Vector, moon: Moon) -> Ring {
+// One bow's circle, as one viewer sees it. The frame faces its center.
+data Ring { eye: Vector, frame: Frame, order: Order }
+
+fn Ring.new(eye: Vector, moon: Moon, order: Order) -> Ring {
   // The claims on `observe` measure this ring, so they rely on its being the right one.
   claim identical(result.eye, eye) and identical(result.frame, Frame.facing(moon.bow_center()))
+  claim result.order == order
 
-  Ring { eye, frame: Frame.facing(moon.bow_center()) }
+  Ring { eye, frame: Frame.facing(moon.bow_center()), order }
 }
 
 // Each cloud's bow has a radius of its own, so each is measured along its own ray.
@@ -140,9 +190,14 @@ fn Ring.ray(self, radius: F64, point: Int) -> Ray {
   Ray { origin: @eye, direction: @frame.on_circle(radius, turn_at(F64(point))) }
 }
 
-// Each cloud's share of the bow at one point. Only light from the same direction adds up, so this
-// tries the circles of the clouds that shine there, and takes the brightest.
-fn Ring.levels_by_cloud(self, stage: Stage, point: Int) -> List<F64> {
+// The radius that a point of the bow is measured at, and each cloud's share of the light there.
+data Reading { radius: F64, by_cloud: List<F64> }
+
+fn Reading.level(self) -> F64 { @by_cloud.sum() }
+
+// Only light from the same direction adds up, so this tries the circles of the clouds that shine at
+// the point, and takes the brightest. It's none if no cloud does.
+fn Ring.reading(self, stage: Stage, point: Int) -> Reading? {
   // An arc gets no moonlight from spray that's in a shadow, behind a cliff or under the ground.
   claim before Stage.gather_span(_, line, _, span) {
     identical(line.ray.origin, @eye) and stage.is_clear(line.ray, span)
@@ -150,18 +205,29 @@ fn Ring.levels_by_cloud(self, stage: Stage, point: Int) -> List<F64> {
 
   profiles = stage.falls.profiles
   peaks = List.filled_by(profiles.size, cloud => {
-    @gather(stage, cloud, profiles[cloud].radius, point) * profiles[cloud].peak
+    crest = profiles[cloud].crest(@order)
+    @gather(stage, cloud, crest.radius, point) * crest.peak
   })
 
-  circles = radii_to_try(profiles, peaks).map(radius => List.filled_by(profiles.size, cloud => {
-    if peaks[cloud] == 0.0 or profiles[cloud].radius == radius { return peaks[cloud] }
+  readings = radii_to_try(profiles, @order, peaks).map(radius => Reading {
+    radius,
+    by_cloud: List.filled_by(profiles.size, cloud => {
+      if peaks[cloud] == 0.0 or profiles[cloud].crest(@order).radius == radius {
+        return peaks[cloud]
+      }
 
-    // A cloud counts for no more than its own bow, or the glow inside a bow would pass for one.
-    level = @gather(stage, cloud, radius, point) * luminance(profiles[cloud].color_at(radius))
-    min(level, peaks[cloud])
-  }))
+      // A cloud counts for no more than its own bow, or the glow inside a bow would pass for one.
+      level = @gather(stage, cloud, radius, point) * luminance(profiles[cloud].color_at(radius))
+      min(level, peaks[cloud])
+    }),
+  })
 
-  circles.max_by(levels => levels.sum()) else peaks
+  readings.max_by(reading => reading.level())
+}
+
+// The point has to be on a visible arc.
+fn Ring.lit_reading(self, stage: Stage, point: Int) -> Reading {
+  @reading(stage, point) else panic("every point of an arc is lit")
 }
 
 // Each circle takes a ray through all of the spray, so trying every one would be far too slow.
@@ -169,20 +235,20 @@ const max_circles = 3
 
 // `peaks[i]` is the luminance of cloud i's own bow. The brightest of those is always tried, and
 // then the circles that would have most light if each cloud were as thick there as on its own.
-fn radii_to_try(profiles: [Profile], peaks: [F64]) -> List<F64> {
+fn radii_to_try(profiles: [Profile], order: Order, peaks: [F64]) -> List<F64> {
   brightest = peaks.find_max_by(peak => peak) else return []
   var radii = List<F64>()
   for cloud, peak in peaks {
-    if peak > 0.0 { radii.push_unique(profiles[cloud].radius) }
+    if peak > 0.0 { radii.push_unique(profiles[cloud].crest(order).radius) }
   }
 
   radii.sort_by(radius => {
     var estimate = 0.0
     for cloud, profile in profiles {
-      estimate += peaks[cloud] * luminance(profile.color_at(radius)) / profile.peak
+      estimate += peaks[cloud] * luminance(profile.color_at(radius)) / profile.crest(order).peak
     }
 
-    (radius != profiles[brightest].radius, -estimate)
+    (radius != profiles[brightest].crest(order).radius, -estimate)
   })
 
   radii.first_items(max_circles)
@@ -203,11 +269,11 @@ fn Ring.gather(self, stage: Stage, cloud: Size, radius: F64, point: Int) -> F64 
 
 // The bow's luminance at each point of the circle.
 fn Ring.levels(self, stage: Stage) -> List<F64> {
-  claim before Ring.levels_by_cloud(ring, measured, _) {
+  claim before Ring.reading(ring, measured, _) {
     identical(ring, self) and identical(measured, stage)
   }
 
-  List.filled_by(ring_size, point => @levels_by_cloud(stage, point).sum())
+  List.filled_by(ring_size, point => @reading(stage, point)?.level() else 0.0)
 }
 
 fn Ring.shows_bow(self, stage: Stage) -> Bool { @levels(stage).any(level => is_visible(level)) }
@@ -215,12 +281,14 @@ fn Ring.shows_bow(self, stage: Stage) -> Bool { @levels(stage).any(level => is_v
 // Whether any spray above the ground lies on the circle, however thin it is.
 fn Ring.meets_spray(self, falls: Falls) -> Bool {
   claim result == any at, cloud in falls.clouds {
-    any point in 0..ring_size { meets(@ray(falls.profiles[at].radius, point), cloud) }
+    any point in 0..ring_size {
+      meets(@ray(falls.profiles[at].crest(@order).radius, point), cloud)
+    }
   }
 
   for at, cloud in falls.clouds {
     for point in 0..ring_size {
-      if meets(@ray(falls.profiles[at].radius, point), cloud) { return true }
+      if meets(@ray(falls.profiles[at].crest(@order).radius, point), cloud) { return true }
     }
   }
 

@@ -178,7 +178,7 @@ fn first_sighting(given: Scene) -> Sighting {
 fn check_entry(given: Scene) {
   match first_sighting(given) {
     :bow(bow) => check_bow(Model(given), bow)
-    :no_bow(reason) => check_reason(Model(given), reason)
+    :secondary_only(reason, _) | :no_bow(reason) => check_reason(Model(given), reason)
   }
 }
 
@@ -229,7 +229,7 @@ test "a timetable says that there's no bow only if a plain model finds neither" 
 test "a moon that's called too high would miss the spray from any azimuth" {
   set_time_limit(120s)
   given = drawn.gorge(each(0..drawn_scenes))
-  if first_sighting(given) != :no_bow(:moon_too_high) { return }
+  if first_sighting(given).reason() != :moon_too_high { return }
   plain = Model(given)
   for azimuth in 0..360 by 10 {
     to_moon = model.toward(F64(azimuth), given.moon[0].altitude)
@@ -273,13 +273,14 @@ test "the shade of a narrow fall doesn't break the arc in a wide cloud" {
 }
 
 // Tries every third degree of the bow's upper half.
-fn check_levels(given: Scene, plain: Model) {
+fn check_levels(given: Scene, plain: Model, order: Order = :primary) {
   falls = given.falls()
   stage = Stage(falls, given.moon[0].moon())
-  ring = Ring(plain.eye, given.moon[0].moon())
+  ring = Ring(plain.eye, given.moon[0].moon(), order)
   for point in -900..900 by 30 {
     expected = plain.level(point)
-    expect ring.levels_by_cloud(stage, point).sum().is_near(expected, 0.05 + 0.02 * expected)
+    level = ring.reading(stage, point)?.level() else 0.0
+    expect level.is_near(expected, 0.05 + 0.02 * expected)
   }
 }
 
@@ -293,6 +294,23 @@ test "among many sizes of droplet, each point is as bright as a model that tries
   set_time_limit(120s)
   given = drawn.many_sizes(each(0..40))
   check_levels(given, Model(given))
+}
+
+test "among many sizes of droplet, the secondary bow is as bright as that model finds too" {
+  set_time_limit(120s)
+  given = drawn.many_sizes(each(0..40))
+  check_levels(given, Model(given).secondary(), :secondary)
+}
+
+test "spray in shadow adds nothing to the secondary bow" {
+  moon = moon_at(180.0, 47.0)
+  expect look(moon) is :secondary_only(:moon_too_high, _)
+  expect look(moon, cliffs: [each(wall_behind, wall_ahead)]) == :no_bow(:moon_too_high)
+}
+
+test "a cliff can hide the primary bow, and leave the secondary in view above it" {
+  fence = Cliff(vector(-50.0, 5.0, 0.0), vector(50.0, 6.0, 3.5), 0.0)
+  expect look(moon_at(180.0, 30.0), cliffs: [fence]) is :secondary_only(:hidden, _)
 }
 
 test "two bows that are too faint don't add up to one, when they're 6° apart in the sky" {

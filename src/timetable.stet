@@ -7,7 +7,7 @@ import ./sighting { Sighting }
 
 pub data Entry { position: MoonPosition, sighting: Sighting }
 
-// 0 if there's no bow.
+// 0 if there's no primary arc.
 fn Entry.arc_length(self) -> Int {
   if @sighting is :bow(bow) { bow.length } else { 0 }
 }
@@ -17,7 +17,7 @@ pub data Night { viewpoint: Viewpoint, eye: Vector, entries: List<Entry> }
 
 // Which entry has the longest arc. A tie goes to the first.
 pub fn Night.best(self) -> Size? {
-  claim (result is none) == every entry in @entries { entry.sighting is :no_bow(_) }
+  claim (result is none) == every entry in @entries { entry.sighting is not :bow(_) }
   claim if result is some(best) {
     best < @entries.size
       and @entries[best].sighting is :bow(chosen)

@@ -23,6 +23,15 @@ fn night_of(lengths: [Int]) -> Night {
 expect night_of([0, 300, 900, 0, 900, 20]).best() == 2
 expect night_of([0, 0]).best() is none
 
+test "an entry with only the secondary bow is never the best" {
+  var night = night_of([0, 0, 1])
+  center = Bearing { azimuth: 180.0, altitude: 0.0 }
+  night.entries[0].sighting = :secondary_only(:hidden, sighting.Outline { center, directions: [] })
+  expect night.best() == 2
+  night.entries.truncate(2)
+  expect night.best() is none
+}
+
 test "viewers on opposite sides of the spray see their bows at opposite ends of the night" {
   gorge = scene.parse(`
     {
