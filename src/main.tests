@@ -389,3 +389,22 @@ test "a night may have only the secondary bow, until that's in shadow" with scen
     ])
   })
 }
+
+test "the middle of a mist bow is on it, though its ends are in large drops" with scenarios {
+  source = `
+    {
+      "moon": [{"time": "23:00", "azimuth": 180, "altitude": 20}],
+      "viewpoints": [{"name": "Footbridge", "at": [0, 0, 2]}],
+      "spray": [
+        {"center": [0, 55, 5], "radii": [45, 25, 45], "droplet_mm": 0.02},
+        {"center": [-35, 50, 0], "radii": [20, 20, 22], "droplet_mm": 1, "visibility": 30},
+        {"center": [35, 50, 0], "radii": [20, 20, 22], "droplet_mm": 1, "visibility": 30}
+      ]
+    }
+    `
+  with_tool(() => {
+    expect run_scene(source) == footbridge("the longest arc is at 23:00", [
+      "* 23:00  140.1°    0.0°  17.8°    0.0° -20.0°   41.7°   1.1°    12.8",
+    ])
+  })
+}
