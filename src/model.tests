@@ -155,16 +155,27 @@ fn Model.luminance(self, cloud: Size, radius: F64, tenths: Int) -> F64 {
   @gather(cloud, @on_circle(radius, tenths)) * bow.luminance(@profiles[cloud].color_at(radius))
 }
 
-// Each cloud's luminance at a point of the bow, by the rule for mixed sizes in NOTES.md.
-pub fn Model.levels(self, tenths: Int) -> List<F64> {
+// For each cloud whose bow is lit at a point, its circle's radius and every cloud's luminance
+// there, by the rule for mixed sizes in NOTES.md.
+pub fn Model.circles(self, tenths: Int) -> List<(F64, List<F64>)> {
   own = List.filled_by(@spray.size, cloud => @luminance(cloud, @radii[cloud], tenths))
-  var best = List.filled(@spray.size, 0.0)
+  var circles = List<(F64, List<F64>)>()
   for at, radius in @radii {
     if own[at] == 0.0 { continue }
     levels = List.filled_by(@spray.size, cloud => {
       if cloud == at { own[at] } else { min(own[cloud], @luminance(cloud, radius, tenths)) }
     })
 
+    circles.push((radius, levels))
+  }
+
+  circles
+}
+
+// Each cloud's luminance on the brightest of those.
+pub fn Model.levels(self, tenths: Int) -> List<F64> {
+  var best = List.filled(@spray.size, 0.0)
+  for (_, levels) in @circles(tenths) {
     if levels.sum() > best.sum() { best = levels }
   }
 

@@ -5,9 +5,11 @@ import ./drawn
 import ./geometry { Bearing, Frame, Vector, vector }
 import ./light { Falls, Moon }
 import ./model { Model }
+import ./report
 import ./scene { Scene }
 import ./sighting { Sighting }
 import ./spray { Cloud }
+import ./timetable
 
 const eye = vector(0.0, 0.0, 2.0)
 const curtain = Cloud(vector(0.0, 60.0, 10.0), vector(200.0, 20.0, 120.0), 60.0)
@@ -256,4 +258,39 @@ test "where only the secondary bow shows, its longest arc is in the picture" {
   }
 
   expect checked >= 15
+}
+
+// Where the timetable tells the photographer to point, at the scene's one time.
+fn printed_middle(given: Scene) -> Vector {
+  line = report.text(timetable.plan(given, given.falls())).lines()[2]
+  numbers = line[9..].replace("°", "").words().filter_map(word => word.to_float())
+  model.toward(numbers[1], numbers[2])
+}
+
+test "where sizes are mixed, the middle that's printed is on the bow in the picture" {
+  set_time_limit(120s)
+  var off_brightest_circle = 0
+  for seed in 0..100 {
+    given = drawn.many_sizes(seed)
+    shot = Shot(given)
+    :bow(arc) = shot.seen else continue
+    middle = printed_middle(given)
+    expect bow_in_picture(Stage(shot.falls, shot.moon), shot.view, middle) is some(level)
+      and level > 0.97
+
+    // It's on the circle that's brightest there, or on one that's too close to call.
+    plain = Model(given)
+    point = arc.start + (arc.length - 1) / 2
+    brightest = plain.level(point)
+    expect plain.circles(point).any(((radius, levels)) => {
+      geometry.angle_between(middle, plain.on_circle(radius, point)) < 0.1
+        and levels.sum() > 0.98 * brightest
+    })
+
+    if geometry.angle_between(middle, plain.on_circle(arc.radius, point)) > 1.0 {
+      off_brightest_circle += 1
+    }
+  }
+
+  expect off_brightest_circle >= 10
 }
