@@ -17,7 +17,7 @@ The spec leaves these open. Each has the answer that the program gives today.
   measured. In mist the edge is degrees wide, so a picture can show a clear band where the timetable
   says that there's no bow: nearly 4 mcd/m² at the foot of 0.03 mm mist, under a moon at 42°.
 - **Is an arc unbroken where it runs from mist into large drops?** Yes, though the two bows' radii can
-  be 6° apart. The entry gives the radius at its brightest point, and places the arc's middle by that.
+  be 6° apart.
 - **Should a run clear out old pictures?** It doesn't, since it can't tell which are its own. So after
   a viewpoint is renamed or a run is stopped, a folder has pictures that its timetable doesn't match.
 
@@ -31,6 +31,7 @@ The spec leaves these open. Each has the answer that the program gives today.
 7. The preview shows the bow where the timetable says it is.
 8. Raising or lowering the whole scene together with its ground changes no entry, beyond rounding.
 9. An entry says "no bow" only when neither bow is visible.
+10. The middle of the arc lies on the bow that the preview shows.
 
 ## Other rules
 - Times stay in the order that they're listed. Nothing is worked out between them.
@@ -57,10 +58,12 @@ The spec leaves these open. Each has the answer that the program gives today.
   is lit there, and the brightest counts. Another cloud adds the light that it sends from that same
   direction, up to the brightness of its own bow at that point. If over three radii are lit at a
   point, only that of the brightest cloud and the two likeliest others are measured.
+- The middle of the arc is halfway around it, at the radius that's measured at that point. If it falls
+  between two points, it has the radius of the one nearer the arc's start, going clockwise.
 - The width is that of the band that's at least half as bright as the bow's peak.
-- The camera faces the arc and zooms out to hold it. With only the secondary bow, it holds that
-  one's longest arc, and faces its center if the arc curls too far around. With no bow, it faces the
-  spray.
+- The camera faces the arc, and zooms out to hold its middle, and its whole length at the entry's
+  radius. With only the secondary bow, it holds that one's longest arc, and faces the bow's center if
+  the arc curls too far around. With no bow, it faces the spray.
 - Every picture has the same exposure, and the spray's white glow levels off so a bow shows on it.
 - A run replaces files of the same name in its folder, but never the scene. It leaves other files
   alone, including pictures from an earlier scene.

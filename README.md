@@ -19,7 +19,8 @@ The timetable begins like this:
     * 23:00  113.8°  327.4°  10.4°  325.5° -31.1°   41.5°   0.9°    16.9
 
 The arc is the longest unbroken part of the bow, out of a full circle of 360°. Point your camera at
-its middle, which is given as an azimuth and an altitude. The last column is its peak brightness.
+its middle, which is given as an azimuth and an altitude. The last three columns describe its
+brightest point.
 
 Those are for the primary bow. Where it has no arc but the fainter bow outside it is visible, the line
 says `secondary bow only:`, and then why the primary is missing. Such a time is never starred, and
@@ -75,7 +76,8 @@ Each of these holds for any scene, in a run that doesn't crash.
   and how the clouds' light is added up are only tested.
 - **The arc.** With the moon up, there's one exactly when one of 3,600 points on the primary bow's
   circle reaches 1 mcd/m². The entry's arc is an unbroken run of such points, no run is longer, and its brightness is
-  the highest on it. How bright each point is, and the entry's radius and width, are only tested.
+  the highest on it. Its middle has the radius that's measured at the halfway point. How bright each
+  point is, which radius it's measured at, and the entry's radius and width, are only tested.
 - **"No bow"** is said, with the moon up, exactly when no point of either bow reaches 1 mcd/m². Where
   each bow's circle lies, and that a picture holds the secondary bow, are only tested.
 - **The center** of an entry is directly opposite the moon. That the light lies around that center is
@@ -114,6 +116,8 @@ Each of these holds for any scene, in a run that doesn't crash.
   the picture has a visible bow along its entry's arc, and none on that circle if the entry has none.
   A picture can still show the edge of a broad bow there (see NOTES.md). Where sizes are mixed, it has
   all the light that its entry promises, and thick spray doesn't wash the bow out.
+- That the middle that's printed is in the picture, lit, and on the circle that the model finds
+  brightest there, in 100 scenes with eight sizes of droplet.
 - That mixing 60 sizes of droplet takes only a few times as long as having one.
 - The order of the colors in both bows of a saved picture, and its width in mist and in large drops.
 - The bow's place, width, brightness and colors, which come from Airy's theory, against Mie's exact

@@ -21,7 +21,7 @@ pub fn Camera.aimed(eye: Vector, seen: Sighting, falls: Falls) -> Camera {
   claim identical(result.eye, eye)
 
   match seen {
-    :bow(bow) => Camera.holding(eye, bow.outline())
+    :bow(bow) => Camera.holding(eye, bow.outline()).widened_for(bow.middle())
     :secondary_only(_, arc) => Camera.holding(eye, arc)
     :no_bow(_) => {
       toward_spray = falls.clouds.map(cloud => (cloud.center - eye).normalize_or_zero())
@@ -39,13 +39,15 @@ fn Camera.holding(eye: Vector, arc: Outline) -> Camera {
     frame = Frame.facing(arc.center)
   }
 
-  var half_width = usual_half_width
-  for direction in arc.directions {
-    off_center = max(direction.dot(frame.right).abs(), aspect * direction.dot(frame.up).abs())
-    half_width = max(half_width, margin * off_center / direction.dot(frame.forward))
-  }
+  var view = Camera { eye, frame, half_width: usual_half_width }
+  for direction in arc.directions { view = view.widened_for(direction) }
+  view
+}
 
-  Camera { eye, frame, half_width }
+fn Camera.widened_for(self, direction: Vector) -> Camera {
+  off_center = max(direction.dot(@frame.right).abs(), aspect * direction.dot(@frame.up).abs())
+  needed = margin * off_center / direction.dot(@frame.forward)
+  Camera { ..self, half_width: max(@half_width, needed) }
 }
 
 // This looks a little above them, since the sky and the falls are better to look at than the

@@ -19,9 +19,33 @@ fn Camera.shows(self, direction: Vector) -> Bool {
 
 test "the whole arc is in the picture" (start: Point, length: ArcLength, depression: Depression) {
   center = Bearing { azimuth: 70.0, altitude: -F64(depression) }
-  bow = Bow { center, start, length, radius: 42.0, width: 1.0, brightness: 5.0 }
+  bow = Bow {
+    center,
+    start,
+    length,
+    middle_radius: 42.0,
+    radius: 42.0,
+    width: 1.0,
+    brightness: 5.0,
+  }
+
   camera = Camera.aimed(origin, :bow(bow), no_falls)
-  for i in 0..=100 { expect camera.shows(bow.direction_at(F64(i) / 100.0)) }
+  for i in 0..=100 {
+    expect camera.shows(bow.direction_at(F64(i) / 100.0, bow.radius))
+  }
+}
+
+test "the middle is in the picture, though it's far from the brightest point's circle" (
+  start: Point,
+  depression: Depression,
+) {
+  center = Bearing { azimuth: 70.0, altitude: -F64(depression) }
+  for (radius, middle_radius) in [(35.4, 41.75), (41.75, 35.4)] {
+    for length in 100..=3600 by 100 {
+      bow = Bow { center, start, length, middle_radius, radius, width: 1.0, brightness: 5.0 }
+      expect Camera.aimed(origin, :bow(bow), no_falls).shows(bow.middle())
+    }
+  }
 }
 
 test "the whole of a secondary arc is in the picture, even in the finest mist" (

@@ -153,7 +153,8 @@ test "a picture has a visible bow along its entry's arc, and none if its entry h
     if shot.seen is :bow(arc) {
       with_bow += 1
       for tenth in 1..10 {
-        expect bow_in_picture(stage, shot.view, arc.direction_at(F64(tenth) / 10.0)) is some(level)
+        expect bow_in_picture(stage, shot.view, arc.direction_at(F64(tenth) / 10.0, arc.radius))
+            is some(level)
           and 0.97 < level < 1.03 * arc.brightness
       }
     } else {
@@ -222,7 +223,11 @@ test "however thick the spray, the bow brightens the pixels along its entry's ar
     stage = Stage(shot.falls, shot.moon)
     size = shot.view.pixel_size(900)
     for tenth in 1..10 {
-      ray = Ray { origin: shot.view.eye, direction: arc.direction_at(F64(tenth) / 10.0) }
+      ray = Ray {
+        origin: shot.view.eye,
+        direction: arc.direction_at(F64(tenth) / 10.0, arc.radius),
+      }
+
       shown = exposed(bow.luminance(light_along(stage, ray, size)))
       behind = exposed(bow.luminance(backdrop(stage, ray, size)))
       expect Int(shown) >= Int(behind) + 3

@@ -97,7 +97,7 @@ fn entry_line(entry: Entry, is_best: Bool) -> Text {
 fn bow_columns(bow: Bow) -> Text {
   [
     degrees(F64(bow.length) / F64(sighting.points_per_degree), 5),
-    direction(Bearing.of(bow.direction_at(0.5))),
+    direction(Bearing.of(bow.middle())),
     direction(bow.center),
     degrees(bow.radius, 5),
     degrees(bow.width, 4),

@@ -6,7 +6,14 @@ import ./sighting { ArcLength, Outline, Reason, Sighting }
 type Tenths = Int where 0 <= it < 3600
 type Share = Int where 0 <= it <= 1000
 
-data Arc { start: Tenths, length: ArcLength, radius: Share, width: Share, brightness: Share }
+data Arc {
+  start: Tenths,
+  length: ArcLength,
+  middle_radius: Share,
+  radius: Share,
+  width: Share,
+  brightness: Share,
+}
 
 // Arcs that are `usual` tie with each other.
 type Seen = arc(Arc) | usual | secondary(Reason) | nothing(Reason)
@@ -25,12 +32,20 @@ fn Row.entry(self) -> Entry {
   seen: Sighting = match @seen {
     :nothing(reason) => :no_bow(reason)
     :secondary(reason) => :secondary_only(reason, Outline { center, directions: [] })
-    :usual =>
-      :bow(Bow { center, start: 0, length: 3000, radius: 42.0, width: 1.0, brightness: 5.0 })
+    :usual => :bow(Bow {
+      center,
+      start: 0,
+      length: 3000,
+      middle_radius: 42.0,
+      radius: 42.0,
+      width: 1.0,
+      brightness: 5.0,
+    })
     :arc(arc) => :bow(Bow {
       center,
       start: arc.start,
       length: arc.length,
+      middle_radius: scaled(arc.middle_radius, 33.0, 42.5),
       radius: scaled(arc.radius, 33.0, 42.5),
       width: scaled(arc.width, 0.8, 17.0),
       brightness: scaled(arc.brightness, 1.0, 70.0),
@@ -67,7 +82,7 @@ fn check_numbers(line: Str, bow: Bow) {
   expect (center_azimuth - bow.center.azimuth + 180.0).floor_mod(360.0).is_near(180.0, rounding)
 
   turn = (F64(bow.start) + F64(bow.length - 1) / 2.0) / 10.0
-  middle = geometry.Frame.facing(bow.center).on_circle(bow.radius, turn)
+  middle = geometry.Frame.facing(bow.center).on_circle(bow.middle_radius, turn)
   expect angle_between(Bearing { azimuth, altitude }.direction(), middle) < 1.5 * rounding
 }
 

@@ -26,11 +26,13 @@ pub fn Sighting.reason(self) -> Reason? {
 
 // The longest arc in view. `start` and `length` count points clockwise from the top of the circle,
 // and the other angles are in degrees. `brightness` is the arc's highest, and `radius` and `width`
-// are those of the cloud that gives it most light there.
+// are those of the cloud that gives it most light there. Where sizes are mixed the radius changes
+// along the arc, so its middle has its own.
 pub data Bow {
   center: Bearing,
   start: Size,
   length: ArcLength,
+  middle_radius: F64,
   radius: F64,
   width: F64,
   brightness: F64,
@@ -52,15 +54,22 @@ pub table Reason | message: Str {
   in_shadow      | "the spray is in a cliff's shadow"
 }
 
-// The direction of a point on the arc, which is `share` of the way from its start to its end.
-pub fn Bow.direction_at(self, share: F64) -> Vector {
-  Frame.facing(@center).on_circle(@radius, turn_at(F64(@start) + share * F64(@length - 1)))
+// The direction that's `share` of the way from the arc's start to its end, on a circle of this
+// radius.
+pub fn Bow.direction_at(self, share: F64, radius: F64) -> Vector {
+  Frame.facing(@center).on_circle(radius, turn_at(F64(@start) + share * F64(@length - 1)))
 }
 
+pub fn Bow.middle(self) -> Vector { @direction_at(0.5, @middle_radius) }
+
+// This keeps to the circle of the brightest point, which is near enough to aim a camera by.
 pub fn Bow.outline(self) -> Outline {
   Outline {
     center: @center,
-    directions: List.filled_by(outline_steps + 1, i => @direction_at(F64(i) / F64(outline_steps))),
+    directions: List.filled_by(
+      outline_steps + 1,
+      i => @direction_at(F64(i) / F64(outline_steps), @radius),
+    ),
   }
 }
 
@@ -83,6 +92,16 @@ pub fn observe(falls: Falls, moon: Moon, eye: Vector) -> Sighting {
   claim if moon.bearing.altitude > 0.0 { (result is :bow(_)) == reaches_visible(seen) }
   claim if result is :bow(bow) { is_longest_arc(bow, seen.map(level => level >= 1.0)) }
   claim if result is :bow(bow) { is_highest(bow.brightness, seen, bow.start, bow.length) }
+
+  // The middle has the radius that's measured there, or at the point before if it's between two.
+  claim if result is :bow(bow) {
+    every at in bow.start..bow.start + bow.length {
+      if 0 <= (bow.start + bow.length - 1 - at) - (at - bow.start) <= 1 {
+        Ring(eye, moon, :primary).reading(Stage(falls, moon), at % ring_size) is some(reading)
+          and identical(bow.middle_radius, reading.radius)
+      }
+    }
+  }
 
   // It says that there's no bow just when neither bow is bright enough anywhere.
   claim if moon.bearing.altitude > 0.0 {
@@ -113,10 +132,12 @@ pub fn observe(falls: Falls, moon: Moon, eye: Vector) -> Sighting {
   brightest = brightest_point(levels, arc)
   cloud = ring.lit_reading(stage, brightest).by_cloud.find_max_by(level => level)
     else panic("light comes from a cloud")
+  middle = (arc.start + (arc.length - 1) / 2) % ring_size
   :bow(Bow {
     center: moon.bow_center(),
     start: arc.start,
     length: arc.length,
+    middle_radius: ring.lit_reading(stage, middle).radius,
     radius: falls.profiles[cloud].radius,
     width: falls.profiles[cloud].width,
     brightness: levels[brightest],

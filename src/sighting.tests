@@ -41,7 +41,7 @@ test "from level ground, the arc is the part of the circle that's above the hori
   expect bow.center == Bearing { azimuth: 0.0, altitude: -altitude }
 
   top = Bearing { azimuth: 0.0, altitude: raindrops.radius - altitude }
-  expect geometry.angle_between(bow.direction_at(0.5), top.direction()) < 0.1
+  expect geometry.angle_between(bow.middle(), top.direction()) < 0.1
 }
 
 test "from above the spray, a high moon gives a full circle" {
@@ -119,8 +119,9 @@ fn shows_somewhere(plain: Model) -> Bool {
 fn check_bow(plain: Model, bow: Bow) {
   end = bow.start + bow.length
   expect (bow.center.direction() + plain.to_moon).length() < 1e-9
-  expect (bow.direction_at(0.0) - plain.on_circle(bow.radius, bow.start)).length() < 1e-9
-  expect (bow.direction_at(1.0) - plain.on_circle(bow.radius, end - 1)).length() < 1e-9
+  expect (bow.direction_at(0.0, bow.radius) - plain.on_circle(bow.radius, bow.start)).length()
+    < 1e-9
+  expect (bow.direction_at(1.0, bow.radius) - plain.on_circle(bow.radius, end - 1)).length() < 1e-9
 
   // It's visible all along, and stops where it has faded.
   for point in bow.start..end by 30 {

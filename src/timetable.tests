@@ -9,7 +9,15 @@ fn night_of(lengths: [Int]) -> Night {
     if length == 0 { return Entry { position, sighting: :no_bow(:in_shadow) } }
     Entry {
       position,
-      sighting: :bow(Bow { center, start: 0, length, radius: 42.0, width: 1.0, brightness: 5.0 }),
+      sighting: :bow(Bow {
+        center,
+        start: 0,
+        length,
+        middle_radius: 42.0,
+        radius: 42.0,
+        width: 1.0,
+        brightness: 5.0,
+      }),
     }
   })
 
