@@ -28,9 +28,11 @@ its picture faces the secondary bow. A viewpoint that has nothing better all nig
 `only the secondary bow shows`.
 
 The folder gets timetable.txt, and a PPM picture for each entry, such as 1-footbridge-2300.ppm.
+A run leaves old pictures alone, so use a fresh folder for a scene that you've changed.
 Pictures are 900 pixels wide unless `-w` says otherwise (30 to 12,000). The example's take about a
 second each on four cores. Time grows at least with the square of the number of clouds that overlap:
-50 take about a minute a picture, and with 200 even the timetable takes up to a minute an entry.
+50 take about a minute a picture, and with 200 even the timetable takes about a minute an entry, or
+over three for one with no bow.
 
 It exits with 2 for a wrong scene or option, and with 3 if it can't write.
 
@@ -61,6 +63,17 @@ Drops of 0.5 mm or more make a narrow, vivid bow, and mist of 0.05 mm makes a br
 Overlap clouds to mix sizes. For the falling water itself, use a tall, thin cloud with a visibility
 of a few meters.
 
+## Limits
+- A bow counts as visible when it reaches 1 mcd/m², whatever is behind it. So a white bow in fine
+  mist can count though it's hard to pick out, and a picture can show a trace of a bow that doesn't
+  count.
+- A bow's edge doesn't count, only its brightest circle. In mist the edge is degrees wide, so a
+  picture can show a clear band where the timetable says that there's no bow.
+- An arc that runs from mist into large drops counts as unbroken, though its radius can jump by 6°.
+- Airy's theory is used for every size of droplet, but falls short in mist under 0.03 mm. The bow is
+  about 20% too narrow at 0.02 mm and 30% at 0.01 mm, and the band just inside it is too dark and too
+  colorful. The secondary bow is 2° too far out at 0.02 mm, and isn't to be trusted below that.
+
 ## What's proved
 Each of these holds for any scene, in a run that doesn't crash.
 - **Entries.** Each viewpoint and time gets exactly one, worked out for that place and that moon. A
@@ -75,24 +88,27 @@ Each of these holds for any scene, in a run that doesn't crash.
   shadow's shape, where a line crosses a shadow, a block or a cloud, how much light a stretch gives
   and how the clouds' light is added up are only tested.
 - **The arc.** With the moon up, there's one exactly when one of 3,600 points on the primary bow's
-  circle reaches 1 mcd/m². The entry's arc is an unbroken run of such points, no run is longer, and its brightness is
-  the highest on it. Its middle has the radius that's measured at the halfway point. How bright each
-  point is, which radius it's measured at, and the entry's radius and width, are only tested.
+  circle reaches 1 mcd/m². The entry's arc is an unbroken run of such points, no run is longer, and
+  its brightness is the highest on it. Its middle has the radius that's measured at the halfway
+  point. How bright each point is, which radius it's measured at, and the entry's radius and width,
+  are only tested.
 - **"No bow"** is said, with the moon up, exactly when no point of either bow reaches 1 mcd/m². Where
   each bow's circle lies, and that a picture holds the secondary bow, are only tested.
 - **The center** of an entry is directly opposite the moon. That the light lies around that center is
   only tested.
-- **The reason** is "the moon is below the horizon" exactly when its altitude is 0 or less. Otherwise
-  it's the first in NOTES.md that applies, given the points' brightness with and without the shadows
-  and cliffs. A scene with no cliffs is never told that one is in the way, and the moon is never
-  called too high unless it's higher than every bow's radius. Whether spray lies on the circle, the
-  rest of telling a high moon from "no spray", and each reason's wording are only tested.
+- **The reason** is "the moon is below the horizon" exactly when its altitude is 0 or less.
+  Otherwise it's the first in NOTES.md that applies, given the points' brightness with and without
+  the shadows and cliffs. A scene with no cliffs is never told that one is in the way, and the moon
+  is never called too high unless it's higher than every primary bow's radius. Whether spray lies on
+  the circle, the rest of telling a high moon from "no spray", and each reason's wording are only
+  tested.
 - **The best time** has the longest arc of the night, and is the first if there's a tie. There's no
   best only if there's no primary arc.
-- **What's printed** is that scene's timetable, with a section for each viewpoint and a line for each
-  entry, in order. The heading names the best time, and only that line has a star. It says "no bow
-  all night" only if every entry says "no bow". Each line has its own entry's time, and its reason or its numbers. How those numbers are written out, and the middle
-  of the arc, are only tested.
+- **What's printed** is that scene's timetable, with a section for each viewpoint and a line for
+  each entry, in order. The heading names the best time, and only that line has a star. It says "no
+  bow all night" only if every entry says "no bow". Each line has its own entry's time, and its
+  reason or its numbers. How those numbers are written out, and the middle's direction, are only
+  tested.
 - **What's saved** by a run with `--out` that succeeds is the same timetable, and a picture for each
   entry, drawn from that viewpoint under that moon. Different viewpoints or times never share a file
   name. What a picture shows is only tested, including that its pixels, which are drawn in parallel,
@@ -102,19 +118,20 @@ Each of these holds for any scene, in a run that doesn't crash.
 - The arc and the reason, on 160 random scenes that have every reason among them, against a plain
   model with its own geometry, which walks each ray in small steps. They agree to about 0.1 mcd/m².
   The model takes the droplets' colors and the moon's light from the program.
-- The brightness around the bow against that model, to 2% plus 0.05 mcd/m², in 100 scenes with narrow
-  falls in wide banks of spray and 40 with eight sizes of droplet (both bows). In 400 more of the first kind,
-  tried once, 7 points of 24,400 were further off, by about 0.2 mcd/m² at most.
-- That "no bow" and "secondary bow only" agree with that model, in those scenes and in 160 under a
-  high moon, where the picture has to hold the secondary bow's longest arc.
-- That 40 of those scenes keep their timetables and pictures when they're raised or lowered with
-  their ground, by up to 9,999 km, and are refused when they're moved 50 m or more without it.
+- The brightness around the bow against that model, to 2% plus 0.05 mcd/m², in 100 scenes with
+  narrow falls in wide banks of spray and 40 with eight sizes of droplet (both bows). In 400 more of
+  the first kind, tried once, 7 points of 24,400 were further off, by about 0.2 mcd/m² at most.
+- That "no bow" and "secondary bow only" agree with that model, in the 160 scenes and again
+  under a high moon, where the picture has to hold the secondary bow's longest arc.
+- That 40 of the 160 keep their timetables and pictures when they're raised or lowered with their
+  ground, by up to 9,999 km, and are refused when they're raised 50 m or 1,200 m, or lowered 430 m,
+  without it.
 - Shadows, against sending a ray to the moon from each point, and along the seams between blocks.
 - Which viewpoints are buried, at every face, edge and corner of stacked blocks.
 - The numbers in each line, by reading generated timetables back.
 - Every pixel of 40 random scenes, against that model. In 100 more, each with one size of droplet,
   the picture has a visible bow along its entry's arc, and none on that circle if the entry has none.
-  A picture can still show the edge of a broad bow there (see NOTES.md). Where sizes are mixed, it has
+  A picture can still show the edge of a broad bow there (see Limits). Where sizes are mixed, it has
   all the light that its entry promises, and thick spray doesn't wash the bow out.
 - That the middle that's printed is in the picture, lit, and on the circle that the model finds
   brightest there, in 100 scenes with eight sizes of droplet.
@@ -131,8 +148,6 @@ Each of these holds for any scene, in a run that doesn't crash.
   | 6 | blue, green, red | 10% | 15% | 15% | |
   | 0.1, 0.3, 1 (the secondary bow) | white | 25% of the primary's | | 10% | where each peaks |
   | 0.03, 0.1, 1 (the secondary's brightest circle) | white | 30% of the primary's | | 15% | |
-
-  So in mist finer than 0.03 mm, a real bow is broader than the one that's predicted.
 
 ## What's checked as it runs
 The scene's numbers are checked against their ranges as it's read, and each file is checked not to be

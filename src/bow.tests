@@ -160,7 +160,7 @@ test "in white light, the bow's place, width, brightness and colors agree with M
   expect errors.hue < 5.0
 }
 
-// Airy's theory is at its limit here. See the open question in NOTES.md.
+// Airy's theory is at its limit here, as README.md says.
 test "in the finest mist, the bow is in its place, but up to 30% too narrow" {
   set_time_limit(120s)
   errors = errors_at(each(0.01, 0.02))
