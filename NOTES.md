@@ -6,7 +6,8 @@ There are none.
 ## Rules that must always hold
 1. Spray in a cliff's shadow adds nothing to either bow.
 2. The bow is always centered directly opposite the moon.
-3. Each viewpoint and time gets exactly one timetable entry.
+3. Each viewpoint and listed time gets exactly one timetable entry. With `--plan`, no other minute
+   gets more than one.
 4. An entry with no primary arc gives the reason, and the reason is true.
 5. No time has a longer arc than the one that I'm told to come for.
 6. The bow has the width and colors that my droplets would really give, within README.md's limits.
@@ -14,9 +15,17 @@ There are none.
 8. Raising or lowering the whole scene together with its ground changes no entry, beyond rounding.
 9. An entry says "no bow" only when neither bow is visible.
 10. The middle of the arc lies on the bow that the preview shows.
+11. With `--plan`, a minute's entry is what I'd get by listing its moon myself, and no minute has a
+    longer arc than its viewpoint's starred one.
+12. I can walk the route, it catches the night's longest arc, and no other such route has a greater
+    total.
 
 ## Other rules
-- Times stay in the order that they're listed. Nothing is worked out between them.
+- Times stay in the order that they're listed. Only `--plan` works out anything between them.
+- In a plan, the moon's position between two listed ones is rounded to a billionth of a degree. So
+  is the angle between neighbors, so that exactly 40° is accepted.
+- In a plan, the line for an arc's end is that of the first minute without it.
+- A plan that would overwrite the scene is refused before any file is saved.
 - A scene needs at least one time and one viewpoint. An unknown field is refused.
 - A viewpoint may be on a cliff's surface, unless the ground or another block covers it there.
 - Blocks that are under a micrometer apart count as touching, and let no light between them.
