@@ -103,7 +103,7 @@ fn run(options: Options) {
   // What's printed is the timetable of the scene that was read, and nothing else.
   claim if succeeds {
     any scene.parse(_) returned parsed {
-      io.printed() == report.text(timetable.plan(parsed, parsed.falls())).bytes
+      io.printed() == report.text(timetable.as_listed(parsed, parsed.falls())).bytes
     }
   }
 
@@ -111,13 +111,13 @@ fn run(options: Options) {
   claim if succeeds and options.out is not none { save_all returned _ }
   claim before save_all(_, _, falls, nights) {
     any scene.parse(_) returned parsed {
-      identical(falls, parsed.falls()) and identical(nights, timetable.plan(parsed, falls))
+      identical(falls, parsed.falls()) and identical(nights, timetable.as_listed(parsed, falls))
     }
   }
 
   given = read_scene(options.scene.path())
   falls = given.falls()
-  nights = timetable.plan(given, falls)
+  nights = timetable.as_listed(given, falls)
   {
     if options.out is some(folder) { save_all(folder.path(), options, falls, nights) }
     io.with_stdout(add => add(report.text(nights)))

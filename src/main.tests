@@ -225,7 +225,7 @@ test "the oddest scenes get a picture, and a brightness that's possible" {
     given = scene.parse(source) catch _ { continue }
     accepted += 1
     falls = given.falls()
-    [night] = timetable.plan(given, falls) else panic("there's one viewpoint")
+    [night] = timetable.as_listed(given, falls) else panic("there's one viewpoint")
     [entry] = night.entries else panic("there's one time")
 
     // Spray can't intercept more than all of the moonlight.

@@ -267,7 +267,7 @@ test "where only the secondary bow shows, its longest arc is in the picture" {
 
 // Where the timetable tells the photographer to point, at the scene's one time.
 fn printed_middle(given: Scene) -> Vector {
-  line = report.text(timetable.plan(given, given.falls())).lines()[2]
+  line = report.text(timetable.as_listed(given, given.falls())).lines()[2]
   numbers = line[9..].replace("°", "").words().filter_map(word => word.to_float())
   model.toward(numbers[1], numbers[2])
 }

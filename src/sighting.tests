@@ -207,7 +207,7 @@ test "the drawn scenes have bows, and every reason for none" {
 // Returns whether the scene's one line says that there's only the secondary bow.
 fn check_words(given: Scene) -> Bool {
   plain = Model(given)
-  printed = report.text(timetable.plan(given, given.falls()))
+  printed = report.text(timetable.as_listed(given, given.falls()))
   if printed.contains("no bow") { expect stays_faint(plain) and stays_faint(plain.secondary()) }
   if not printed.contains("secondary bow") { return false }
   expect stays_faint(plain) and shows_somewhere(plain.secondary())

@@ -32,7 +32,7 @@ pub fn Night.best(self) -> Size? {
   if @entries[best].sighting is :bow(_) { best } else { none }
 }
 
-pub fn plan(scene: Scene, falls: Falls) -> List<Night> {
+pub fn as_listed(scene: Scene, falls: Falls) -> List<Night> {
   // Each viewpoint and time gets exactly one entry, and it's for that place and that moon.
   claim result.size == scene.viewpoints.size
   claim every v, night in result {

@@ -51,7 +51,7 @@ test "viewers on opposite sides of the spray see their bows at opposite ends of 
       "spray": [{"center": [0, 0, 10], "radii": [20, 60, 40], "droplet_mm": 0.5}]
     }
     `)
-  nights = plan(gorge, gorge.falls())
+  nights = as_listed(gorge, gorge.falls())
   expect nights.map(night => night.best()) == [1, 0]
   expect nights[0].entries[0].sighting == :no_bow(:no_spray)
 }
