@@ -29,6 +29,13 @@ pub fn angle_between(a: Vector, b: Vector) -> F64 {
   a.cross(b).length().atan2(a.dot(b)).to_degrees()
 }
 
+// The bearing that's `share` of the way along the shortest path to `end`, which can't be opposite.
+pub fn Bearing.toward(self, end: Bearing, share: F64) -> Bearing {
+  angle = angle_between(@direction(), end.direction()).to_radians()
+  if angle == 0.0 { return self }
+  Bearing.of(@direction() * ((1.0 - share) * angle).sin() + end.direction() * (share * angle).sin())
+}
+
 // The axes of someone who faces along a bearing with their head level.
 pub data Frame { forward: Vector, right: Vector, up: Vector }
 

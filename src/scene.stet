@@ -28,6 +28,24 @@ fn above(ground: Coordinate, point: Point) -> Vector {
 
 pub data ClockTime { hour: time.Hour, minute: time.MinuteOrSecond }
 
+const minutes_per_day = 24 * 60
+
+fn ClockTime.since_midnight(self) -> Int { @hour * 60 + @minute }
+
+// Going forward, through midnight if need be.
+pub fn ClockTime.minutes_until(self, later: ClockTime) -> Size {
+  claim result < 1440 and (@hour * 60 + @minute + result) % 1440 == later.hour * 60 + later.minute
+
+  (later.since_midnight() - @since_midnight()).floor_mod(minutes_per_day)
+}
+
+pub fn ClockTime.plus(self, minutes: Size) -> ClockTime {
+  claim @minutes_until(result) == minutes % 1440
+
+  total = (@since_midnight() + minutes) % minutes_per_day
+  ClockTime { hour: total / 60, minute: total % 60 }
+}
+
 // HH:MM, digit by digit.
 pub spec fn clock_digits(at: ClockTime) -> [u8] {
   [
