@@ -1,10 +1,11 @@
-// moonbow SCENE [--out FOLDER] [--width N]
+// moonbow SCENE [--out FOLDER] [--width N] [--plan]
 import cli
 import io
 import system
 import ./camera { Camera }
 import ./light { Falls, Stage }
 import ./picture
+import ./plan
 import ./report
 import ./scene
 import ./sighting
@@ -20,6 +21,7 @@ data Options {
   scene: cli.File,             // a JSON file of the moon, viewpoints, cliffs and spray
   out: cli.File?,              // save the timetable here, with a picture for each entry
   width: picture.Width = 900,  // the pictures' width in pixels
+  plan: Bool,                  // work out every minute of the night
 }
 
 Options is cli.Cli {
@@ -99,11 +101,20 @@ fn save_all(folder: Path, options: Options, falls: Falls, nights: [Night]) {
   }
 }
 
+fn timetable_for(options: Options, given: scene.Scene, falls: Falls) -> List<Night> {
+  claim if not options.plan {
+    succeeds and identical(result, timetable.as_listed(given, falls))
+  }
+
+  if not options.plan { return timetable.as_listed(given, falls) }
+  plan.to_the_minute(given, falls) catch e { fail Failure.bad_input(e.message) }
+}
+
 fn run(options: Options) {
   // What's printed is the timetable of the scene that was read, and nothing else.
   claim if succeeds {
     any scene.parse(_) returned parsed {
-      io.printed() == report.text(timetable.as_listed(parsed, parsed.falls())).bytes
+      io.printed() == report.text(timetable_for(options, parsed, parsed.falls())).bytes
     }
   }
 
@@ -111,13 +122,13 @@ fn run(options: Options) {
   claim if succeeds and options.out is not none { save_all returned _ }
   claim before save_all(_, _, falls, nights) {
     any scene.parse(_) returned parsed {
-      identical(falls, parsed.falls()) and identical(nights, timetable.as_listed(parsed, falls))
+      identical(falls, parsed.falls()) and identical(nights, timetable_for(options, parsed, falls))
     }
   }
 
   given = read_scene(options.scene.path())
   falls = given.falls()
-  nights = timetable.as_listed(given, falls)
+  nights = timetable_for(options, given, falls)
   {
     if options.out is some(folder) { save_all(folder.path(), options, falls, nights) }
     io.with_stdout(add => add(report.text(nights)))

@@ -408,3 +408,60 @@ test "the middle of a mist bow is on it, though its ends are in large drops" wit
     ])
   })
 }
+
+// Runs the command with --plan on this scene, and saves small pictures in night/.
+fn run_plan(source: Str, options: Str = "") -> CommandResult {
+  write_file("scene.json", source)
+  run_command("scene.json --plan --out night --width 30 {options}")
+}
+
+// README.md's spray with no cliff, seen from both sides, under these times, azimuths and altitudes.
+fn banks_under(moons: [(Str, Int, Int)]) -> Text {
+  positions = moons.map(((time, azimuth, altitude)) => """
+    \{"time": "{time}", "azimuth": {azimuth}, "altitude": {altitude}}
+    """)
+  """
+    \{"moon": [{positions.join(",")}], "viewpoints": [
+      \{"name": "East bank", "at": [30, 10, 2]}, \{"name": "West bank", "at": [-30, 10, 2]}
+    ],
+    "spray": [\{"center": [0, 55, 5], "radii": [60, 25, 40], "droplet_mm": 0.5}]}
+    """
+}
+
+test "a plan has a line for each change, as the moon crosses north and fades" with scenarios {
+  set_time_limit(120s)
+  source = `
+    {
+      "moon": [
+        {"time": "23:30", "azimuth": 14, "altitude": 39},
+        {"time": "00:30", "azimuth": 352, "altitude": 47.5, "brightness": 0.6}
+      ],
+      "viewpoints": [{"name": "Footbridge", "at": [0, 0, 2]}],
+      "spray": [{"center": [0, -55, 5], "radii": [60, 25, 40], "droplet_mm": 0.5}]
+    }
+    `
+  with_tool(() => {
+    expect run_plan(source) == footbridge("the longest arc is at 23:30", [
+      "* 23:30   68.4°  193.2°   2.4°  194.0° -39.0°   41.5°   1.0°    13.1",
+      "  00:05  secondary bow only: too faint: the spray sends back too little moonlight",
+      "  00:11  secondary bow only: the moon is too high, so the bow falls below the spray",
+      "  00:30  secondary bow only: the moon is too high, so the bow falls below the spray",
+    ])
+  })
+}
+
+test "a plan whose neighbors are too far apart exits with 2, and saves nothing" with scenarios {
+  (source, problem) = each(
+    (
+      banks_under([("23:00", 150, 25), ("01:00", 181, 29), ("00:00", 165, 28)]),
+      "01:00 and 00:00 are over 120 minutes apart, going forward",
+    ),
+    (banks_under([("23:00", 150, 25), ("00:00", 265, 28)]), "23:00 and 00:00 are over 40° apart"),
+  )
+  with_tool(() => {
+    expect run_plan(source)
+      == CommandResult { exit_code: 2, stderr: "moonbow: the moon's positions at {problem}\n" }
+    expect read_file("night/timetable.txt") is none
+    expect run_scene(source).exit_code == 0
+  })
+}
