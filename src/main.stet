@@ -1,15 +1,16 @@
-// moonbow SCENE [--out FOLDER] [--width N] [--plan]
+// moonbow SCENE [--out FOLDER] [--width N] [--plan [--walk N]]
 import cli
 import io
 import system
 import ./camera { Camera }
 import ./light { Falls, Stage }
 import ./picture
-import ./plan
+import ./plan { Schedule }
 import ./report
+import ./route
 import ./scene
 import ./sighting
-import ./timetable { Night }
+import ./timetable
 
 // The claims on these functions cover all that's saved, and all the light that's gathered.
 claim never uses files except [files.read, io.make_folders, io.is_same_file, save]
@@ -21,8 +22,11 @@ data Options {
   scene: cli.File,             // a JSON file of the moon, viewpoints, cliffs and spray
   out: cli.File?,              // save the timetable here, with a picture for each entry
   width: picture.Width = 900,  // the pictures' width in pixels
-  plan: Bool,                  // work out every minute of the night
-}
+  plan: Bool,                  // work out every minute, and a route between the viewpoints
+  walk: route.Walk?,           // the minutes that each move takes in a plan (default: 10)
+} where plan or walk is none, "--walk needs --plan"
+
+const usual_walk = 10
 
 Options is cli.Cli {
   scene as "SCENE", out as "-o --out FOLDER", width as "-w --width"
@@ -54,11 +58,13 @@ fn save(folder: Path, name: Str, contents: [u8], scene_path: Path) {
   io.save(path, contents, durable: false)
 }
 
-fn save_all(folder: Path, options: Options, falls: Falls, nights: [Night]) {
+fn printed(schedule: Schedule) -> Text { report.text(schedule.nights, schedule.itinerary) }
+
+fn save_all(folder: Path, options: Options, falls: Falls, schedule: Schedule) {
   // Each file is the timetable, or the picture of the entry that it's named for.
   claim before save(_, name, contents, _) {
-    (name == report.timetable_name and contents == report.text(nights).bytes)
-      or any at, night in nights {
+    (name == report.timetable_name and contents == printed(schedule).bytes)
+      or any at, night in schedule.nights {
         any entry in night.entries {
           name == report.picture_name(at, night.viewpoint.name, entry.position.time)
             and contents == picture.render(
@@ -76,7 +82,7 @@ fn save_all(folder: Path, options: Options, falls: Falls, nights: [Night]) {
   }
 
   claim if succeeds {
-    every at, night in nights {
+    every at, night in schedule.nights {
       every entry in night.entries {
         any save(_, name, _, _) returned _ {
           name == report.picture_name(at, night.viewpoint.name, entry.position.time)
@@ -86,8 +92,8 @@ fn save_all(folder: Path, options: Options, falls: Falls, nights: [Night]) {
   }
 
   io.make_folders(folder)
-  save(folder, report.timetable_name, report.text(nights), options.scene.path())
-  for at, night in nights {
+  save(folder, report.timetable_name, printed(schedule), options.scene.path())
+  for at, night in schedule.nights {
     for entry in night.entries {
       view = Camera.aimed(night.eye, entry.sighting, falls)
       file = picture.render(Stage(falls, entry.position.moon()), view, options.width)
@@ -101,37 +107,48 @@ fn save_all(folder: Path, options: Options, falls: Falls, nights: [Night]) {
   }
 }
 
-fn timetable_for(options: Options, given: scene.Scene, falls: Falls) -> List<Night> {
+fn schedule_for(options: Options, given: scene.Scene, falls: Falls) -> Schedule {
   claim if not options.plan {
-    succeeds and identical(result, timetable.as_listed(given, falls))
+    succeeds
+      and identical(result.nights, timetable.as_listed(given, falls))
+      and result.itinerary is none
   }
 
-  if not options.plan { return timetable.as_listed(given, falls) }
-  plan.to_the_minute(given, falls) catch e { fail Failure.bad_input(e.message) }
+  claim if options.plan and succeeds {
+    identical(result, plan.to_the_minute(given, falls, options.walk else 10))
+  }
+
+  if not options.plan {
+    return Schedule { nights: timetable.as_listed(given, falls), itinerary: none }
+  }
+
+  plan.to_the_minute(given, falls, options.walk else usual_walk) catch e {
+    fail Failure.bad_input(e.message)
+  }
 }
 
 fn run(options: Options) {
   // What's printed is the timetable of the scene that was read, and nothing else.
   claim if succeeds {
     any scene.parse(_) returned parsed {
-      io.printed() == report.text(timetable_for(options, parsed, parsed.falls())).bytes
+      io.printed() == printed(schedule_for(options, parsed, parsed.falls())).bytes
     }
   }
 
   // With --out it's saved too, and is for that scene.
   claim if succeeds and options.out is not none { save_all returned _ }
-  claim before save_all(_, _, falls, nights) {
+  claim before save_all(_, _, falls, schedule) {
     any scene.parse(_) returned parsed {
-      identical(falls, parsed.falls()) and identical(nights, timetable_for(options, parsed, falls))
+      identical(falls, parsed.falls()) and identical(schedule, schedule_for(options, parsed, falls))
     }
   }
 
   given = read_scene(options.scene.path())
   falls = given.falls()
-  nights = timetable_for(options, given, falls)
+  schedule = schedule_for(options, given, falls)
   {
-    if options.out is some(folder) { save_all(folder.path(), options, falls, nights) }
-    io.with_stdout(add => add(report.text(nights)))
+    if options.out is some(folder) { save_all(folder.path(), options, falls, schedule) }
+    io.with_stdout(add => add(printed(schedule)))
   } catch io.Error(e) {
     fail Failure.write_failed("{e}")
   }

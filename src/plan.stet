@@ -1,14 +1,49 @@
-// The night to the minute: every minute is judged, and those that matter get a line.
+// The night to the minute: every minute is judged, those that matter get a line, and a route says
+// where to be.
 import ./light { Falls }
 import ./minutes
+import ./route { Arcs, Stop, Walk }
 import ./scene { ClockTime, Scene }
 import ./sighting { Sighting }
 import ./timetable { Night }
 
-pub fn to_the_minute(given: Scene, falls: Falls) -> List<Night> {
-  nights = timetable.as_listed(Scene { ..given, moon: minutes.fill_in(given.moon) }, falls)
+// One of the route's stops, as it's printed. `longest` is the length of its longest arc.
+pub data Visit { name: Text, first: ClockTime, last: ClockTime, longest: Size }
+
+pub data Itinerary { walk: Walk, visits: List<Visit> }
+
+// All that a run prints. Only a plan has an itinerary.
+pub data Schedule { nights: List<Night>, itinerary: Itinerary? }
+
+pub fn to_the_minute(given: Scene, falls: Falls, walk: Walk) -> Schedule {
+  moon = minutes.fill_in(given.moon)
+  nights = timetable.as_listed(Scene { ..given, moon }, falls)
+  stops = route.best(arcs_in(nights, moon.size), walk)
   listed = given.moon.map(position => position.time)
-  nights.map(night => shortened(night, listed))
+  Schedule {
+    nights: List.filled_by(nights.size, at => {
+      arrivals = stops.filter(stop => stop.viewpoint == at).map(stop => moon[stop.first].time)
+      shortened(nights[at], arrivals + listed)
+    }),
+    itinerary: Itinerary { walk, visits: stops.map(stop => visit(nights[stop.viewpoint], stop)) },
+  }
+}
+
+fn arcs_in(nights: [Night], minute_count: Size) -> Arcs {
+  Arcs {
+    minutes: minute_count,
+    lengths: nights.map(night => night.entries.map(entry => entry.arc_length())),
+  }
+}
+
+fn visit(night: Night, stop: Stop) -> Visit {
+  lengths = night.entries[stop.first..=stop.last].map(entry => entry.arc_length())
+  Visit {
+    name: night.viewpoint.name,
+    first: night.entries[stop.first].position.time,
+    last: night.entries[stop.last].position.time,
+    longest: lengths.max() else panic("a stop has a minute"),
+  }
 }
 
 // Keeps the entries at these times, the best one, and each that differs from the minute before.

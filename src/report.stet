@@ -1,6 +1,8 @@
-// The timetable as text: a section for each viewpoint, with a line for each time.
+// The timetable as text: a section for each viewpoint, with a line for each time, and a plan's
+// route.
 import printf
 import ./geometry { Bearing }
+import ./plan { Itinerary, Visit }
 import ./scene { ClockTime }
 import ./sighting { Bow }
 import ./timetable { Entry, Night }
@@ -12,14 +14,16 @@ const legend = """
   Directions are azimuth and altitude. A moonlit sky is about 4 mcd/m².
   """
 
-pub fn text(nights: [Night]) -> Text {
-  // Each viewpoint has one section, in order and under its own number.
+pub fn text(nights: [Night], itinerary: Itinerary? = none) -> Text {
+  // Each viewpoint has one section, in order and under its own number. Any route comes next.
   claim result.bytes
     == range_list(0, nights.size).flat_map(at => section(at + 1, nights[at]).bytes)
+      + (if itinerary is some(planned) { route_section(planned).bytes } else { [] })
       + "{legend}\n".bytes
 
   var report = ""
   for at, night in nights { report.add(section(at + 1, night)) }
+  if itinerary is some(planned) { report.add(route_section(planned)) }
   "{report}{legend}\n"
 }
 
@@ -96,13 +100,28 @@ fn entry_line(entry: Entry, is_best: Bool) -> Text {
 
 fn bow_columns(bow: Bow) -> Text {
   [
-    degrees(F64(bow.length) / F64(sighting.points_per_degree), 5),
+    arc_degrees(bow.length, 5),
     direction(Bearing.of(bow.middle())),
     direction(bow.center),
     degrees(bow.radius, 5),
     degrees(bow.width, 4),
     bow.brightness.to_fixed(1).pad_start(6),
   ].join("  ")
+}
+
+fn route_section(itinerary: Itinerary) -> Text {
+  if itinerary.visits.is_empty() { return "No route: no viewpoint has a primary arc\n\n" }
+  lines = itinerary.visits.map(visit => visit_line(visit))
+  "Route, with {itinerary.walk} min for each move\n{joined(lines)}\n"
+}
+
+fn visit_line(visit: Visit) -> Text {
+  name = printf.replace_control_chars(visit.name)
+  "  {visit.first}-{visit.last}  {name}, up to {arc_degrees(visit.longest, 0)}"
+}
+
+fn arc_degrees(length: Size, width: Size) -> Text {
+  degrees(F64(length) / F64(sighting.points_per_degree), width)
 }
 
 // An azimuth that rounds up to 360 is written as 0.

@@ -143,3 +143,9 @@ test "a name can't add a line of its own" {
   expect heading(forged.night())
     == "Rim\u{fffd}* 23:00  360.0°\u{fffd}\u{fffd}[2J: no bow all night"
 }
+
+test "a name can't add a stop to the route" {
+  time = ClockTime { hour: 1, minute: 5 }
+  forged = Visit { name: "Rim\n  02:00-03:00  Camp", first: time, last: time, longest: 5 }
+  expect visit_line(forged) == "  01:05-01:05  Rim\u{fffd}  02:00-03:00  Camp, up to 0.5°"
+}

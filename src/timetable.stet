@@ -8,7 +8,7 @@ import ./sighting { Sighting }
 pub data Entry { position: MoonPosition, sighting: Sighting }
 
 // 0 if there's no primary arc.
-fn Entry.arc_length(self) -> Int {
+pub fn Entry.arc_length(self) -> Size {
   if @sighting is :bow(bow) { bow.length } else { 0 }
 }
 
