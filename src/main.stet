@@ -10,7 +10,7 @@ import ./report
 import ./route
 import ./scene
 import ./sighting
-import ./timetable
+import ./timetable { Night }
 
 // The claims on these functions cover all that's saved, and all the light that's gathered.
 claim never uses files except [files.read, io.make_folders, io.is_same_file, save]
@@ -41,6 +41,21 @@ fn read_scene(path: Path) -> scene.Scene {
 
 fn file_in(folder: Path, name: Str) -> Path { "{folder}/{name}" }
 
+fn check_not_scene(folder: Path, name: Str, scene_path: Path) {
+  if io.is_same_file(file_in(folder, name), scene_path) {
+    fail Failure.bad_input("{name} would overwrite the scene")
+  }
+}
+
+fn check_picture_names(folder: Path, nights: [Night], scene_path: Path) {
+  for at, night in nights {
+    for entry in night.entries {
+      name = report.picture_name(at, night.viewpoint.name, entry.position.time)
+      check_not_scene(folder, name, scene_path)
+    }
+  }
+}
+
 // These can all be made again, so none of them waits for the disk.
 fn save(folder: Path, name: Str, contents: [u8], scene_path: Path) {
   claim if succeeds { io.save returned _ }
@@ -50,12 +65,8 @@ fn save(folder: Path, name: Str, contents: [u8], scene_path: Path) {
       and io.is_same_file(to, scene_path) returned false
   }
 
-  path = file_in(folder, name)
-  if io.is_same_file(path, scene_path) {
-    fail Failure.bad_input("{name} would overwrite the scene")
-  }
-
-  io.save(path, contents, durable: false)
+  check_not_scene(folder, name, scene_path)
+  io.save(file_in(folder, name), contents, durable: false)
 }
 
 fn printed(schedule: Schedule) -> Text { report.text(schedule.nights, schedule.itinerary) }
@@ -92,6 +103,12 @@ fn save_all(folder: Path, options: Options, falls: Falls, schedule: Schedule) {
   }
 
   io.make_folders(folder)
+
+  // A plan that's refused saves nothing, so it can't wait for each file's own check.
+  if options.plan {
+    check_picture_names(folder, schedule.nights, options.scene.path())
+  }
+
   save(folder, report.timetable_name, printed(schedule), options.scene.path())
   for at, night in schedule.nights {
     for entry in night.entries {

@@ -609,3 +609,16 @@ test "--walk is a whole number from 0 to 1440, and needs --plan" with scenarios 
       .contains("\nRoute, with 1440 min for each move\n  23:00-23:00  East bank, up to 125.7°\n")
   })
 }
+
+test "a plan that would overwrite the scene saves nothing" with scenarios {
+  source = banks_under([("23:00", 150, 25), ("23:02", 151, 25)])
+  name = each("timetable.txt", "2-west-bank-2302.ppm")
+  with_tool(() => {
+    write_file(name, source)
+    expect run_command("{name} --plan --out . --width 30")
+      == CommandResult { exit_code: 2, stderr: "moonbow: {name} would overwrite the scene\n" }
+    expect read_file(name) == source
+    expect read_file_bytes("1-east-bank-2300.ppm") is none
+    expect name == "timetable.txt" or read_file("timetable.txt") is none
+  })
+}
