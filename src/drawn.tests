@@ -2,7 +2,7 @@
 // those tests start from what a photographer would give.
 import json
 import random
-import ./scene { Scene }
+import ./scene { ClockTime, MoonPosition, Scene, Viewpoint }
 
 fn between(edit rng: random.Rng, low: F64, high: F64) -> F64 { low + rng.float() * (high - low) }
 
@@ -146,4 +146,29 @@ pub fn lifted(given: Scene, lift: F64, gives_ground: Bool) -> Text {
 
   file = json.encode(moved)
   if gives_ground { "\{\"ground\": {lift}, {file[1..]}" } else { file }
+}
+
+// A gorge with two more viewpoints, under a moon that races across the sky around midnight, so that
+// a lot changes in 25 minutes.
+pub fn short_night(seed: Int) -> Scene {
+  var rng = random.new(seed), given = gorge(seed)
+  given.moon[0].time = ClockTime { hour: 23, minute: 50 }
+  given.moon[0].altitude = between(edit rng, -10.0, 40.0)
+  for at, minutes in [9, 15] {
+    given.moon.push(MoonPosition {
+      time: given.moon[at].time.plus(minutes),
+      azimuth: (given.moon[at].azimuth + between(edit rng, 0.0, 30.0)).floor_mod(360.0),
+      altitude: given.moon[at].altitude + between(edit rng, -15.0, 20.0),
+      brightness: between(edit rng, 0.0, 2.0),
+    })
+  }
+
+  for name in ["B", "C"] {
+    var at = given.viewpoints[0].at
+    at[0] += between(edit rng, -15.0, 15.0)
+    at[1] += between(edit rng, -15.0, 15.0)
+    given.viewpoints.push(Viewpoint { name, at })
+  }
+
+  given
 }

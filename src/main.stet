@@ -23,7 +23,7 @@ data Options {
   out: cli.File?,              // save the timetable here, with a picture for each entry
   width: picture.Width = 900,  // the pictures' width in pixels
   plan: Bool,                  // work out every minute, and a route between the viewpoints
-  walk: route.Walk?,           // the minutes that each move takes in a plan (default: 10)
+  walk: route.Walk?,           // with --plan, the minutes that a move takes, 10 by default
 } where plan or walk is none, "--walk needs --plan"
 
 const usual_walk = 10

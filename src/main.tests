@@ -1,7 +1,9 @@
 // These tests run the real main on a simulated machine.
+import json
 import random
 import server/scenarios { CommandResult, read_file, read_file_bytes, run_command, write_file }
 import ./drawn
+import ./minutes
 
 // Spray lies north of the bridge, and a wall to the west shades it at the end of the night. The
 // camp is behind that wall.
@@ -620,5 +622,34 @@ test "a plan that would overwrite the scene saves nothing" with scenarios {
     expect read_file(name) == source
     expect read_file_bytes("1-east-bank-2300.ppm") is none
     expect name == "timetable.txt" or read_file("timetable.txt") is none
+  })
+}
+
+test "a plan saves what it prints, and each line's picture under its own moon" with scenarios {
+  set_time_limit(120s)
+  source = banks_under([("23:55", 170, -3), ("00:10", 200, 20)])
+  moon = minutes.fill_in(scene.parse(source).moon)
+  with_tool(() => {
+    plan_text = run_plan(source, "--walk 1").stdout
+    expect read_file("night/timetable.txt") == plan_text
+
+    write_file("all.json", json.encode(scene.Scene { ..scene.parse(source), moon }))
+    expect run_command("all.json --out all --width 30").exit_code == 0
+    var pictures = 0
+    for at, viewpoint in ["1-east-bank", "2-west-bank"] {
+      section = plan_text.split_text("\n\n").get(at) else panic("there's a section")
+      for position in moon {
+        name = "{viewpoint}-{"{position.time}".replace(":", "")}.ppm"
+        if section.contains(" {position.time}  ") {
+          expect read_file_bytes("night/{name}") is some(file)
+            and read_file_bytes("all/{name}") == file
+          pictures += 1
+        } else {
+          expect read_file_bytes("night/{name}") is none
+        }
+      }
+    }
+
+    expect 4 < pictures < 2 * moon.size
   })
 }

@@ -3,9 +3,9 @@
 import ./light { Falls }
 import ./minutes
 import ./route { Arcs, Stop, Walk }
-import ./scene { ClockTime, Scene }
+import ./scene { ClockTime, MoonPosition, Scene }
 import ./sighting { Sighting }
-import ./timetable { Night }
+import ./timetable { Entry, Night }
 
 // One of the route's stops, as it's printed. `longest` is the length of its longest arc.
 pub data Visit { name: Text, first: ClockTime, last: ClockTime, longest: Size }
@@ -19,12 +19,8 @@ pub fn to_the_minute(given: Scene, falls: Falls, walk: Walk) -> Schedule {
   moon = minutes.fill_in(given.moon)
   nights = timetable.as_listed(Scene { ..given, moon }, falls)
   stops = route.best(arcs_in(nights, moon.size), walk)
-  listed = given.moon.map(position => position.time)
   Schedule {
-    nights: List.filled_by(nights.size, at => {
-      arrivals = stops.filter(stop => stop.viewpoint == at).map(stop => moon[stop.first].time)
-      shortened(nights[at], arrivals + listed)
-    }),
+    nights: List.filled_by(nights.size, at => shortened(nights[at], at, given.moon, stops)),
     itinerary: Itinerary { walk, visits: stops.map(stop => visit(nights[stop.viewpoint], stop)) },
   }
 }
@@ -46,13 +42,17 @@ fn visit(night: Night, stop: Stop) -> Visit {
   }
 }
 
-// Keeps the entries at these times, the best one, and each that differs from the minute before.
-fn shortened(night: Night, times: [ClockTime]) -> Night {
+// Keeps the minutes of this viewpoint's night that get a line.
+fn shortened(night: Night, viewpoint: Size, listed: [MoonPosition], stops: [Stop]) -> Night {
   best = night.best()
-  var kept = List<timetable.Entry>()
+  var kept = List<Entry>()
   for at, entry in night.entries {
-    is_news = at > 0 and not are_alike(night.entries[at - 1].sighting, entry.sighting)
-    if is_news or best == at or times.has(entry.position.time) { kept.push(entry) }
+    if listed.any(position => position.time == entry.position.time)
+        or (at > 0 and not are_alike(night.entries[at - 1].sighting, entry.sighting))
+        or best == at
+        or stops.any(stop => stop.viewpoint == viewpoint and stop.first == at) {
+      kept.push(entry)
+    }
   }
 
   Night { viewpoint: night.viewpoint, eye: night.eye, entries: kept }
