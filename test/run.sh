@@ -10,6 +10,15 @@ grep -qx '1. Footbridge: the longest arc is at 23:00' printed
 test "$(ls night/*.ppm | wc -l)" -eq 33
 test "$(wc -c < night/1-footbridge-2300.ppm)" -eq $((15 + 300 * 200 * 3))
 
+"$PROGRAM" "$example" --plan --out plan --width 30 > printed
+cmp printed plan/timetable.txt
+grep -qx '1. Footbridge: the longest arc is at 22:19' printed
+test "$(ls plan/*.ppm | wc -l)" -eq "$(grep -c '^[ *] [0-9][0-9]:[0-9][0-9]  ' printed)"
+test "$(sed -n '/^Route/,/^$/p' printed)" = "Route, with 10 min for each move
+  20:02-22:33  Footbridge, up to 131.0°
+  22:44-03:29  East ledge, up to 134.6°
+  03:40-05:00  Meadow, up to 38.8°"
+
 code=0
 "$PROGRAM" missing.json 2> error || code=$?
 test "$code" = 2
