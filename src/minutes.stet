@@ -10,12 +10,50 @@ const max_degrees = 40.0
 // over 40°, and whether a moon that's just on the horizon is up.
 const places = 9
 
+// How many minutes into the night a listed position is.
+spec fn minute_of(listed: [MoonPosition], at: Int) -> Int {
+  if 0 <= at < listed.size { listed[0].time.minutes_until(listed[at].time) } else { 0 }
+}
+
+spec fn are_too_far(from: MoonPosition, to: MoonPosition) -> Bool {
+  from.time.minutes_until(to.time) > 120 or degrees_apart(from, to) > 40.0
+}
+
 pub fn fill_in(listed: [MoonPosition]) -> List<MoonPosition> {
-  for at in 1..listed.size { check_neighbors(listed[at - 1], listed[at]) }
+  // It's refused just if two neighbors are too far apart, or the night comes around to 24 hours.
+  claim fails == any at in 1..listed.size {
+    are_too_far(listed[at - 1], listed[at]) or minute_of(listed, at) <= minute_of(listed, at - 1)
+  }
+
+  // It has every minute from the first listed time to the last, once each and in order.
+  claim if succeeds and listed.size > 0 {
+    result.size == minute_of(listed, listed.size - 1) + 1
+      and every minute, position in result { listed[0].time.minutes_until(position.time) == minute }
+  }
+
+  // Each listed time keeps its position.
+  claim if succeeds {
+    every at, position in listed {
+      minute_of(listed, at) < result.size and identical(result[minute_of(listed, at)], position)
+    }
+  }
+
+  for at in 1..listed.size {
+    invariant every done in 1..at { not are_too_far(listed[done - 1], listed[done]) }
+
+    check_neighbors(listed[at - 1], listed[at])
+  }
 
   first = listed.first() else return []
   var night: List<MoonPosition> = [first]
   for at in 1..listed.size {
+    invariant night.size == minute_of(listed, at - 1) + 1
+    invariant every minute, position in night { first.time.minutes_until(position.time) == minute }
+    invariant every done in 0..at {
+      minute_of(listed, done) < night.size
+        and identical(night[minute_of(listed, done)], listed[done])
+    }
+
     (from, to) = (listed[at - 1], listed[at])
     if first.time.minutes_until(to.time) <= first.time.minutes_until(from.time) {
       fail Invalid { message: "a plan's night has to be under 24 hours" }
@@ -29,6 +67,8 @@ pub fn fill_in(listed: [MoonPosition]) -> List<MoonPosition> {
 }
 
 fn check_neighbors(from: MoonPosition, to: MoonPosition) {
+  claim fails == are_too_far(from, to)
+
   pair = "the moon's positions at {from.time} and {to.time}"
   if from.time.minutes_until(to.time) > max_minutes {
     fail Invalid { message: "{pair} are over {max_minutes} minutes apart, going forward" }

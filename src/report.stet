@@ -110,12 +110,25 @@ fn bow_columns(bow: Bow) -> Text {
 }
 
 fn route_section(itinerary: Itinerary) -> Text {
+  claim result.bytes
+    == if itinerary.visits.is_empty() {
+      "No route: no viewpoint has a primary arc\n\n".bytes
+    } else {
+      "Route, with {itinerary.walk} min for each move\n".bytes
+        + itinerary.visits.map(visit => visit_line(visit)).flat_map(line => "{line}\n".bytes)
+        + ['\n']
+    }
+
   if itinerary.visits.is_empty() { return "No route: no viewpoint has a primary arc\n\n" }
   lines = itinerary.visits.map(visit => visit_line(visit))
   "Route, with {itinerary.walk} min for each move\n{joined(lines)}\n"
 }
 
 fn visit_line(visit: Visit) -> Text {
+  claim result.size >= 13
+    and result.bytes[2..7] == scene.clock_digits(visit.first)
+    and result.bytes[8..13] == scene.clock_digits(visit.last)
+
   name = printf.replace_control_chars(visit.name)
   "  {visit.first}-{visit.last}  {name}, up to {arc_degrees(visit.longest, 0)}"
 }
