@@ -78,6 +78,7 @@ fn Arcs.longest(self) -> Size {
   longest
 }
 
+// A tie goes to the fewest stops, and then to the first minute that differs.
 pub fn best(arcs: Arcs, walk: Walk) -> List<Stop> {
   // I can walk the route, it catches the night's longest arc, and no other such route has a greater
   // total. It has no stops just if there's no arc.
@@ -95,24 +96,22 @@ pub fn best(arcs: Arcs, walk: Walk) -> List<Stop> {
   // sooner than that, and `staying[viewpoint]` the best of those that start with its next arc.
   var from = List.filled(arcs.minutes + 1 + walk, Best {})
   var staying = List.filled(arcs.lengths.size, Best {})
-  proof nothing_after_the_night(arcs, walk, Best {})
   for minute in reverse 0..arcs.minutes {
-    invariant from.size == arcs.minutes + 1 + walk and staying.size == arcs.lengths.size
     invariant every later in minute..from.size { from[later].is_best_from(arcs, walk, later, 0) }
     invariant every place, kept in staying { kept.is_best_at(arcs, walk, place, minute) }
 
     var so_far = copy from[minute + 1]
     proof a_minute_sooner(arcs, walk, so_far, minute)
     for viewpoint, row in arcs.lengths {
-      invariant staying.size == arcs.lengths.size
       invariant so_far.is_best_from(arcs, walk, minute, arcs.lengths.size - viewpoint)
+
+      // The viewpoints that are done have moved on to this minute.
       invariant every place, kept in staying {
         kept.is_best_at(arcs, walk, place, if place < viewpoint { minute } else { minute + 1 })
       }
 
       if row[minute] == 0 {
         proof waiting(arcs, walk, staying[viewpoint], viewpoint, minute)
-        proof skipping(arcs, walk, so_far, viewpoint, minute)
         continue
       }
 

@@ -61,29 +61,9 @@ spec fn Best.is_best_at(self, arcs: Arcs, walk: Int, viewpoint: Int, minute: Int
     }
 }
 
-proof fn nothing_after_the_night(arcs: Arcs, walk: Walk, empty: Best) {
-  require empty.overall.stops.size == 0 and empty.overall.total == 0 and empty.catching is none
-  claim every minute in arcs.minutes..arcs.minutes + 1 + walk {
-    empty.is_best_from(arcs, walk, minute, 0)
-  }
-
-  claim every viewpoint in 0..arcs.lengths.size {
-    empty.is_best_at(arcs, walk, viewpoint, arcs.minutes)
-  }
-}
-
 proof fn a_minute_sooner(arcs: Arcs, walk: Walk, kept: Best, minute: Size) {
   require kept.is_best_from(arcs, walk, minute + 1, 0)
   claim kept.is_best_from(arcs, walk, minute, arcs.lengths.size)
-}
-
-proof fn first_minute(arcs: Arcs, viewpoint: Int, minute: Int, last: Int) {
-  require minute <= last
-  claim arcs.total_during(viewpoint, minute, last)
-    == arcs.at(viewpoint, minute) + arcs.total_during(viewpoint, minute + 1, last)
-  claim arcs.catches_during(viewpoint, minute, last)
-    == (arcs.is_longest(arcs.at(viewpoint, minute))
-      or arcs.catches_during(viewpoint, minute + 1, last))
 }
 
 proof fn first_stop(arcs: Arcs, stops: [Stop]) {
@@ -95,26 +75,14 @@ proof fn first_stop(arcs: Arcs, stops: [Stop]) {
       or arcs.catches(stops[1..]))
 }
 
+// A minute with no arc adds nothing.
 proof fn waiting(arcs: Arcs, walk: Walk, kept: Best, viewpoint: Size, minute: Size) {
   require arcs.at(viewpoint, minute) == 0, kept.is_best_at(arcs, walk, viewpoint, minute + 1)
   claim kept.is_best_at(arcs, walk, viewpoint, minute)
-
-  prove every last in minute..arcs.minutes {
-    arcs.total_during(viewpoint, minute, last) == arcs.total_during(viewpoint, minute + 1, last)
-      and arcs.catches_during(viewpoint, minute, last)
-        == arcs.catches_during(viewpoint, minute + 1, last)
-  } by {
-    first_minute(arcs, viewpoint, minute, last)
-  }
 }
 
-proof fn skipping(arcs: Arcs, walk: Walk, kept: Best, viewpoint: Size, minute: Size) {
-  require arcs.at(viewpoint, minute) == 0
-  require kept.is_best_from(arcs, walk, minute, arcs.lengths.size - viewpoint)
-  claim kept.is_best_from(arcs, walk, minute, arcs.lengths.size - viewpoint - 1)
-}
-
-// `gain` more than the other's routes, both overall and among those that catch the longest arc.
+// Its totals are at least `gain` more than the other's, both overall and among the routes that
+// catch the longest arc.
 spec fn Best.exceeds(self, other: Best, gain: Int) -> Bool {
   @matches(gain + other.overall.total, false)
     and if other.catching is some(theirs) {
@@ -122,6 +90,7 @@ spec fn Best.exceeds(self, other: Best, gain: Int) -> Bool {
     }
 }
 
+// A route that starts here is its first stop and then the rest, which `here` is as good as.
 proof fn starting(
   arcs: Arcs,
   walk: Walk,
@@ -174,23 +143,9 @@ proof fn stay_or_leave(
   }
 
   claim here.is_best_at(arcs, walk, viewpoint, minute)
-
-  prove every last in minute..arcs.minutes {
-    every rest: List<Stop> {
-      if arcs.at(viewpoint, last) > 0
-          and arcs.can_walk(rest, walk)
-          and starts_from(rest, last + 1 + walk) {
-        here.matches(
-          arcs.total_during(viewpoint, minute, last) + arcs.total(rest),
-          arcs.catches_during(viewpoint, minute, last) or arcs.catches(rest),
-        )
-      }
-    }
-  } by {
-    first_minute(arcs, viewpoint, minute, last)
-  }
 }
 
+// One minute at the longest arc is a route by itself.
 proof fn some_route_catches(arcs: Arcs, walk: Walk, whole: Best) {
   require whole.is_best_from(arcs, walk, 0, 0)
   claim every viewpoint in 0..arcs.lengths.size {
@@ -200,6 +155,5 @@ proof fn some_route_catches(arcs: Arcs, walk: Walk, whole: Best) {
   } by {
     spec only: List<Stop> = [Stop { viewpoint, first: minute, last: minute }]
     first_stop(arcs, only)
-    prove arcs.can_walk(only, walk) and arcs.catches(only)
   }
 }
