@@ -7,6 +7,7 @@ arc, and preview pictures whose bows take their width and colors from the size o
     stet build
     tmp/main examples/falls.json                           # prints the timetable
     tmp/main examples/falls.json --out tmp/night -w 1200   # also saves it, with the pictures
+    tmp/main examples/falls.json --plan                    # works out every minute, and a route
 
 The timetable begins like this:
 
@@ -35,6 +36,42 @@ second each on four cores. Time grows at least with the square of the number of 
 over three for one with no bow.
 
 It exits with 2 for a wrong scene or option, and with 3 if it can't write.
+
+## Planning the night
+`--plan` judges every minute from the first listed time to the last, going forward, through midnight
+if need be. So list the moon in the night's order, with neighbors at most 120 minutes and 40° apart,
+and keep the night under 24 hours. Otherwise it's refused, and nothing is saved.
+
+Every minute counts for the heading and the star, and a tie goes to the earlier. These get a line,
+and with `--out` a picture: each listed time, each minute at which the primary arc appears or ends or
+the words change, the starred minute, and the first minute of each stop on the route, which comes
+after the sections:
+
+    Route, with 10 min for each move
+      20:02-22:33  Footbridge, up to 131.0°
+      22:44-03:29  East ledge, up to 134.6°
+      03:40-05:00  Meadow, up to 38.8°
+
+Each stop starts and ends with a primary arc, but may wait through minutes that have none. A move
+takes 10 whole minutes, in which you see nothing, unless `--walk` says otherwise (0 to 1440).
+
+The route catches the night's longest arc. Of the routes that do, it has the greatest total, adding
+up the primary arc for each minute of each stop. A tie goes to the fewest stops. After that, the
+first minute that differs decides: an arc from a lower-numbered viewpoint wins, and any beats none.
+
+Without pictures, a plan takes as long as listing all its minutes. The example's takes 3 seconds.
+
+**How far off it can be.** Between two listed positions the moon takes the shortest path across the
+sky at a steady pace, and its brightness changes steadily. The real moon's path curves:
+
+| Minutes between listed positions | 30 | 60 | 120 |
+|-|-|-|-|
+| The most that the moon is off by | 0.06° | 0.21° | 0.85° |
+
+If your positions allow for the air's bending of light, add about half a degree around moonrise and
+moonset. The moon moves about 0.2° a minute, so with hourly positions a change usually comes within
+a minute or two of its line. It can be much further off, or be missed, where the moon skims the edge
+of a cliff or the bow skims the spray. List more positions around the minutes that matter.
 
 ## The scene
 ```json
@@ -76,9 +113,9 @@ of a few meters.
 
 ## What's proved
 Each of these holds for any scene, in a run that doesn't crash.
-- **Entries.** Each viewpoint and time gets exactly one, worked out for that place and that moon. A
-  scene that repeats a time or a name is refused. An entry holds either an arc or a reason, by its
-  type.
+- **Entries.** Each viewpoint and listed time gets exactly one, worked out for that place and that
+  moon. A scene that repeats a time or a name is refused. An entry holds either an arc or a reason,
+  by its type.
 - **The ground.** Every viewpoint, block and cloud is placed by its height above the scene's ground.
   That moving a scene with its ground changes nothing beyond rounding, and which scenes are refused
   for their ground, are only tested.
@@ -104,6 +141,18 @@ Each of these holds for any scene, in a run that doesn't crash.
   tested.
 - **The best time** has the longest arc of the night, and is the first if there's a tie. There's no
   best only if there's no primary arc.
+- **A plan's night** has every minute from the first listed time to the last, once each and in order,
+  and each listed time keeps its moon. It's refused just if two neighbors are over 120 minutes or 40°
+  apart, or it reaches 24 hours. Measuring that angle, and the moon's place and brightness between
+  two listed positions, are only tested.
+- **A plan's sections** have the entries that you'd get by listing every minute's moon, for just the
+  minutes that are named above. The star is on the longest arc of all the minutes, and the earliest
+  if there's a tie. That a heading with no star allows for the minutes that have no line is only
+  tested.
+- **The route** can be walked, catches the night's longest arc, and no other such route has a greater
+  total. There's no route just if there's no primary arc. Each stop has a line, in order, with its
+  first and last minute. How ties are broken, and how a stop's name and longest arc are written out,
+  are only tested.
 - **What's printed** is that scene's timetable, with a section for each viewpoint and a line for
   each entry, in order. The heading names the best time, and only that line has a star. It says "no
   bow all night" only if every entry says "no bow". Each line has its own entry's time, and its
@@ -135,6 +184,12 @@ Each of these holds for any scene, in a run that doesn't crash.
   all the light that its entry promises, and thick spray doesn't wash the bow out.
 - That the middle that's printed is in the picture, lit, and on the circle that the model finds
   brightest there, in 100 scenes with eight sizes of droplet.
+- The route, ties and all, against trying every route: in every night of two viewpoints, four minutes
+  and arcs of 0 to 2, and in 2,000 random ones.
+- A plan's text in 24 random nights, and its pictures in one, against listing every minute.
+- The moon's path between listed positions, and how far it is from a moon that circles the pole.
+- That a plan of 1,440 minutes takes about as long as listing them, and that one that's refused saves
+  nothing.
 - That mixing 60 sizes of droplet takes only a few times as long as having one.
 - The order of the colors in both bows of a saved picture, and its width in mist and in large drops.
 - The bow's place, width, brightness and colors, which come from Airy's theory, against Mie's exact
