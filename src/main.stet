@@ -69,7 +69,12 @@ fn save(folder: Path, name: Str, contents: [u8], scene_path: Path) {
   io.save(file_in(folder, name), contents, durable: false)
 }
 
-fn printed(schedule: Schedule) -> Text { report.text(schedule.nights, schedule.itinerary) }
+fn printed(schedule: Schedule) -> Text {
+  // The claims below rely on this being the whole report, route and all.
+  claim result == report.text(schedule.nights, schedule.itinerary)
+
+  report.text(schedule.nights, schedule.itinerary)
+}
 
 fn save_all(folder: Path, options: Options, falls: Falls, schedule: Schedule) {
   // Each file is the timetable, or the picture of the entry that it's named for.
