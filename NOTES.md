@@ -19,13 +19,15 @@ There are none.
     longer arc than its viewpoint's starred one.
 12. I can walk the route, it catches the night's longest arc, and no other such route has a greater
     total.
+13. With `--lens`, every picture takes in exactly what that lens would.
+14. The lens changes no entry, star or route.
 
 ## Other rules
 - Times stay in the order that they're listed. Only `--plan` works out anything between them.
 - In a plan, the moon's position between two listed ones is rounded to a billionth of a degree. So
   is the angle between neighbors, so that exactly 40° is accepted.
 - In a plan, the line for an arc's end is that of the first minute without it.
-- A plan that would overwrite the scene is refused before any file is saved.
+- A run that would overwrite the scene is refused before any file is saved.
 - A scene needs at least one time and one viewpoint. An unknown field is refused.
 - A viewpoint may be on a cliff's surface, unless the ground or another block covers it there.
 - Blocks that are under a micrometer apart count as touching, and let no light between them.
@@ -57,9 +59,18 @@ There are none.
 - The middle of the arc is halfway around it, at the radius that's measured at that point. If it
   falls between two points, it has the radius of the one nearer the arc's start, going clockwise.
 - The width is that of the band that's at least half as bright as the bow's peak.
-- The camera faces the arc, and zooms out to hold its middle, and its whole length at the entry's
-  radius. With only the secondary bow, it holds that one's longest arc, and faces the bow's center if
-  the arc curls too far around. With no bow, it faces the spray.
+- Without `--lens`, the camera faces the arc, and zooms out to hold its middle, and its whole length
+  at the entry's radius. With only the secondary bow, it holds that one's longest arc, and faces the
+  bow's center if the arc curls too far around. With no bow, it faces the spray.
+- With `--lens`, the camera turns if it has to, so that the middle of the arc is never cut off
+  (rule 10). It takes the first of these aims that applies:
+  1. The same as without `--lens`, if the whole arc fits with 20% to spare.
+  2. The one that centers the whole arc, if it then fits with 5% to spare.
+  3. Straight at the middle of the arc.
+- With `--lens` and no bow, the middle of one cloud stands in for the arc. It's the cloud that's
+  nearest the usual aim, and its middle is halfway up the part that's above the ground.
+- A lens is exact from side to side. A picture's height is rounded down to whole pixels, so unless
+  its width is a multiple of 3, it takes in up to two thirds of a pixel less from top to bottom.
 - Every picture has the same exposure, and the spray's white glow levels off so a bow shows on it.
 - A run replaces files of the same name in its folder, but never the scene. It leaves other files
   alone, including pictures from an earlier scene.
