@@ -109,11 +109,8 @@ fn save_all(folder: Path, options: Options, falls: Falls, schedule: Schedule) {
 
   io.make_folders(folder)
 
-  // A plan that's refused saves nothing, so it can't wait for each file's own check.
-  if options.plan {
-    check_picture_names(folder, schedule.nights, options.scene.path())
-  }
-
+  // A run that's refused saves nothing, so it can't wait for each file's own check.
+  check_picture_names(folder, schedule.nights, options.scene.path())
   save(folder, report.timetable_name, printed(schedule), options.scene.path())
   for at, night in schedule.nights {
     for entry in night.entries {

@@ -612,16 +612,33 @@ test "--walk is a whole number from 0 to 1440, and needs --plan" with scenarios 
   })
 }
 
-test "a plan that would overwrite the scene saves nothing" with scenarios {
+test "a run that would overwrite the scene saves nothing, with or without --plan" with scenarios {
   source = banks_under([("23:00", 150, 25), ("23:02", 151, 25)])
   name = each("timetable.txt", "2-west-bank-2302.ppm")
+  options = each("", "--plan")
   with_tool(() => {
     write_file(name, source)
-    expect run_command("{name} --plan --out . --width 30")
+    expect run_command("{name} {options} --out . --width 30")
       == CommandResult { exit_code: 2, stderr: "moonbow: {name} would overwrite the scene\n" }
     expect read_file(name) == source
     expect read_file_bytes("1-east-bank-2300.ppm") is none
     expect name == "timetable.txt" or read_file("timetable.txt") is none
+  })
+}
+
+test "a scene under a picture's name leaves the folder's timetable as it was" with scenarios {
+  source = falls_under([`{"time": "23:00", "azimuth": 170, "altitude": 25}`])
+  with_tool(() => {
+    write_file("night/1-footbridge-2300.ppm", source)
+    write_file("night/timetable.txt", source)
+    expect run_command("night/1-footbridge-2300.ppm --out night -w 60") == CommandResult {
+      exit_code: 2,
+      stderr: "moonbow: 1-footbridge-2300.ppm would overwrite the scene\n",
+    }
+
+    expect run_command("night/timetable.txt") == footbridge("the longest arc is at 23:00", [
+      "* 23:00  124.4°  350.7°  16.4°  350.0° -25.0°   41.5°   1.0°    12.8",
+    ])
   })
 }
 
