@@ -2,8 +2,16 @@
 import ./geometry { Bearing, Frame, Ray, Vector }
 import ./light { Falls }
 import ./sighting { Outline, Sighting }
+import ./spray { Cloud }
 
 const aspect = 1.5
+
+// A focal length in mm, for a full-frame sensor.
+pub type Lens = Int where 8 <= it <= 600
+
+const sensor_width_mm = 36.0
+
+fn half_width_of(lens: Lens) -> F64 { sensor_width_mm / 2.0 / F64(lens) }
 
 // `half_width` is the tangent of half the angle that the picture takes in from side to side.
 pub data Camera { eye: Vector, frame: Frame, half_width: F64 }
@@ -11,15 +19,37 @@ pub data Camera { eye: Vector, frame: Frame, half_width: F64 }
 // That of a 24 mm lens.
 const usual_half_width = 0.75
 const margin = 1.2
-const headroom = 8.0  // In degrees.
+const tight_margin = 1.05  // This covers what's lost in rounding a picture's height down.
+const headroom = 8.0       // In degrees.
 
 // No lens can take in what's at a right angle to it, so it takes in no more than this many degrees.
 const max_off_axis = 65.0
 
 // Faces the primary arc, or else the secondary one. With no bow, it faces the spray.
-pub fn Camera.aimed(eye: Vector, seen: Sighting, falls: Falls) -> Camera {
+pub fn Camera.aimed(eye: Vector, seen: Sighting, falls: Falls, lens: Lens? = none) -> Camera {
   claim identical(result.eye, eye)
 
+  zoomed = Camera.zoomed(eye, seen, falls)
+  focal_length = lens else return zoomed
+  view = Camera { ..zoomed, half_width: half_width_of(focal_length) }
+  frame = match seen {
+    :bow(bow) => view.frame_for(bow.middle(), bow.outline().directions)
+    :secondary_only(_, arc) =>
+      view.frame_for(arc.directions[arc.directions.size / 2], arc.directions)
+    :no_bow(_) => {
+      // The usual aim can fall between the clouds, where a long lens would show none of them.
+      nearest = falls.clouds
+        .map(cloud => (middle_above_ground(cloud) - eye).normalize_or_zero())
+        .max_by(way => way.dot(view.frame.forward))
+      if nearest is some(middle) { view.frame_for(middle, []) } else { view.frame }
+    }
+  }
+
+  Camera { ..view, frame }
+}
+
+// Chooses its own lens.
+fn Camera.zoomed(eye: Vector, seen: Sighting, falls: Falls) -> Camera {
   match seen {
     :bow(bow) => Camera.holding(eye, bow.outline()).widened_for(bow.middle())
     :secondary_only(_, arc) => Camera.holding(eye, arc)
@@ -45,9 +75,53 @@ fn Camera.holding(eye: Vector, arc: Outline) -> Camera {
 }
 
 fn Camera.widened_for(self, direction: Vector) -> Camera {
-  off_center = max(direction.dot(@frame.right).abs(), aspect * direction.dot(@frame.up).abs())
-  needed = margin * off_center / direction.dot(@frame.forward)
+  needed = margin * @off_center(direction) / direction.dot(@frame.forward)
   Camera { ..self, half_width: max(@half_width, needed) }
+}
+
+fn Camera.off_center(self, direction: Vector) -> F64 {
+  max(direction.dot(@frame.right).abs(), aspect * direction.dot(@frame.up).abs())
+}
+
+fn Camera.holds(self, directions: [Vector], spare: F64) -> Bool {
+  directions.all(way => spare * @off_center(way) <= @half_width * way.dot(@frame.forward))
+}
+
+// A camera that can't zoom has to turn. It may cut off an arc's ends, but never its middle.
+fn Camera.frame_for(self, middle: Vector, arc: [Vector]) -> Frame {
+  whole = [middle] + arc
+  if @holds(whole, margin) { return @frame }
+  centered = Camera { ..self, frame: centered_on(whole, @frame) }
+  if centered.holds(whole, tight_margin) {
+    centered.frame
+  } else {
+    Frame.facing(Bearing.of(middle))
+  }
+}
+
+// Turns to leave as much room on the left as on the right, and above as below. A turn shifts the
+// directions unevenly, so it takes a few.
+fn centered_on(directions: [Vector], start: Frame) -> Frame {
+  var frame = start
+  for _ in 0..4 {
+    across = halfway_across(directions, frame.forward, frame.right)
+    upward = halfway_across(directions, frame.forward, frame.up)
+    frame = Frame.facing(Bearing.of(frame.forward + across + upward))
+  }
+
+  frame
+}
+
+// The step along `side` that turns `forward` to halfway between the outermost directions.
+fn halfway_across(directions: [Vector], forward: Vector, side: Vector) -> Vector {
+  angles = directions.map(way => way.dot(side).atan2(way.dot(forward))).sorted()
+  side * ((angles[0] + angles[angles.size - 1]) / 2.0).tan()
+}
+
+// A cloud's own center may be underground.
+fn middle_above_ground(cloud: Cloud) -> Vector {
+  bottom = max(cloud.center.z - cloud.radii.z, 0.0)
+  geometry.vector(cloud.center.x, cloud.center.y, (bottom + cloud.center.z + cloud.radii.z) / 2.0)
 }
 
 // This looks a little above them, since the sky and the falls are better to look at than the

@@ -1,7 +1,6 @@
 import ./bow { Profile }
 import ./geometry { vector }
 import ./sighting { ArcLength, Bow, Outline }
-import ./spray { Cloud }
 
 type Point = Int where 0 <= it < 3600
 type Depression = Int where 0 <= it <= 90
@@ -10,9 +9,10 @@ const origin = vector(0.0, 0.0, 0.0)
 
 const no_falls = Falls { cliffs: [], clouds: [], profiles: [] }
 
-fn Camera.shows(self, direction: Vector) -> Bool {
-  corners = [(0.0, 0.0), (300.0, 0.0), (300.0, 200.0), (0.0, 200.0)].map(
-    ((x, y)) => @ray(x, y, 300).direction
+fn Camera.shows(self, direction: Vector, width: Size = 300) -> Bool {
+  (right, bottom) = (F64(width), F64(height_for(width)))
+  corners = [(0.0, 0.0), (right, 0.0), (right, bottom), (0.0, bottom)].map(
+    ((x, y)) => @ray(x, y, width).direction
   )
   [0, 1, 2, 3].all(at => corners[at].cross(corners[(at + 1) % 4]).dot(direction) > 0.0)
 }
@@ -72,4 +72,151 @@ test "with no bow, the camera faces the spray" {
   middle = Camera.aimed(origin, :no_bow(:in_shadow), falls).ray(150.0, 100.0, 300)
   expect Bearing.of(middle.direction).azimuth.is_near(90.0, 1e-9)
   expect Bearing.of(middle.direction).altitude.is_near(45.0 + headroom, 1e-9)
+}
+
+const primes = [8, 12, 14, 20, 24, 35, 50, 70, 85, 135, 300, 600]
+
+fn bow_of(start: Point, length: ArcLength, depression: Depression, middle_radius: F64) -> Bow {
+  center = Bearing { azimuth: 70.0, altitude: -F64(depression) }
+  Bow { center, start, length, middle_radius, radius: 42.0, width: 1.0, brightness: 5.0 }
+}
+
+fn secondary_of(bow: Bow) -> Sighting {
+  :secondary_only(:hidden, Bow { ..bow, radius: 62.85 }.outline())
+}
+
+fn falls_of(clouds: [Cloud]) -> Falls {
+  Falls { cliffs: [], clouds, profiles: List.filled(clouds.size, any_profile) }
+}
+
+const any_profile = Profile(1.0)
+
+test "every lens takes in what it would on a 36 mm sensor, level and from the viewpoint" (
+  start: Point,
+  length: ArcLength,
+  depression: Depression,
+) {
+  eye = vector(3.0, -4.0, 2.0)
+  bow = bow_of(start, length, depression, 42.0)
+  falls = falls_of([Cloud(vector(30.0, 0.0, 30.0), vector(5.0, 5.0, 5.0), 60.0)])
+  cases: List<(Sighting, Falls)> = [
+    (:bow(bow), falls),
+    (secondary_of(bow), falls),
+    (:no_bow(:in_shadow), falls),
+    (:no_bow(:no_spray), no_falls),
+  ]
+
+  for (seen, around) in cases {
+    for lens in 8..=600 {
+      camera = Camera.aimed(eye, seen, around, lens)
+      (left, right) = (camera.ray(0.0, 100.0, 300), camera.ray(300.0, 100.0, 300))
+      (top, bottom) = (camera.ray(150.0, 0.0, 300), camera.ray(150.0, 200.0, 300))
+      expect geometry.angle_between(left.direction, right.direction)
+        .is_near(2.0 * (18.0 / F64(lens)).atan().to_degrees(), 1e-9)
+      expect geometry.angle_between(top.direction, bottom.direction)
+        .is_near(2.0 * (12.0 / F64(lens)).atan().to_degrees(), 1e-9)
+      expect left.origin == eye and left.direction.z.is_near(right.direction.z, 1e-12)
+    }
+  }
+}
+
+// A picture that's 31 pixels wide loses most by having its height rounded down.
+test "no lens cuts off the middle of either bow's arc" (start: Point, depression: Depression) {
+  for length in [1, 30, 200, 600, 1244, 1800, 2700, 3600] {
+    for lens in primes {
+      for middle_radius in [35.4, 42.0] {
+        bow = bow_of(start, length, depression, middle_radius)
+        expect Camera.aimed(origin, :bow(bow), no_falls, lens).shows(bow.middle(), 31)
+        expect Camera.aimed(origin, secondary_of(bow), no_falls, lens)
+          .shows(bow.direction_at(0.5, 62.85), 31)
+      }
+    }
+  }
+}
+
+test "a lens that's as wide as the zoom keeps its aim" (
+  start: Point,
+  length: ArcLength,
+  depression: Depression,
+) {
+  bow = bow_of(start, length, depression, 42.0)
+  for seen in [Sighting.bow(bow), secondary_of(bow)] {
+    zoomed = Camera.aimed(origin, seen, no_falls)
+    for lens in 8..=24 {
+      camera = Camera.aimed(origin, seen, no_falls, lens)
+      if camera.half_width >= zoomed.half_width { expect camera.frame == zoomed.frame }
+    }
+  }
+}
+
+// The longest lens that holds all of these, found by trying a grid of aims.
+fn longest_lens_for(directions: [Vector]) -> F64 {
+  around = Bearing.of(facing_middle_of(directions).forward)
+  var longest = 0.0
+  for east in -20..=20 {
+    for up in -20..=20 {
+      frame = Frame.facing(Bearing {
+        azimuth: around.azimuth + F64(east),
+        altitude: around.altitude + F64(up),
+      })
+
+      var lens = 600.0
+      for way in directions {
+        ahead = way.dot(frame.forward)
+        lens = min(lens, 18.0 * ahead / way.dot(frame.right).abs())
+        lens = min(lens, 12.0 * ahead / way.dot(frame.up).abs())
+      }
+
+      longest = max(longest, lens)
+    }
+  }
+
+  longest
+}
+
+// This leaves out arcs that reach steeply below the viewer. Turning a level camera rotates and
+// skews those in its picture, so they can fit best off center, which centering doesn't try.
+test "an arc isn't cut off if some aim would hold it with 15% to spare" {
+  depression = each(0, 10, 20, 30, 40, 60)
+  for start in 0..3600 by 300 {
+    for length in [30, 200, 600, 1244, 1800, 2700, 3600] {
+      bow = bow_of(start, length, depression, 42.0)
+      arc = bow.outline().directions
+      if arc.any(direction => Bearing.of(direction).altitude < -60.0) { continue }
+      lens = Lens.of((longest_lens_for(arc) / 1.15).floor().to_int_clamped())
+        else panic("a wide lens holds any primary arc")
+      camera = Camera.aimed(origin, :bow(bow), no_falls, lens)
+      expect arc.all(direction => camera.shows(direction))
+    }
+  }
+}
+
+test "with no bow, any lens faces spray that's above the ground" {
+  eye = vector(0.0, 0.0, 2.0)
+  small = vector(1.0, 1.0, 1.0)
+  clouds = each(
+    [Cloud(vector(0.0, 300.0, 30.0), small, 60.0)][..],
+    [
+      Cloud(vector(-200.0, 90.0, 9.0), small, 60.0),
+      Cloud(vector(200.0, 80.0, 9.0), small, 60.0),
+    ][..],
+    [Cloud(vector(-50.0, 0.0, 2.0), small, 60.0), Cloud(vector(50.0, 0.0, 2.0), small, 60.0)][..],
+    [Cloud(vector(0.0, 100.0, -39.0), vector(5.0, 5.0, 40.0), 60.0)][..],
+    [Cloud(vector(0.0, 0.0, 300.0), small, 60.0)][..],
+  )
+  for lens in 8..=600 {
+    camera = Camera.aimed(eye, :no_bow(:moon_down), falls_of(clouds), lens)
+    expect clouds.any(cloud => {
+      [0.0, 0.99].any(share => {
+        inside = cloud.center + vector(0.0, 0.0, share * cloud.radii.z)
+        inside.z > 0.0 and camera.shows(inside - eye)
+      })
+    })
+  }
+}
+
+test "with no bow, a wide lens keeps the usual aim" {
+  falls = falls_of([Cloud(vector(0.0, 55.0, 5.0), vector(60.0, 25.0, 40.0), 60.0)])
+  seen: Sighting = :no_bow(:moon_down)
+  expect Camera.aimed(origin, seen, falls, 24) == Camera.aimed(origin, seen, falls)
 }
