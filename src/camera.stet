@@ -13,6 +13,12 @@ const sensor_width_mm = 36.0
 
 fn half_width_of(lens: Lens) -> F64 { sensor_width_mm / 2.0 / F64(lens) }
 
+// The degrees that a lens takes in from side to side, and from top to bottom.
+pub fn angles_of(lens: Lens) -> (F64, F64) {
+  half_width = half_width_of(lens)
+  (2.0 * half_width.atan().to_degrees(), 2.0 * (half_width / aspect).atan().to_degrees())
+}
+
 // `half_width` is the tangent of half the angle that the picture takes in from side to side.
 pub data Camera { eye: Vector, frame: Frame, half_width: F64 }
 
@@ -25,7 +31,8 @@ const headroom = 8.0       // In degrees.
 // No lens can take in what's at a right angle to it, so it takes in no more than this many degrees.
 const max_off_axis = 65.0
 
-// Faces the primary arc, or else the secondary one. With no bow, it faces the spray.
+// Faces the primary arc, or else the secondary one. With no bow, it faces the spray. It zooms to
+// hold the arc, unless it's given a lens.
 pub fn Camera.aimed(eye: Vector, seen: Sighting, falls: Falls, lens: Lens? = none) -> Camera {
   claim identical(result.eye, eye)
 

@@ -1,8 +1,8 @@
-// moonbow SCENE [--out FOLDER] [--width N] [--plan [--walk N]]
+// moonbow SCENE [--out FOLDER [--lens MM]] [--width N] [--plan [--walk N]]
 import cli
 import io
 import system
-import ./camera { Camera }
+import ./camera { Camera, Lens }
 import ./light { Falls, Stage }
 import ./picture
 import ./plan { Schedule }
@@ -22,14 +22,17 @@ data Options {
   scene: cli.File,             // a JSON file of the moon, viewpoints, cliffs and spray
   out: cli.File?,              // save the timetable here, with a picture for each entry
   width: picture.Width = 900,  // the pictures' width in pixels
+  lens: Lens?,                 // with --out, the pictures' focal length on a full-frame sensor
   plan: Bool,                  // work out every minute, and a route between the viewpoints
   walk: route.Walk?,           // with --plan, the minutes that a move takes, 10 by default
-} where plan or walk is none, "--walk needs --plan"
+}
+  where out is not none or lens is none, "--lens needs --out",
+    plan or walk is none, "--walk needs --plan"
 
 const usual_walk = 10
 
 Options is cli.Cli {
-  scene as "SCENE", out as "-o --out FOLDER", width as "-w --width"
+  scene as "SCENE", out as "-o --out FOLDER", width as "-w --width", lens as "--lens MM"
 }
 
 type Failure = bad_input(Text) | write_failed(Text)
@@ -69,23 +72,23 @@ fn save(folder: Path, name: Str, contents: [u8], scene_path: Path) {
   io.save(file_in(folder, name), contents, durable: false)
 }
 
-fn printed(schedule: Schedule) -> Text {
+fn printed(schedule: Schedule, lens: Lens?) -> Text {
   // The claims below rely on this being the whole report, route and all.
-  claim result == report.text(schedule.nights, schedule.itinerary)
+  claim result == report.text(schedule.nights, schedule.itinerary, lens)
 
-  report.text(schedule.nights, schedule.itinerary)
+  report.text(schedule.nights, schedule.itinerary, lens)
 }
 
 fn save_all(folder: Path, options: Options, falls: Falls, schedule: Schedule) {
   // Each file is the timetable, or the picture of the entry that it's named for.
   claim before save(_, name, contents, _) {
-    (name == report.timetable_name and contents == printed(schedule).bytes)
+    (name == report.timetable_name and contents == printed(schedule, options.lens).bytes)
       or any at, night in schedule.nights {
         any entry in night.entries {
           name == report.picture_name(at, night.viewpoint.name, entry.position.time)
             and contents == picture.render(
               Stage(falls, entry.position.moon()),
-              Camera.aimed(night.eye, entry.sighting, falls),
+              Camera.aimed(night.eye, entry.sighting, falls, options.lens),
               options.width,
             )
         }
@@ -111,10 +114,10 @@ fn save_all(folder: Path, options: Options, falls: Falls, schedule: Schedule) {
 
   // A run that's refused saves nothing, so it can't wait for each file's own check.
   check_picture_names(folder, schedule.nights, options.scene.path())
-  save(folder, report.timetable_name, printed(schedule), options.scene.path())
+  save(folder, report.timetable_name, printed(schedule, options.lens), options.scene.path())
   for at, night in schedule.nights {
     for entry in night.entries {
-      view = Camera.aimed(night.eye, entry.sighting, falls)
+      view = Camera.aimed(night.eye, entry.sighting, falls, options.lens)
       file = picture.render(Stage(falls, entry.position.moon()), view, options.width)
       save(
         folder,
@@ -150,7 +153,7 @@ fn run(options: Options) {
   // What's printed is the timetable of the scene that was read, and nothing else.
   claim if succeeds {
     any scene.parse(_) returned parsed {
-      io.printed() == printed(schedule_for(options, parsed, parsed.falls())).bytes
+      io.printed() == printed(schedule_for(options, parsed, parsed.falls()), options.lens).bytes
     }
   }
 
@@ -167,7 +170,7 @@ fn run(options: Options) {
   schedule = schedule_for(options, given, falls)
   {
     if options.out is some(folder) { save_all(folder.path(), options, falls, schedule) }
-    io.with_stdout(add => add(printed(schedule)))
+    io.with_stdout(add => add(printed(schedule, options.lens)))
   } catch io.Error(e) {
     fail Failure.write_failed("{e}")
   }

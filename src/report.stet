@@ -1,6 +1,7 @@
 // The timetable as text: a section for each viewpoint, with a line for each time, and a plan's
 // route.
 import printf
+import ./camera { Lens }
 import ./geometry { Bearing }
 import ./plan { Itinerary, Visit }
 import ./scene { ClockTime }
@@ -14,18 +15,29 @@ const legend = """
   Directions are azimuth and altitude. A moonlit sky is about 4 mcd/m².
   """
 
-pub fn text(nights: [Night], itinerary: Itinerary? = none) -> Text {
-  // Each viewpoint has one section, in order and under its own number. Any route comes next.
+pub fn text(nights: [Night], itinerary: Itinerary? = none, lens: Lens? = none) -> Text {
+  // Each viewpoint has one section, in order and under its own number. Any route comes next,
+  // and any lens has the last line.
   claim result.bytes
     == range_list(0, nights.size).flat_map(at => section(at + 1, nights[at]).bytes)
       + (if itinerary is some(planned) { route_section(planned).bytes } else { [] })
       + "{legend}\n".bytes
+      + (if lens is some(chosen) { lens_line(chosen).bytes } else { [] })
 
   var report = ""
   for at, night in nights { report.add(section(at + 1, night)) }
   if itinerary is some(planned) { report.add(route_section(planned)) }
-  "{report}{legend}\n"
+  report.add("{legend}\n")
+  if lens is some(chosen) { report.add(lens_line(chosen)) }
+  report
 }
+
+fn lens_line(lens: Lens) -> Text {
+  (wide, high) = camera.angles_of(lens)
+  "The pictures' lens is {lens} mm, and takes in {degrees(wide, 0)} by {degrees(high, 0)}.\n"
+}
+
+expect lens_line(50) == "The pictures' lens is 50 mm, and takes in 39.6° by 27.0°.\n"
 
 fn section(number: Int, night: Night) -> Text {
   claim result.bytes
