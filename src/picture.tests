@@ -79,11 +79,12 @@ test "a pixel and its neighbors are on an edge, but not the end of the row befor
 // A scene's first entry, and what its picture is made from.
 data Shot { falls: Falls, moon: Moon, seen: Sighting, view: Camera }
 
-fn Shot.new(given: Scene) -> Shot {
+fn Shot.new(given: Scene, lens: camera.Lens? = none) -> Shot {
   falls = given.falls()
   moon = given.moon[0].moon()
   seen = sighting.observe(falls, moon, given.eye(given.viewpoints[0]))
-  Shot { falls, moon, seen, view: Camera.aimed(given.eye(given.viewpoints[0]), seen, falls) }
+  view = Camera.aimed(given.eye(given.viewpoints[0]), seen, falls, lens)
+  Shot { falls, moon, seen, view }
 }
 
 // All but the bow, along one ray.
@@ -103,9 +104,17 @@ fn could_show(shown: [u8], light: Color) -> Bool {
 
 test "in a drawn scene, each pixel has the bow that a plain model gives it" {
   set_time_limit(120s)
-  given = drawn.gorge(each(0..40))
+  check_every_pixel(drawn.gorge(each(0..40)), none)
+}
+
+test "through a lens, each pixel has the bow that a plain model gives it" {
+  set_time_limit(120s)
+  check_every_pixel(drawn.gorge(each(0..6)), each(8, 85, 600))
+}
+
+fn check_every_pixel(given: Scene, lens: camera.Lens?) {
   plain = Model(given)
-  shot = Shot(given)
+  shot = Shot(given, lens)
   stage = Stage(shot.falls, shot.moon)
   file = render(stage, shot.view, 45)
   pixels = file.strip_prefix("P6\n45 30\n255\n") else panic("there's a header")
@@ -298,4 +307,32 @@ test "where sizes are mixed, the middle that's printed is on the bow in the pict
   }
 
   expect off_brightest_circle >= 10
+}
+
+test "through any lens, a picture has its entry's bow, at the middle of its arc" {
+  set_time_limit(120s)
+  var primary = 0, secondary = 0
+  for seed in 0..60 {
+    given = match seed % 3 {
+      0 => drawn.gorge(seed, has_one_size: true)
+      1 => drawn.many_sizes(seed)
+      else => drawn.gorge_under_high_moon(seed)
+    }
+
+    shot = Shot(given)
+    middle = match shot.seen {
+      :bow(arc) => arc.middle()
+      :secondary_only(_, arc) => arc.directions[30]
+      :no_bow(_) => continue
+    }
+
+    if shot.seen is :bow(_) { primary += 1 } else { secondary += 1 }
+    stage = Stage(shot.falls, shot.moon)
+    for lens in [8, 24, 50, 85, 200, 600] {
+      view = Camera.aimed(shot.view.eye, shot.seen, shot.falls, lens)
+      expect bow_in_picture(stage, view, middle) is some(level) and level > 0.97
+    }
+  }
+
+  expect primary >= 15 and secondary >= 3
 }

@@ -19,6 +19,13 @@ test "$(sed -n '/^Route/,/^$/p' printed)" = "Route, with 10 min for each move
   22:44-03:29  East ledge, up to 134.6°
   03:40-05:00  Meadow, up to 38.8°"
 
+# A lens adds one line, and changes no entry, star, route or file name.
+"$PROGRAM" "$example" --plan --out lens --width 30 --lens 600 > printed
+cmp printed lens/timetable.txt
+sed '$d' printed | cmp - plan/timetable.txt
+test "$(tail -n 1 printed)" = "The pictures' lens is 600 mm, and takes in 3.4° by 2.3°."
+test "$(ls lens)" = "$(ls plan)"
+
 code=0
 "$PROGRAM" missing.json 2> error || code=$?
 test "$code" = 2
