@@ -36,6 +36,9 @@ const max_off_axis = 65.0
 pub fn Camera.aimed(eye: Vector, seen: Sighting, falls: Falls, lens: Lens? = none) -> Camera {
   claim identical(result.eye, eye)
 
+  // With a lens it never zooms, whatever there is to see. Half of the sensor is 18 mm.
+  claim if lens is some(mm) { identical(result.half_width, 18.0 / F64(mm)) }
+
   zoomed = Camera.zoomed(eye, seen, falls)
   focal_length = lens else return zoomed
   view = Camera { ..zoomed, half_width: half_width_of(focal_length) }

@@ -51,6 +51,17 @@ fn check_not_scene(folder: Path, name: Str, scene_path: Path) {
 }
 
 fn check_picture_names(folder: Path, nights: [Night], scene_path: Path) {
+  claim if succeeds {
+    every at, night in nights {
+      every entry in night.entries {
+        io.is_same_file(
+          file_in(folder, report.picture_name(at, night.viewpoint.name, entry.position.time)),
+          scene_path,
+        ) returned false
+      }
+    }
+  }
+
   for at, night in nights {
     for entry in night.entries {
       name = report.picture_name(at, night.viewpoint.name, entry.position.time)
@@ -95,6 +106,13 @@ fn save_all(folder: Path, options: Options, falls: Falls, schedule: Schedule) {
       }
   }
 
+  // Nothing is saved until every picture's name is known not to be the scene's. The timetable comes
+  // first, so its own check is in time.
+  claim before save(_, name, _, _) {
+    check_picture_names(folder, schedule.nights, options.scene.path()) returned _
+      and (name == report.timetable_name or save(name: report.timetable_name) returned _)
+  }
+
   // Neither the timetable nor any entry's picture is left out.
   claim if succeeds {
     any save(_, name, _, _) returned _ { name == report.timetable_name }
@@ -130,6 +148,7 @@ fn save_all(folder: Path, options: Options, falls: Falls, schedule: Schedule) {
 }
 
 fn schedule_for(options: Options, given: scene.Scene, falls: Falls) -> Schedule {
+  // Only --plan and --walk have a say, so the lens changes no entry, star or route.
   claim if not options.plan {
     succeeds
       and identical(result.nights, timetable.as_listed(given, falls))
@@ -157,8 +176,9 @@ fn run(options: Options) {
     }
   }
 
-  // With --out it's saved too, and is for that scene.
+  // With --out it's saved too, and is for that scene and that lens.
   claim if succeeds and options.out is not none { save_all returned _ }
+  claim before save_all(_, chosen, _, _) { chosen.lens == options.lens }
   claim before save_all(_, _, falls, schedule) {
     any scene.parse(_) returned parsed {
       identical(falls, parsed.falls()) and identical(schedule, schedule_for(options, parsed, falls))

@@ -26,6 +26,7 @@ pub fn text(nights: [Night], itinerary: Itinerary? = none, lens: Lens? = none) -
 
   var report = ""
   for at, night in nights { report.add(section(at + 1, night)) }
+  prove report.bytes == range_list(0, nights.size).flat_map(at => section(at + 1, nights[at]).bytes)
   if itinerary is some(planned) { report.add(route_section(planned)) }
   report.add("{legend}\n")
   if lens is some(chosen) { report.add(lens_line(chosen)) }
