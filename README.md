@@ -8,6 +8,7 @@ arc, and preview pictures whose bows take their width and colors from the size o
     tmp/main examples/falls.json                           # prints the timetable
     tmp/main examples/falls.json --out tmp/night -w 1200   # also saves it, with the pictures
     tmp/main examples/falls.json --plan                    # works out every minute, and a route
+    tmp/main examples/falls.json --out tmp/50 --lens 50    # previews through a 50 mm lens
 
 The timetable begins like this:
 
@@ -35,7 +36,21 @@ second each on four cores. Time grows at least with the square of the number of 
 50 take about a minute a picture, and with 200 even the timetable takes about a minute an entry, or
 over three for one with no bow.
 
-It exits with 2 for a wrong scene or option, and with 3 if it can't write.
+It exits with 2, and saves nothing, for a wrong scene or option or if it would overwrite the scene.
+It exits with 3 if it can't write.
+
+## Choosing a lens
+Each picture zooms out to hold its arc, unless you give `--lens` a focal length in mm (a whole number
+from 8 to 600). Then every picture takes in, from side to side, what that lens would on a full-frame
+sensor, and the timetable ends with a line that says so. It needs `--out`.
+
+    The pictures' lens is 50 mm, and takes in 39.6° by 27.0°.
+
+The camera stays level, and turns to fit the whole arc in if it can. If it can't, it points at the
+arc's middle, and the ends are cut off. An arc that would only just fit, with under about 15% to
+spare, may be cut off too. So may one that reaches over 60° below you, with more to spare than that.
+
+Pictures have the same names whatever the lens, so give each lens a folder of its own.
 
 ## Planning the night
 `--plan` judges every minute from the first listed time to the last, going forward, through midnight
@@ -161,7 +176,12 @@ Each of these holds for any scene, in a run that doesn't crash.
 - **What's saved** by a run with `--out` that succeeds is the same timetable, and a picture for each
   entry, drawn from that viewpoint under that moon. Different viewpoints or times never share a file
   name. What a picture shows is only tested, including that its pixels, which are drawn in parallel,
-  are each given its camera and shadows.
+  are each given its camera and shadows. Nothing is saved until every picture's name has been checked
+  not to be the scene's.
+- **With `--lens`,** every picture's camera has that lens's width on a 36 mm sensor, whatever there
+  is to see. The entries, stars and route are those of a run without it, and the timetable is the
+  same but for one more line at its end. That the pixels span the camera's width, where it faces,
+  and what that line says are only tested.
 
 ## What's only tested
 - The arc and the reason, on 160 random scenes that have every reason among them, against a plain
@@ -184,6 +204,10 @@ Each of these holds for any scene, in a run that doesn't crash.
   all the light that its entry promises, and thick spray doesn't wash the bow out.
 - That the middle that's printed is in the picture, lit, and on the circle that the model finds
   brightest there, in 100 scenes with eight sizes of droplet.
+- Both angles of every lens from 8 to 600 mm, the width of a tower in saved pictures through five of
+  them, and every pixel of 6 random scenes through three.
+- That a lens never cuts off the middle of either bow's arc, faces the spray if there's no bow, and
+  holds a whole primary arc when a search of other aims says that it could, within the limits above.
 - The route, ties and all, against trying every route: in every night of two viewpoints, four minutes
   and arcs of 0 to 2, and in 2,000 random ones.
 - A plan's text in 24 random nights, and its pictures in one, against listing every minute.
