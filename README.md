@@ -127,61 +127,58 @@ of a few meters.
   colorful. The secondary bow is 2° too far out at 0.02 mm, and isn't to be trusted below that.
 
 ## What's proved
-Each of these holds for any scene, in a run that doesn't crash.
+Each rule holds for any scene that's accepted, in a run that doesn't crash. The proofs leave out
+three things, which are only tested:
+- **Reading** the scene file and the options, and refusing wrong ones, except as said below.
+- **The geometry and the light:** the shapes of blocks, shadows and clouds, where each bow's circle
+  lies, and how bright each point of it is. So the rules about arcs and reasons say that the right
+  answer is picked from the brightness that the program works out, and not that this is right.
+- **What a picture shows,** including where its camera faces.
+
+The rules:
 - **Entries.** Each viewpoint and listed time gets exactly one, worked out for that place and that
-  moon. A scene that repeats a time or a name is refused. An entry holds either an arc or a reason,
-  by its type.
+  moon. It has either an arc or a reason. A scene that repeats a time or a name is refused.
 - **The ground.** Every viewpoint, block and cloud is placed by its height above the scene's ground.
-  That moving a scene with its ground changes nothing beyond rounding, and which scenes are refused
-  for their ground, are only tested.
-- **Shadows.** Every block in the scene hides what's behind it, and casts a shadow under that entry's
-  moon. Neither bow nor any picture gathers light from a stretch of spray that's in one of those
-  shadows, behind a block or under the ground, and gathering from a cloud skips no other stretch. A
-  shadow's shape, where a line crosses a shadow, a block or a cloud, how much light a stretch gives
-  and how the clouds' light is added up are only tested.
-- **The arc.** With the moon up, there's one exactly when one of 3,600 points on the primary bow's
-  circle reaches 1 mcd/m². The entry's arc is an unbroken run of such points, no run is longer, and
-  its brightness is the highest on it. Its middle has the radius that's measured at the halfway
-  point. How bright each point is, which radius it's measured at, and the entry's radius and width,
-  are only tested.
-- **"No bow"** is said, with the moon up, exactly when no point of either bow reaches 1 mcd/m². Where
-  each bow's circle lies, and that a picture holds the secondary bow, are only tested.
-- **The center** of an entry is directly opposite the moon. That the light lies around that center is
-  only tested.
+  That raising a scene with its ground changes nothing is only tested.
+- **Shadows.** Every block hides what's behind it, and casts a shadow under that entry's moon. No
+  moonlight is gathered from spray that's in a shadow, behind a block or under the ground, for
+  either bow or for a picture's ray. Gathering from a cloud skips no other part of it.
+- **The arc.** The primary bow's circle is measured at 3,600 points. With the moon up, there's an arc
+  exactly when one of them reaches 1 mcd/m². The arc is the longest unbroken run of such points, and
+  its brightness is the highest on it. Its middle has the radius that's measured halfway along. The
+  Radius and Width columns are only tested.
+- **"No bow"** is said, with the moon up, exactly when no point of either bow reaches 1 mcd/m².
+- **The center** that an entry gives is directly opposite the moon.
 - **The reason** is "the moon is below the horizon" exactly when its altitude is 0 or less.
-  Otherwise it's the first in NOTES.md that applies, given the points' brightness with and without
-  the shadows and cliffs. A scene with no cliffs is never told that one is in the way, and the moon
-  is never called too high unless it's higher than every primary bow's radius. Whether spray lies on
-  the circle, the rest of telling a high moon from "no spray", and each reason's wording are only
-  tested.
-- **The best time** has the longest arc of the night, and is the first if there's a tie. There's no
-  best only if there's no primary arc.
+  Otherwise it's the first in NOTES.md that applies. A scene with no cliffs is never told that one is
+  in the way, and the moon is never called too high while any of a primary bow's circle is above the
+  horizon. The rest of telling a high moon from "no spray" is only tested.
+- **The best time** for a viewpoint has the longest arc of the listed times, and a tie goes to the
+  one listed first. There's a best time whenever one of them has a primary arc. Without `--plan`, a
+  time between them may have a longer arc.
 - **A plan's night** has every minute from the first listed time to the last, once each and in order,
-  and each listed time keeps its moon. It's refused just if two neighbors are over 120 minutes or 40°
-  apart, or it reaches 24 hours. Measuring that angle, and the moon's place and brightness between
-  two listed positions, are only tested.
-- **A plan's sections** have the entries that you'd get by listing every minute's moon, for just the
-  minutes that are named above. The star is on the longest arc of all the minutes, and the earliest
-  if there's a tie. That a heading with no star allows for the minutes that have no line is only
-  tested.
+  and each listed time keeps its moon. The night is refused exactly when two neighbors are over 120
+  minutes or 40° apart, or it reaches 24 hours. Measuring that angle, and the moon's place and
+  brightness between two listed positions, are only tested.
+- **A plan's sections** have a line for just the minutes that "Planning the night" names. Each is the
+  entry that you'd get by listing that minute's moon. The star is on the longest arc of all the
+  minutes, and the earliest if there's a tie. Where there's no star, it's only tested that the
+  heading is true of the minutes that have no line.
 - **The route** can be walked, catches the night's longest arc, and no other such route has a greater
-  total. There's no route just if there's no primary arc. Each stop has a line, in order, with its
-  first and last minute. How ties are broken, and how a stop's name and longest arc are written out,
-  are only tested.
-- **What's printed** is that scene's timetable, with a section for each viewpoint and a line for
-  each entry, in order. The heading names the best time, and only that line has a star. It says "no
-  bow all night" only if every entry says "no bow". Each line has its own entry's time, and its
-  reason or its numbers. How those numbers are written out, and the middle's direction, are only
-  tested.
+  total. There's a route exactly when there's a primary arc. How ties are broken is only tested.
+- **What's printed** is that scene's timetable: a section for each viewpoint, a line for each entry,
+  and a line for each stop of a route, all in order and with the right times. A heading names the
+  best time, and only that line has a star. It says "no bow all night" only if every entry says "no
+  bow". The rest of each line is only tested: its numbers, the direction of the arc's middle, a
+  reason's wording and a stop's name.
 - **What's saved** by a run with `--out` that succeeds is the same timetable, and a picture for each
-  entry, drawn from that viewpoint under that moon. Different viewpoints or times never share a file
-  name. What a picture shows is only tested, including that its pixels, which are drawn in parallel,
-  are each given its camera and shadows. Nothing is saved until every picture's name has been checked
-  not to be the scene's.
-- **With `--lens`,** every picture's camera has that lens's width on a 36 mm sensor, whatever there
-  is to see. The entries, stars and route are those of a run without it, and the timetable is the
-  same but for one more line at its end. That the pixels span the camera's width, where it faces,
-  and what that line says are only tested.
+  entry. The drawing of each picture starts from that entry's viewpoint and moon. Different
+  viewpoints or times never share a file name. No file is saved until every name has been checked not
+  to be the scene's. That the folder and the width are the ones you asked for is only tested.
+- **With `--lens`,** every picture's camera is as wide as that lens on a 36 mm sensor, whatever there
+  is to see. The entries, stars and route are those of a run without it, and the timetable only gains
+  the lens's line at its end. That the pixels span the camera's width, and what that line says, are
+  only tested.
 
 ## What's only tested
 - The arc and the reason, on 160 random scenes that have every reason among them, against a plain
