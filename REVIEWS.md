@@ -75,3 +75,64 @@ aren't raised again.
   A folder or a pipe under a picture's name, a full standard output, and four runs into one folder.
 - A plan of 1,440 minutes and 20 viewpoints (9 seconds). At the usual width, a picture of 100 clouds
   in a row (10 seconds), and one of 1,000 blocks (17 seconds).
+
+## 2027-01-07, a second review, at 0d35448
+The code hasn't changed since the review above, so its bugs and questions still stand.
+
+### Bugs
+
+**1. A thin block breaks the arc at some times and not at others, and the star goes to a time when
+it's missed.** This is README.md's moon and spray, with a 2 cm pole 25 m away:
+
+```json
+{"moon": [{"time": "23:00", "azimuth": 170, "altitude": 25},
+          {"time": "23:11", "azimuth": 172.75, "altitude": 25}],
+ "viewpoints": [{"name": "Footbridge", "at": [0, 0, 2]}],
+ "cliffs": [{"from": [5, 25, 0], "to": [5.02, 25.02, 15]}],
+ "spray": [{"center": [0, 55, 5], "radii": [60, 25, 40], "droplet_mm": 0.5}]}
+```
+
+The program prints:
+
+      Time      Arc  Middle of arc
+      23:00   93.9°  340.2°  15.3°
+    * 23:11  124.7°  353.2°  16.4°
+
+The arc at 23:11 should be about 89.8°, and the star should be on 23:00. NOTES.md says "Two stretches
+with a gap between them don't add up", and the picture for 23:11 (`--lens 50 -w 1500`) shows the pole
+right across the bow. The program itself gives 89.8° with an azimuth of 172.7, or with a 3 cm pole.
+An owner might prefer that so thin a thing never broke the arc, but then 23:00 is wrong.
+
+It takes a block that's under about a thousandth as wide as it's far away, so few scenes will have
+it. But `--plan` tries every minute, and stars one of those that miss it. With a 20 cm pole at 250 m,
+the arc jumped between about 75° and 115° eight times in 20 minutes. README.md says that the circle
+is measured at 3,600 points, but its Limits don't warn of this.
+
+### For the owner to decide
+- **Should spray that's inside the rock count as hidden by a cliff?** A fall's cloud often overlaps
+  its cliff. Take README.md's scene, center the cloud on the wall's face, at `[0, 80, 5]`, and give
+  the moon a brightness of 0.1. All the spray that's in the open air is in plain view, and it's too
+  faint, but the line says "a cliff hides the spray". That sends me to find another viewpoint, when
+  it's more light that I need. A full moon gets the same words for a few minutes as it rises.
+  This follows NOTES.md's list of reasons ("if the bow would show without the cliffs"), but hardly
+  its rule 4, that the reason is true. Spray under the ground doesn't count in this way. In the
+  2,000 scenes below, 18 of the 145 that blamed a hiding cliff needed the spray inside the rock.
+- **Are cliffs from a height map meant to work?** The example's spray among a grid of 100 by 100
+  blocks, each 6 m wide, takes 206 seconds for one picture at the usual width. So its 33 pictures
+  would take about two hours. Its timetable takes 23 seconds. README.md only warns of many clouds.
+
+### What else was tried, and held
+- 2,000 random gorges with one size of droplet, against a separate program with its own geometry and
+  a copy of the droplets' formulas. They had falls with a visibility down to 20 cm, and viewers on
+  ledges, under overhangs and inside the spray. In the 1,983 that were accepted, the arc, the reason
+  and "secondary bow only" agreed, to within 5% of the brightness that counts as visible.
+- 692 scenes with up to nine sizes of droplet. Dimming the moon never lengthened an arc, and taking
+  a block away never shortened one. Cutting a cliff in two changed no line, and adding very thin
+  clouds of other sizes moved no arc by over 1°.
+- 36 plans of three hours and three viewpoints, on real paths of the moon, with moves of 0 to 45
+  minutes. Each line matched listing its minute, and each route's total matched a separate search.
+- The radius and width for droplets from 0.01 to 6 mm, and the example's 33 pictures, by eye.
+- Scenes with a byte order mark, Windows line ends, another encoding, a million open brackets, odd
+  times and numbers, and a name of 100,000 letters.
+- Each way of writing an option, and paths with `..`, `/./`, links, wildcards and bytes that aren't
+  UTF-8.
