@@ -773,3 +773,33 @@ test "a tower is as wide in a saved picture as the lens would make it" with scen
     }
   })
 }
+
+// README.md's spray, filled once for each of these sizes of droplet and visibilities.
+fn mixture(parts: [(F64, Int)]) -> Text {
+  clouds = parts.map(((droplet_mm, visibility)) => """
+    \{"center": [0, 55, 5], "radii": [60, 25, 40], "droplet_mm": {droplet_mm},
+    "visibility": {visibility}}
+    """)
+  """
+    \{"moon": [\{"time": "23:00", "azimuth": 180, "altitude": 20}],
+    "viewpoints": [\{"name": "Footbridge", "at": [0, 0, 2]}], "spray": [{clouds.join(",")}]}
+    """
+}
+
+test "drops in mist have one radius and width, as one cloud or as two" with scenarios {
+  source = each(mixture([(1.0, 120), (0.05, 60)]), mixture([(1.0, 240), (1.0, 240), (0.05, 60)]))
+  with_tool(() => {
+    expect run_scene(source) == footbridge("the longest arc is at 23:00", [
+      "* 23:00  138.5°    0.0°  21.7°    0.0° -20.0°   41.7°   4.1°     6.7",
+    ])
+  })
+}
+
+test "a few large drops widen a mist bow" with scenarios {
+  with_tool(() => {
+    expect run_scene(mixture([(1.0, 200), (0.03, 40)]))
+      == footbridge("the longest arc is at 23:00", [
+        "* 23:00  137.9°    0.0°  18.8°    0.0° -20.0°   38.8°   5.7°     5.8",
+      ])
+  })
+}
