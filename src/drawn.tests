@@ -127,6 +127,17 @@ pub fn many_sizes(seed: Int) -> Scene {
   under_southern_moon(edit rng, spray)
 }
 
+// Two to five sizes of droplet, in nearly the same place to the north of the viewer.
+pub fn overlapping(seed: Int) -> Scene {
+  var rng = random.new(seed)
+  spray = List.filled_by(2 + rng.below(4), _ => """
+    \{"center": [{between(edit rng, -9.0, 9.0)}, {between(edit rng, 50.0, 60.0)}, 5],
+    "radii": [60, 25, 40], "droplet_mm": {0.01 * 200.0.pow(rng.float())},
+    "visibility": {between(edit rng, 60.0, 300.0)}}
+    """)
+  under_southern_moon(edit rng, spray)
+}
+
 // The file for a scene whose ground was at 0, with every height raised by `lift`. It leaves out
 // the ground's height unless `gives_ground` is set.
 pub fn lifted(given: Scene, lift: F64, gives_ground: Bool) -> Text {

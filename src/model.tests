@@ -184,6 +184,30 @@ pub fn Model.levels(self, tenths: Int) -> List<F64> {
 
 pub fn Model.level(self, tenths: Int) -> F64 { @levels(tenths).sum() }
 
+// The width of the band around this radius that's at least half as bright as its peak, with each
+// cloud as thick and as well lit all across it as it is on the radius.
+pub fn Model.width(self, radius: F64, tenths: Int) -> F64 {
+  var across = List.filled(9000, 0.0)
+  for cloud, profile in @profiles {
+    light = @gather(cloud, @on_circle(radius, tenths))
+    for step, edit level in across {
+      level += light * bow.luminance(profile.color_at(F64(step) / 100.0))
+    }
+  }
+
+  start = (radius * 100.0).round().to_int() else panic("a radius is a number")
+  var peak = across[start], inner = start, outer = start
+  for way in [-1, 1] {
+    var step = start
+    while across[step + way] > across[step] { step += way }
+    peak = max(peak, across[step])
+  }
+
+  while across[inner] >= peak / 2.0 { inner -= 1 }
+  while across[outer] >= peak / 2.0 { outer += 1 }
+  F64(outer - inner - 1) / 100.0
+}
+
 // Whether any spray that's above the ground lies on the circle, whatever cliffs are in the way.
 pub fn Model.meets_spray(self) -> Bool {
   open = Model { ..self, hiding: [] }

@@ -140,12 +140,19 @@ fn check_bow(plain: Model, bow: Bow) {
     expect run <= bow.length + 10
   }
 
-  // Somewhere it's as bright as it says, and there most light is from droplets with its width.
+  check_brightest_point(plain, bow)
+}
+
+// Somewhere the arc is as bright as it says. There its radius is the brightest circle's, or too
+// close to call, and all the clouds together have its width.
+fn check_brightest_point(plain: Model, bow: Bow) {
   for i in 0..bow.length {
-    levels = plain.levels(bow.start + i * 3607 % bow.length)
-    if levels.sum() < 0.97 * bow.brightness - slack { continue }
-    cloud = levels.find_max_by(level => level) else panic("there's a cloud")
-    if (plain.profiles[cloud].radius, plain.profiles[cloud].width) == (bow.radius, bow.width) {
+    point = bow.start + i * 3607 % bow.length
+    circles = plain.circles(point).map(((radius, levels)) => (radius, levels.sum()))
+    (_, level) = circles.first_where(((radius, _)) => radius == bow.radius) else continue
+    if level > 0.97 * bow.brightness - slack
+        and circles.all(((_, other)) => level > 0.99 * other)
+        and plain.width(bow.radius, point).is_near(bow.width, 0.06) {
       return
     }
   }
@@ -301,6 +308,34 @@ test "among many sizes of droplet, the secondary bow is as bright as that model 
   set_time_limit(120s)
   given = drawn.many_sizes(each(0..40))
   check_levels(given, Model(given).secondary(), :secondary)
+}
+
+test "among many sizes of droplet, the radius and width are those that the model finds" {
+  set_time_limit(120s)
+  given = drawn.many_sizes(each(0..40))
+  if first_sighting(given) is :bow(bow) { check_brightest_point(Model(given), bow) }
+}
+
+test "with one size of droplet, the radius and width are exactly that size's" {
+  given = drawn.gorge(each(0..40), has_one_size: true)
+  :bow(bow) = first_sighting(given) else return
+  profile = Profile(given.spray[0].droplet_mm)
+  expect (bow.radius, bow.width) == (profile.radius, profile.width)
+}
+
+test "entering a cloud as two that are half as thick changes no radius or width" {
+  set_time_limit(120s)
+  given = drawn.overlapping(each(0..40))
+  whole = first_sighting(given).expect_bow()
+  for at in 0..given.spray.size {
+    var halved = copy given
+    halved.spray[at].visibility *= 2.0
+    halved.spray.push(halved.spray[at])
+    split = first_sighting(halved).expect_bow()
+    expect (split.radius, split.width) == (whole.radius, whole.width)
+  }
+
+  check_brightest_point(Model(given), whole)
 }
 
 test "spray in shadow adds nothing to the secondary bow" {
