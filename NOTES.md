@@ -21,6 +21,7 @@ There are none.
     total.
 13. With `--lens`, every picture takes in exactly what that lens would.
 14. The lens changes no entry, star or route.
+15. Radius and Width are those of the bow that all my droplets make together.
 
 ## Other rules
 - Times stay in the order that they're listed. Only `--plan` works out anything between them.
@@ -58,7 +59,11 @@ There are none.
   point, only that of the brightest cloud and the two likeliest others are measured.
 - The middle of the arc is halfway around it, at the radius that's measured at that point. If it
   falls between two points, it has the radius of the one nearer the arc's start, going clockwise.
-- The width is that of the band that's at least half as bright as the bow's peak.
+- Radius is the radius that's measured at the arc's brightest point. Width is that of the unbroken
+  band around it that's at least half as bright as the peak, with every cloud's light added. Each
+  cloud is taken to be as thick and as well lit across the band as it is on that radius.
+- That peak is the sum's, which can lie to one side of Radius. If it's over twice as bright as the
+  sum is at Radius, the band is the part that's as bright as Radius, so that it still holds it.
 - Without `--lens`, the camera faces the arc, and zooms out to hold its middle, and its whole length
   at the entry's radius. With only the secondary bow, it holds that one's longest arc, and faces the
   bow's center if the arc curls too far around. With no bow, it faces the spray.

@@ -39,16 +39,12 @@ pub fn Profile.new(diameter: Diameter) -> Profile {
   colors = blurred_by_moon(colors_from_point_source(diameter))
   levels = colors.map(light => luminance(light))
   brightest = levels.find_max_by(level => level) else panic("the table isn't empty")
-  half = levels[brightest] / 2.0
-  inner =
-    levels[..brightest].find_last_where(level => level < half) else panic("a bow has an inside")
-  outer = levels[brightest..].find_where(level => level < half) else panic("a bow has an outside")
   second =
     dark_band + (levels[dark_band..].find_max_by(level => level) else panic("the table goes on"))
   Profile {
     colors,
     radius: angle_at(brightest),
-    width: angle_at(brightest + outer - inner - 1),
+    width: width_at(levels, brightest),
     peak: levels[brightest],
     secondary: Crest { radius: angle_at(second), peak: levels[second] },
   }
@@ -68,6 +64,31 @@ pub fn Profile.color_at(self, angle: F64) -> Color {
   position = angle * F64(steps_per_degree)
   below = position.floor().to_int_clamped(0, last_step - 1)
   @colors[below].mix(@colors[below + 1], position - F64(below))
+}
+
+// The width of the bow that these droplets make together around `radius`, where `amounts[i]` of the
+// moonlight hits those of `profiles[i]`.
+pub fn mixed_width(profiles: [Profile], amounts: [F64], radius: F64) -> F64 {
+  var levels = List.filled(last_step + 1, 0.0)
+  for at, profile in profiles {
+    for step, light in profile.colors { levels[step] += amounts[at] * luminance(light) }
+  }
+
+  width_at(levels, (radius * F64(steps_per_degree)).round().to_int() else panic("it's a number"))
+}
+
+// The width of the unbroken band around this step that's at least half as bright as its peak. A sum
+// of bows can peak to one side of the step, but the step is never left out.
+fn width_at(levels: [F64], step: Int) -> F64 {
+  peak = band_around(levels, step, levels[step] / 2.0).max() else panic("the step is in its band")
+  angle_at(band_around(levels, step, min(peak / 2.0, levels[step])).size)
+}
+
+fn band_around(levels: [F64], step: Int, faintest: F64) -> [F64] {
+  var inner = step, outer = step
+  while inner > 0 and levels[inner - 1] >= faintest { inner -= 1 }
+  while outer < last_step and levels[outer + 1] >= faintest { outer += 1 }
+  levels[inner..outer + 1]
 }
 
 fn angle_at(step: Int) -> F64 { F64(step) / F64(steps_per_degree) }

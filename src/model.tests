@@ -196,15 +196,10 @@ pub fn Model.width(self, radius: F64, tenths: Int) -> F64 {
   }
 
   start = (radius * 100.0).round().to_int() else panic("a radius is a number")
-  var peak = across[start], inner = start, outer = start
-  for way in [-1, 1] {
-    var step = start
-    while across[step + way] > across[step] { step += way }
-    peak = max(peak, across[step])
-  }
-
-  while across[inner] >= peak / 2.0 { inner -= 1 }
-  while across[outer] >= peak / 2.0 { outer += 1 }
+  half = min((across.max() else panic("there are steps")) / 2.0, across[start])
+  var inner = start, outer = start
+  while across[inner] >= half { inner -= 1 }
+  while across[outer] >= half { outer += 1 }
   F64(outer - inner - 1) / 100.0
 }
 

@@ -1,7 +1,7 @@
 // What can be seen of the bows from one place at one time, or why there's nothing to see.
 import ./airy { Order }
 import ./arcs
-import ./bow { Profile, luminance }
+import ./bow { Profile, luminance, mixed_width }
 import ./geometry { Bearing, Frame, Ray, Vector }
 import ./light { Falls, Moon, Stage }
 import ./spray { Cloud }
@@ -26,7 +26,7 @@ pub fn Sighting.reason(self) -> Reason? {
 
 // The longest arc in view. `start` and `length` count points clockwise from the top of the circle,
 // and the other angles are in degrees. `brightness` is the arc's highest, and `radius` and `width`
-// are those of the cloud that gives it most light there. Where sizes are mixed the radius changes
+// are those of the bow that all the clouds make there. Where sizes are mixed the radius changes
 // along the arc, so its middle has its own.
 pub data Bow {
   center: Bearing,
@@ -93,6 +93,15 @@ pub fn observe(falls: Falls, moon: Moon, eye: Vector) -> Sighting {
   claim if result is :bow(bow) { is_longest_arc(bow, seen.map(level => level >= 1.0)) }
   claim if result is :bow(bow) { is_highest(bow.brightness, seen, bow.start, bow.length) }
 
+  // The radius is the one that's measured at a point of the arc that has that brightness.
+  claim if result is :bow(bow) {
+    any at in bow.start..bow.start + bow.length {
+      seen[at % ring_size] == bow.brightness
+        and Ring(eye, moon, :primary).reading(Stage(falls, moon), at % ring_size) is some(reading)
+        and identical(bow.radius, reading.radius)
+    }
+  }
+
   // The middle has the radius that's measured there, or at the point before if it's between two.
   claim if result is :bow(bow) {
     every at in bow.start..bow.start + bow.length {
@@ -130,16 +139,15 @@ pub fn observe(falls: Falls, moon: Moon, eye: Vector) -> Sighting {
   }
 
   brightest = brightest_point(levels, arc)
-  cloud = ring.lit_reading(stage, brightest).by_cloud.find_max_by(level => level)
-    else panic("light comes from a cloud")
+  radius = ring.lit_reading(stage, brightest).radius
   middle = (arc.start + (arc.length - 1) / 2) % ring_size
   :bow(Bow {
     center: moon.bow_center(),
     start: arc.start,
     length: arc.length,
     middle_radius: ring.lit_reading(stage, middle).radius,
-    radius: falls.profiles[cloud].radius,
-    width: falls.profiles[cloud].width,
+    radius,
+    width: ring.width(stage, radius, brightest),
     brightness: levels[brightest],
   })
 }
@@ -181,6 +189,7 @@ fn brightest_point(levels: [F64], arc: arcs.Arc) -> Size {
   proved require arcs.is_unbroken(levels.map(level => level >= 1.0), arc.start, arc.length)
 
   claim result < ring_size and is_highest(levels[result], levels, arc.start, arc.length)
+  claim any at in arc.start..arc.start + arc.length { at % ring_size == result }
 
   points = List.filled_by(arc.length, i => (arc.start + i) % ring_size)
   prove every at in arc.start..arc.start + arc.length { points[at - arc.start] == at % ring_size }
@@ -211,10 +220,8 @@ fn Ring.ray(self, radius: F64, point: Int) -> Ray {
   Ray { origin: @eye, direction: @frame.on_circle(radius, turn_at(F64(point))) }
 }
 
-// The radius that a point of the bow is measured at, and each cloud's share of the light there.
-data Reading { radius: F64, by_cloud: List<F64> }
-
-fn Reading.level(self) -> F64 { @by_cloud.sum() }
+// The radius that a point of the bow is measured at, and the luminance there.
+data Reading { radius: F64, level: F64 }
 
 // Only light from the same direction adds up, so this tries the circles of the clouds that shine at
 // the point, and takes the brightest. It's none if no cloud does.
@@ -230,9 +237,8 @@ fn Ring.reading(self, stage: Stage, point: Int) -> Reading? {
     @gather(stage, cloud, crest.radius, point) * crest.peak
   })
 
-  readings = radii_to_try(profiles, @order, peaks).map(radius => Reading {
-    radius,
-    by_cloud: List.filled_by(profiles.size, cloud => {
+  readings = radii_to_try(profiles, @order, peaks).map(radius => {
+    by_cloud = List.filled_by(profiles.size, cloud => {
       if peaks[cloud] == 0.0 or profiles[cloud].crest(@order).radius == radius {
         return peaks[cloud]
       }
@@ -240,15 +246,23 @@ fn Ring.reading(self, stage: Stage, point: Int) -> Reading? {
       // A cloud counts for no more than its own bow, or the glow inside a bow would pass for one.
       level = @gather(stage, cloud, radius, point) * luminance(profiles[cloud].color_at(radius))
       min(level, peaks[cloud])
-    }),
+    })
+
+    Reading { radius, level: by_cloud.sum() }
   })
 
-  readings.max_by(reading => reading.level())
+  readings.max_by(reading => reading.level)
 }
 
 // The point has to be on a visible arc.
 fn Ring.lit_reading(self, stage: Stage, point: Int) -> Reading {
   @reading(stage, point) else panic("every point of an arc is lit")
+}
+
+// Each cloud is taken to be as thick and as well lit across the bow as it is on this radius.
+fn Ring.width(self, stage: Stage, radius: F64, point: Int) -> F64 {
+  amounts = List.filled_by(stage.falls.clouds.size, cloud => @gather(stage, cloud, radius, point))
+  mixed_width(stage.falls.profiles, amounts, radius)
 }
 
 // Each circle takes a ray through all of the spray, so trying every one would be far too slow.
@@ -294,7 +308,7 @@ fn Ring.levels(self, stage: Stage) -> List<F64> {
     identical(ring, self) and identical(measured, stage)
   }
 
-  List.filled_by(ring_size, point => @reading(stage, point)?.level() else 0.0)
+  List.filled_by(ring_size, point => @reading(stage, point)?.level else 0.0)
 }
 
 fn Ring.shows_bow(self, stage: Stage) -> Bool { @levels(stage).any(level => is_visible(level)) }

@@ -58,12 +58,12 @@ test "a pillar splits the bow, and only the longer piece counts" {
   expect whole.length / 2 < split.length < whole.length * 2 / 3
 }
 
-test "the width is that of the cloud that gives most light" {
+test "a wisp of large drops leaves a mist bow its radius, and widens it a little" {
   mist = Profile(0.03)
   wisp = Cloud(curtain.center, curtain.radii, 5000.0)
   falls = Falls { cliffs: [], clouds: [wisp, curtain], profiles: [raindrops, mist] }
   bow = observe(falls, moon_at(180.0, 20.0), viewer).expect_bow()
-  expect (bow.radius, bow.width) == (mist.radius, mist.width)
+  expect bow.radius == mist.radius and bow.width.is_near(mist.width + 0.1, 1e-9)
 }
 
 test "each reason for no bow" {
@@ -140,12 +140,12 @@ fn check_bow(plain: Model, bow: Bow) {
     expect run <= bow.length + 10
   }
 
-  check_brightest_point(plain, bow)
+  expect has_brightest_point(plain, bow)
 }
 
 // Somewhere the arc is as bright as it says. There its radius is the brightest circle's, or too
 // close to call, and all the clouds together have its width.
-fn check_brightest_point(plain: Model, bow: Bow) {
+fn has_brightest_point(plain: Model, bow: Bow) -> Bool {
   for i in 0..bow.length {
     point = bow.start + i * 3607 % bow.length
     circles = plain.circles(point).map(((radius, levels)) => (radius, levels.sum()))
@@ -153,11 +153,11 @@ fn check_brightest_point(plain: Model, bow: Bow) {
     if level > 0.97 * bow.brightness - slack
         and circles.all(((_, other)) => level > 0.99 * other)
         and plain.width(bow.radius, point).is_near(bow.width, 0.06) {
-      return
+      return true
     }
   }
 
-  panic("no point of the arc has its brightness, radius and width")
+  false
 }
 
 // The reason has to be true, and those before it in NOTES.md false.
@@ -287,7 +287,7 @@ fn check_levels(given: Scene, plain: Model, order: Order = :primary) {
   ring = Ring(plain.eye, given.moon[0].moon(), order)
   for point in -900..900 by 30 {
     expected = plain.level(point)
-    level = ring.reading(stage, point)?.level() else 0.0
+    level = ring.reading(stage, point)?.level else 0.0
     expect level.is_near(expected, 0.05 + 0.02 * expected)
   }
 }
@@ -313,7 +313,7 @@ test "among many sizes of droplet, the secondary bow is as bright as that model 
 test "among many sizes of droplet, the radius and width are those that the model finds" {
   set_time_limit(120s)
   given = drawn.many_sizes(each(0..40))
-  if first_sighting(given) is :bow(bow) { check_brightest_point(Model(given), bow) }
+  if first_sighting(given) is :bow(bow) { expect has_brightest_point(Model(given), bow) }
 }
 
 test "with one size of droplet, the radius and width are exactly that size's" {
@@ -335,7 +335,7 @@ test "entering a cloud as two that are half as thick changes no radius or width"
     expect (split.radius, split.width) == (whole.radius, whole.width)
   }
 
-  check_brightest_point(Model(given), whole)
+  expect has_brightest_point(Model(given), whole)
 }
 
 test "spray in shadow adds nothing to the secondary bow" {
