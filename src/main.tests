@@ -803,3 +803,55 @@ test "a few large drops widen a mist bow" with scenarios {
       ])
   })
 }
+
+test "a cliff isn't blamed for the spray that's inside it, but is for what it hides"
+    with scenarios {
+  source = `
+    {
+      "moon": [
+        {"time": "23:00", "azimuth": 170, "altitude": 25, "brightness": 0.1},
+        {"time": "00:00", "azimuth": 185, "altitude": 26}
+      ],
+      "viewpoints": [
+        {"name": "Footbridge", "at": [0, 0, 2]}, {"name": "Behind the boulder", "at": [20, 0, 2]}
+      ],
+      "cliffs": [
+        {"from": [-100, 80, 0], "to": [100, 120, 60]}, {"from": [14, 2, 0], "to": [26, 4, 6]}
+      ],
+      "spray": [{"center": [0, 80, 5], "radii": [60, 25, 40], "droplet_mm": 0.5}]
+    }
+    `
+  with_tool(() => {
+    expect run_scene(source) == with_legend("""
+      1. Footbridge: the longest arc is at 00:00
+        Time      Arc  Middle of arc  Center of bow  Radius  Width  mcd/m²
+        23:00  no bow: too faint: the spray sends back too little moonlight
+      * 00:00  106.3°    0.8°  15.2°    5.0° -26.0°   41.5°   1.0°     8.4
+
+      2. Behind the boulder: no bow all night
+        Time      Arc  Middle of arc  Center of bow  Radius  Width  mcd/m²
+        23:00  no bow: too faint: the spray sends back too little moonlight
+        00:00  no bow: a cliff hides the spray
+      """)
+  })
+}
+
+test "a high moon is too high over a valley floor that's a block" with scenarios {
+  source = `
+    {
+      "moon": [
+        {"time": "23:00", "azimuth": 170, "altitude": 25},
+        {"time": "01:00", "azimuth": 180, "altitude": 60}
+      ],
+      "viewpoints": [{"name": "Footbridge", "at": [0, 0, 32]}],
+      "cliffs": [{"from": [-300, -200, 0], "to": [300, 300, 30]}],
+      "spray": [{"center": [0, 55, 35], "radii": [60, 25, 40], "droplet_mm": 0.5}]
+    }
+    `
+  with_tool(() => {
+    expect run_scene(source) == footbridge("the longest arc is at 23:00", [
+      "* 23:00  124.4°  350.7°  16.4°  350.0° -25.0°   41.5°   1.0°    12.8",
+      "  01:00  no bow: the moon is too high, so the bow falls below the spray",
+    ])
+  })
+}
