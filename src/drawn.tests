@@ -2,7 +2,7 @@
 // those tests start from what a photographer would give.
 import json
 import random
-import ./scene { ClockTime, MoonPosition, Scene, Viewpoint }
+import ./scene { Block, ClockTime, MoonPosition, Scene, Viewpoint }
 
 fn between(edit rng: random.Rng, low: F64, high: F64) -> F64 { low + rng.float() * (high - low) }
 
@@ -86,6 +86,28 @@ pub fn gorge_under_high_moon(seed: Int) -> Scene {
   given.moon[0].altitude = 43.0 + F64(seed % 10)
   given.moon[0].brightness = 2.0
   for edit cloud in given.spray { cloud.center[2] = 0.0 }
+  given
+}
+
+// A gorge in which a block takes a large bite out of each cloud, from a side, above or below.
+pub fn gorge_with_spray_in_rock(seed: Int) -> Scene {
+  var rng = random.new(seed), given = gorge(seed)
+  given.moon[0].brightness *= [0.1, 1.0][rng.below(2)]
+  for cloud in given.spray {
+    var from = cloud.center, to = cloud.center
+    for axis in 0..3 {
+      from[axis] -= cloud.radii[axis]
+      to[axis] += cloud.radii[axis]
+    }
+
+    axis = rng.below(3)
+    face = cloud.center[axis] + between(edit rng, -0.7, 0.7) * cloud.radii[axis]
+    if rng.below(2) == 0 { from[axis] = face } else { to[axis] = face }
+    eye = given.viewpoints[0].at
+    if [0, 1, 2].all(at => from[at] <= eye[at] <= to[at]) { continue }
+    given.cliffs.push(Block { from, to })
+  }
+
   given
 }
 

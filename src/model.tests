@@ -16,6 +16,7 @@ pub data Model {
   radii: List<F64>,      // Of each cloud's circle, for the bow that's being measured.
   hiding: List<Block>,   // The cliffs that can block the view.
   shading: List<Block>,  // The cliffs that can block the moon.
+  ghosts: List<Block> = [],  // Cliffs that light now gets through. There's no spray in them.
   steps: Size = 400,     // How many a ray takes through each cloud.
 }
 
@@ -59,6 +60,12 @@ pub fn Model.secondary(self) -> Model {
   Model { ..self, radii: @profiles.map(profile => secondary_radius(profile)) }
 }
 
+// The same, if the moon shone through the cliffs.
+pub fn Model.unshaded(self) -> Model { Model { ..self, shading: [], ghosts: @hiding } }
+
+// The same, if the viewer could see through them too.
+pub fn Model.bare(self) -> Model { Model { ..@unshaded(), hiding: [] } }
+
 // Undoes a clockwise turn.
 fn unturned(v: Vector, degrees: F64) -> Vector {
   cosine = degrees.to_radians().cos()
@@ -66,8 +73,8 @@ fn unturned(v: Vector, degrees: F64) -> Vector {
   vector(v.x * cosine - v.y * sine, v.x * sine + v.y * cosine, v.z)
 }
 
-// How far a ray goes before it's in the block, if it ever is.
-fn distance_to(block: Block, origin: Vector, direction: Vector) -> F64? {
+// The distances at which a ray enters and leaves a block, if it ever does.
+fn path_in(block: Block, origin: Vector, direction: Vector) -> (F64, F64)? {
   half = (point_of(block.to) - point_of(block.from)).abs() * 0.5
   start = unturned(origin - (point_of(block.to) + point_of(block.from)) * 0.5, block.turn)
   way = unturned(direction, block.turn)
@@ -75,7 +82,24 @@ fn distance_to(block: Block, origin: Vector, direction: Vector) -> F64? {
   other = (half - start).over(way)
   enter = max(max(min(one.x, other.x), min(one.y, other.y)), max(min(one.z, other.z), 0.0))
   leave = min(min(max(one.x, other.x), max(one.y, other.y)), max(one.z, other.z))
-  if enter < leave { enter } else { none }
+  if enter < leave { (enter, leave) } else { none }
+}
+
+fn distance_to(block: Block, origin: Vector, direction: Vector) -> F64? {
+  path_in(block, origin, direction)?.0
+}
+
+// The pieces of a path that are in none of the ghosts.
+fn Model.in_open_air(self, origin: Vector, direction: Vector, path: (F64, F64)) -> List<(F64, F64)> {
+  var pieces = List<(F64, F64)>(), from = path.0
+  inside = @ghosts.filter_map(block => path_in(block, origin, direction))
+  for (enter, leave) in inside.sorted_by(((enter, _)) => enter) {
+    if from < min(enter, path.1) { pieces.push((from, min(enter, path.1))) }
+    from = max(from, leave)
+  }
+
+  if from < path.1 { pieces.push((from, path.1)) }
+  pieces
 }
 
 // The distances at which a ray enters and leaves a cloud, if it does before `end`.
@@ -98,13 +122,22 @@ fn extinction_at(cloud: Spray, point: Vector) -> F64 {
 // Gauss's rule for three points, which is exact for a cloud's density.
 const gauss_points = [(0.1127016654, 5.0 / 18.0), (0.5, 8.0 / 18.0), (0.8872983346, 5.0 / 18.0)]
 
+fn depth_of(cloud: Spray, origin: Vector, direction: Vector, path: (F64, F64)) -> F64 {
+  (enter, leave) = path
+  gauss_points.sum(((share, weight)) => {
+    point = origin + direction * (enter + share * (leave - enter))
+    extinction_at(cloud, point) * weight * (leave - enter)
+  })
+}
+
 fn Model.depth(self, origin: Vector, direction: Vector, end: F64) -> F64 {
   var depth = 0.0
   for cloud in @spray {
-    (enter, leave) = path_through(cloud, origin, direction, end) else continue
-    for (share, weight) in gauss_points {
-      point = origin + direction * (enter + share * (leave - enter))
-      depth += extinction_at(cloud, point) * weight * (leave - enter)
+    path = path_through(cloud, origin, direction, end) else continue
+    depth += if @ghosts.is_empty() {
+      depth_of(cloud, origin, direction, path)
+    } else {
+      @in_open_air(origin, direction, path).sum(piece => depth_of(cloud, origin, direction, piece))
     }
   }
 
@@ -127,6 +160,7 @@ fn Model.gather(self, cloud: Size, direction: Vector) -> F64 {
     distance = enter + (F64(step) + 0.5) * stride
     point = @eye + direction * distance
     if @shading.any(block => distance_to(block, point, @to_moon) is not none) { continue }
+    if @ghosts.any(block => distance_to(block, point, @to_moon) == 0.0) { continue }
     dimming = @depth(@eye, direction, distance) + @depth(point, @to_moon, F64.infinity())
     share += extinction_at(@spray[cloud], point) * stride * (-dimming).exp()
   }
@@ -203,12 +237,14 @@ pub fn Model.width(self, radius: F64, tenths: Int) -> F64 {
   F64(outer - inner - 1) / 100.0
 }
 
-// Whether any spray that's above the ground lies on the circle, whatever cliffs are in the way.
+// Whether any spray that's in the open air lies on the circle, whatever cliffs are in the way.
 pub fn Model.meets_spray(self) -> Bool {
-  open = Model { ..self, hiding: [] }
+  open = @bare()
   for cloud, radius in @radii {
     for tenths in 0..3600 {
-      if open.path_in_view(cloud, @on_circle(radius, tenths)) is not none { return true }
+      direction = @on_circle(radius, tenths)
+      path = open.path_in_view(cloud, direction) else continue
+      if not open.in_open_air(@eye, direction, path).is_empty() { return true }
     }
   }
 

@@ -4,7 +4,7 @@ import ./drawn
 import ./geometry { vector }
 import ./model { Model }
 import ./report
-import ./scene { Scene }
+import ./scene { Block, Scene, Spray }
 import ./timetable
 
 const raindrops = Profile(1.0)
@@ -167,8 +167,8 @@ fn check_reason(plain: Model, reason: Reason) {
 
   expect stays_faint(plain)
   expect (reason is :moon_too_high | :no_spray) == not plain.meets_spray()
-  unshaded = Model { ..plain, shading: [] }
-  bare = Model { ..unshaded, hiding: [] }
+  unshaded = plain.unshaded()
+  bare = plain.bare()
   match reason {
     :moon_down | :no_spray => {}
     :moon_too_high =>
@@ -209,6 +209,39 @@ test "the drawn scenes have bows, and every reason for none" {
   seen = List.filled_by(drawn_scenes, seed => first_sighting(drawn.gorge(seed)))
   expect seen.count(one => one is :bow(_)) >= 30
   for reason in Reason.all { expect seen.count(one => one == :no_bow(reason)) >= 4 }
+}
+
+test "with its clouds partly in rock, a scene's reason is the one that a plain model finds" {
+  set_time_limit(120s)
+  check_entry(drawn.gorge_with_spray_in_rock(each(0..100)))
+}
+
+test "a wide block under a scene gives the arc and the reason that ground of its height does" {
+  set_time_limit(120s)
+  given = drawn.gorge(each(0..drawn_scenes))
+  var on_block = scene.parse(drawn.lifted(given, 100.0, gives_ground: true))
+  on_block.ground = 0.0
+  on_block.cliffs.push(Block { from: [-9000.0, -9000.0, 0.0], to: [9000.0, 9000.0, 100.0] })
+  (expected, seen) = (first_sighting(given), first_sighting(on_block))
+  expect seen.reason() == expected.reason()
+  if expected is :bow(bow) { expect seen.expect_bow().length == bow.length }
+}
+
+test "a cloud that's wholly inside a block changes no reason" {
+  set_time_limit(120s)
+  seed = each(0..drawn_scenes)
+  var given = drawn.gorge(seed)
+  [east, north, _] = given.spray[0].center
+  given.cliffs.push(Block { from: [east, north, 0.0], to: [east + 14.0, north + 14.0, 30.0] })
+  before = first_sighting(given).reason()
+  given.spray.push(Spray {
+    center: [east + 7.0, north + 7.0, 0.0],
+    radii: [6.0, 6.0, if seed % 2 == 0 { 0.1 } else { 29.0 }],
+    droplet_mm: given.spray[0].droplet_mm,
+    visibility: 2.0,
+  })
+
+  expect first_sighting(given).reason() == before
 }
 
 // Returns whether the scene's one line says that there's only the secondary bow.
