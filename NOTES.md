@@ -22,6 +22,7 @@ There are none.
 13. With `--lens`, every picture takes in exactly what that lens would.
 14. The lens changes no entry, star or route.
 15. Radius and Width are those of the bow that all my droplets make together.
+16. A cliff is never blamed for spray that's inside rock.
 
 ## Other rules
 - Times stay in the order that they're listed. Only `--plan` works out anything between them.
@@ -42,13 +43,16 @@ There are none.
   doesn't count.
 - The secondary bow is measured as the primary is, on its own brightest circle, with the same
   shadows, cliffs, ground and mixing of sizes.
+- For every reason, spray inside a block counts as spray under the ground does. It sends back no
+  light, dims none, and doesn't lie on the bow's circle. A cloud that's wholly inside blocks isn't
+  refused.
 - The reason is always about the primary bow, and is the first of these that applies:
   1. The moon is below the horizon, if its altitude is 0 or less.
   2. No spray lies on the bow's circle. This is put down to a high moon if the whole circle is below
-     the horizon, every cloud reaches the viewer's height, and the bow's top would pass under all
-     the spray whatever the moon's azimuth.
+     the horizon, there's spray in the open air, each cloud's part of it reaches the viewer's
+     height, and the bow's top would pass under all of it whatever the moon's azimuth.
   3. The spray is in shadow, if the bow would show without the shadows. Some of it may still be lit.
-  4. A cliff hides the spray, if the bow would show without the cliffs.
+  4. A cliff hides the spray, if the bow would show once one could see through the cliffs too.
   5. It's too faint.
 - Shadows have sharp edges. Spray in shadow still dims what's behind it, and is lit by the sky.
 - A low moon is dimmed by the air, but not reddened.

@@ -22,11 +22,12 @@ pub type Solid { sides: List<HalfSpace> }
 
 pub fn Solid.contains(self, point: Vector) -> Bool { @sides.all(side => side.room(point) >= 0.0) }
 
-// Returns the part of the ray, from its origin on, that's inside the solid.
-pub fn Solid.crossing(self, ray: Ray) -> Span? {
+// Returns the part of the ray, from its origin on, that's inside the solid, once each of its sides
+// is moved out by `margin`.
+pub fn Solid.crossing(self, ray: Ray, margin: F64 = 0.0) -> Span? {
   var from = 0.0, to = F64.infinity()
   for side in @sides {
-    room = side.room(ray.origin)
+    room = side.room(ray.origin) + margin
     rate = side.normal.dot(ray.direction)
     if rate > grazing {
       to = min(to, room / rate)
@@ -35,6 +36,8 @@ pub fn Solid.crossing(self, ray: Ray) -> Span? {
     } else if room < 0.0 {
       return none
     }
+
+    if from >= to { return none }
   }
 
   Span.between(from, to)

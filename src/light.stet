@@ -1,7 +1,7 @@
 // Gathers the moonlight that spray sends back along a line of sight. The timetable and the pictures
 // both get their bow from here.
 import ./bow { Color, Profile }
-import ./cliffs { Cliff, Solid }
+import ./cliffs { Cliff, Solid, touching }
 import ./geometry { Bearing, Ray, Vector }
 import ./spans { Span }
 import ./spray { Chord, Cloud }
@@ -9,6 +9,28 @@ import ./spray { Chord, Cloud }
 // What stays the same all night. `profiles[i]` is the bow that the droplets of `clouds[i]` make.
 pub data Falls { cliffs: List<Cliff>, clouds: List<Cloud>, profiles: List<Profile> }
   where clouds.size == profiles.size
+
+// The stretches of a ray that are in this cloud and in the open air, whatever is in front of them.
+// The cliffs are given a margin, so that the seam between two that touch isn't open.
+pub fn Falls.open_spray(self, cloud: Cloud, ray: Ray) -> List<Span> {
+  claim every distance: F64 {
+    spans.covers(result, distance)
+      == (cloud.chord(ray) is some(chord)
+        and chord.span.has(distance)
+        and distance < ray.distance_to_ground()
+        and not @is_in_rock(ray, distance))
+  }
+
+  chord = cloud.chord(ray) else return []
+  above = Span.between(chord.span.from, min(chord.span.to, ray.distance_to_ground())) else return []
+  above.without(@cliffs.filter_map(cliff => cliff.rock.crossing(ray, touching)))
+}
+
+pub spec fn Falls.is_in_rock(self, ray: Ray, distance: F64) -> Bool {
+  any cliff in @cliffs {
+    cliff.rock.crossing(ray, touching) is some(span) and span.has(distance)
+  }
+}
 
 // `brightness` is 1 for a full moon.
 pub data Moon { bearing: Bearing, brightness: F64 }
@@ -31,13 +53,15 @@ pub fn Moon.illuminance(self) -> F64 {
   full_moon * @brightness * (-0.18 * air_mass).exp()
 }
 
-// The falls under one position of the moon.
+// The falls under one position of the moon. Where light is let through the cliffs, to see what they
+// cost, `lifted[i]` is the shadow that cliff i would have cast. Otherwise it's empty.
 pub data Stage {
   falls: read Falls,
   to_moon: Vector,
   illuminance: F64,
   rocks: List<Solid>,
   shadows: List<Solid>,
+  lifted: List<Solid> = [],
 }
 
 pub fn Stage.new(falls: Falls, moon: Moon) -> Stage {
@@ -45,6 +69,7 @@ pub fn Stage.new(falls: Falls, moon: Moon) -> Stage {
   claim identical(result.falls, falls)
   claim identical(result.to_moon, moon.bearing.direction())
   claim identical(result.illuminance, moon.illuminance())
+  claim result.lifted.is_empty()
   claim result.rocks.size == falls.cliffs.size and result.shadows.size == falls.cliffs.size
   claim every at, cliff in falls.cliffs {
     identical(result.rocks[at], cliff.rock)
@@ -59,6 +84,33 @@ pub fn Stage.new(falls: Falls, moon: Moon) -> Stage {
     rocks: falls.cliffs.map(cliff => cliff.rock),
     shadows: falls.cliffs.map(cliff => cliff.shadow(to_moon)),
   }
+}
+
+// The same, if the moon shone through the cliffs.
+pub fn Stage.unshaded(self) -> Stage {
+  // Light is gathered from just what's in view, so from nothing that's in a cliff or behind one.
+  claim every ray: Ray {
+    every distance: F64 {
+      not result.is_shaded(ray, distance)
+        and result.is_in_view(ray, distance) == @is_in_view(ray, distance)
+    }
+  }
+
+  Stage { ..self, shadows: [], lifted: @shadows }
+}
+
+// The same, if one could see through them too. The inside of the rock stays dark.
+pub fn Stage.bare(self) -> Stage {
+  // Light is gathered from just what's above the ground and inside no cliff.
+  claim every ray: Ray {
+    every distance: F64 {
+      result.is_in_view(ray, distance) == (distance < ray.distance_to_ground())
+        and result.is_shaded(ray, distance)
+          == any rock in @rocks { rock.crossing(ray) is some(span) and span.has(distance) }
+    }
+  }
+
+  Stage { ..self, rocks: [], shadows: @rocks, lifted: @shadows }
 }
 
 // The point at this distance along the ray is in one of the shadows.
@@ -102,7 +154,18 @@ pub fn Stage.view_distance(self, ray: Ray) -> F64 {
 }
 
 // What one ray passes through. `chords[i]` is its path through cloud i.
-pub data Sightline { ray: Ray, end: F64, chords: List<Chord?>, shadows: List<Span> }
+//
+// Spray that's inside a cliff dims nothing, which only matters once light is let through. Then
+// `lifted` has the number of each cliff whose shadow it would cross, and where, and `in_rock` has
+// its paths through the cliffs themselves.
+pub data Sightline {
+  ray: Ray,
+  end: F64,
+  chords: List<Chord?>,
+  shadows: List<Span>,
+  lifted: List<(Size, Span)>,
+  in_rock: List<Span>,
+}
 
 pub fn Stage.sightline(self, ray: Ray) -> Sightline {
   // It ends at the first cliff or the ground, and it has all of the shadows and no others.
@@ -115,17 +178,24 @@ pub fn Stage.sightline(self, ray: Ray) -> Sightline {
   claim result.chords.size == @falls.clouds.size
   claim every at, cloud in @falls.clouds { identical(result.chords[at], cloud.chord(ray)) }
 
+  var lifted = List<(Size, Span)>()
+  for cliff, shadow in @lifted {
+    if shadow.crossing(ray) is some(span) { lifted.push((cliff, span)) }
+  }
+
   Sightline {
     ray,
     end: @view_distance(ray),
     chords: @falls.clouds.map(cloud => cloud.chord(ray)),
     shadows: @shadows.filter_map(shadow => shadow.crossing(ray)),
+    in_rock: lifted.filter_map(((cliff, _)) => @falls.cliffs[cliff].rock.crossing(ray)),
+    lifted,
   }
 }
 
 // The optical depth of all the spray between the eye and this distance.
 pub fn Sightline.depth_to(self, distance: F64) -> F64 {
-  @chords.sum(chord => if chord is some(found) { found.depth_to(distance) } else { 0.0 })
+  @chords.sum(chord => chord?.depth_outside(@in_rock, distance) else 0.0)
 }
 
 // Returns the stretches of a chord that count toward the bow.
@@ -187,10 +257,15 @@ fn Sample.dimming(self) -> F64 { @way_in + @way_out }
 
 fn Stage.sample(self, line: Sightline, chord: Chord, distance: F64) -> Sample {
   moonbeam = Ray { origin: line.ray.at(distance), direction: @to_moon }
+  in_rock = line.lifted.filter_map(((cliff, shadow)) => {
+    if not (shadow.from <= distance <= shadow.to) { return none }
+    @falls.cliffs[cliff].rock.crossing(moonbeam)
+  })
+
   Sample {
     distance,
     passed: chord.depth_to(distance),
-    way_in: spray.depth_along(@falls.clouds, moonbeam),
+    way_in: spray.depth_along(@falls.clouds, moonbeam, in_rock),
     way_out: line.depth_to(distance),
   }
 }

@@ -13,11 +13,11 @@ pub data Model {
   illuminance: F64,
   spray: List<Spray>,
   profiles: List<Profile>,
-  radii: List<F64>,      // Of each cloud's circle, for the bow that's being measured.
-  hiding: List<Block>,   // The cliffs that can block the view.
-  shading: List<Block>,  // The cliffs that can block the moon.
+  radii: List<F64>,          // Of each cloud's circle, for the bow that's being measured.
+  hiding: List<Block>,       // The cliffs that can block the view.
+  shading: List<Block>,      // The cliffs that can block the moon.
   ghosts: List<Block> = [],  // Cliffs that light now gets through. There's no spray in them.
-  steps: Size = 400,     // How many a ray takes through each cloud.
+  steps: Size = 400,         // How many a ray takes through each cloud.
 }
 
 fn point_of(xyz: [F64]) -> Vector { vector(xyz[0], xyz[1], xyz[2]) }
@@ -90,7 +90,7 @@ fn distance_to(block: Block, origin: Vector, direction: Vector) -> F64? {
 }
 
 // The pieces of a path that are in none of the ghosts.
-fn Model.in_open_air(self, origin: Vector, direction: Vector, path: (F64, F64)) -> List<(F64, F64)> {
+fn Model.open_parts(self, origin: Vector, direction: Vector, path: (F64, F64)) -> List<(F64, F64)> {
   var pieces = List<(F64, F64)>(), from = path.0
   inside = @ghosts.filter_map(block => path_in(block, origin, direction))
   for (enter, leave) in inside.sorted_by(((enter, _)) => enter) {
@@ -137,7 +137,7 @@ fn Model.depth(self, origin: Vector, direction: Vector, end: F64) -> F64 {
     depth += if @ghosts.is_empty() {
       depth_of(cloud, origin, direction, path)
     } else {
-      @in_open_air(origin, direction, path).sum(piece => depth_of(cloud, origin, direction, piece))
+      @open_parts(origin, direction, path).sum(piece => depth_of(cloud, origin, direction, piece))
     }
   }
 
@@ -244,7 +244,7 @@ pub fn Model.meets_spray(self) -> Bool {
     for tenths in 0..3600 {
       direction = @on_circle(radius, tenths)
       path = open.path_in_view(cloud, direction) else continue
-      if not open.in_open_air(@eye, direction, path).is_empty() { return true }
+      if not open.open_parts(@eye, direction, path).is_empty() { return true }
     }
   }
 

@@ -2,7 +2,8 @@
 import ./airy { Order }
 import ./arcs
 import ./bow { Profile, luminance, mixed_width }
-import ./geometry { Bearing, Frame, Ray, Vector }
+import ./cliffs { touching }
+import ./geometry { Bearing, Frame, Ray, Vector, vector }
 import ./light { Falls, Moon, Stage }
 import ./spray { Cloud }
 
@@ -189,7 +190,7 @@ fn brightest_point(levels: [F64], arc: arcs.Arc) -> Size {
   proved require arcs.is_unbroken(levels.map(level => level >= 1.0), arc.start, arc.length)
 
   claim result < ring_size and is_highest(levels[result], levels, arc.start, arc.length)
-  claim any at in arc.start..arc.start + arc.length { at % ring_size == result }
+  claim any at in arc.start..arc.start + arc.length { at.floor_mod(ring_size) == result }
 
   points = List.filled_by(arc.length, i => (arc.start + i) % ring_size)
   prove every at in arc.start..arc.start + arc.length { points[at - arc.start] == at % ring_size }
@@ -313,17 +314,17 @@ fn Ring.levels(self, stage: Stage) -> List<F64> {
 
 fn Ring.shows_bow(self, stage: Stage) -> Bool { @levels(stage).any(level => is_visible(level)) }
 
-// Whether any spray above the ground lies on the circle, however thin it is.
+// Whether any spray in the open air lies on the circle, however thin it is.
 fn Ring.meets_spray(self, falls: Falls) -> Bool {
   claim result == any at, cloud in falls.clouds {
     any point in 0..ring_size {
-      meets(@ray(falls.profiles[at].crest(@order).radius, point), cloud)
+      meets(falls, @ray(falls.profiles[at].crest(@order).radius, point), cloud)
     }
   }
 
   for at, cloud in falls.clouds {
     for point in 0..ring_size {
-      if meets(@ray(falls.profiles[at].crest(@order).radius, point), cloud) { return true }
+      if meets(falls, @ray(falls.profiles[at].crest(@order).radius, point), cloud) { return true }
     }
   }
 
@@ -331,11 +332,11 @@ fn Ring.meets_spray(self, falls: Falls) -> Bool {
 }
 
 // A cliff is only blamed if the bow would show without it. So the shadows are taken away first, and
-// then the cliffs themselves.
+// then the view is cleared too. Neither sets free the spray that's inside the rock.
 fn why_unseen(stage: Stage, ring: Ring, moon: Moon) -> Reason {
   spec is_on_circle = ring.meets_spray(stage.falls)
-  spec shows_unshaded = reaches_visible(ring.levels(Stage { ..stage, shadows: [] }))
-  spec shows_bare = reaches_visible(ring.levels(Stage { ..stage, shadows: [], rocks: [] }))
+  spec shows_unshaded = reaches_visible(ring.levels(stage.unshaded()))
+  spec shows_bare = reaches_visible(ring.levels(stage.bare()))
   claim match result {
     :moon_down => false
     :moon_too_high => not is_on_circle and is_below_all_spray(stage.falls, ring.eye, moon)
@@ -349,33 +350,57 @@ fn why_unseen(stage: Stage, ring: Ring, moon: Moon) -> Reason {
     return if is_below_all_spray(stage.falls, ring.eye, moon) { :moon_too_high } else { :no_spray }
   }
 
-  if ring.shows_bow(Stage { ..stage, shadows: [] }) { return :in_shadow }
-  if ring.shows_bow(Stage { ..stage, shadows: [], rocks: [] }) { return :hidden }
+  if ring.shows_bow(stage.unshaded()) { return :in_shadow }
+  if ring.shows_bow(stage.bare()) { return :hidden }
   :too_faint
 }
 
-// Whether even the top of the bow passes under the spray, whatever the moon's azimuth. A cloud that
-// reaches the viewer's level lies wholly above that line if it's nowhere on it. From above the
-// spray, a high moon can still give a bow.
+// Whether even the top of the bow passes under all the spray that's in the open air, whatever the
+// moon's azimuth. From above the spray, a high moon can still give a bow.
 fn is_below_all_spray(falls: Falls, eye: Vector, moon: Moon) -> Bool {
   // A moon is never called too high while any of a bow is above the horizon.
   claim if result {
     every profile in falls.profiles { profile.radius - moon.bearing.altitude < 0.0 }
   }
 
+  var has_spray = false
   for at, cloud in falls.clouds {
     top = falls.profiles[at].radius - moon.bearing.altitude
-    if not (top < 0.0 and cloud.center.z + cloud.radii.z >= eye.z) { return false }
+    if not (top < 0.0) { return false }
     for point in 0..ring_size {
       direction = Bearing { azimuth: turn_at(F64(point)), altitude: top }.direction()
-      if meets(Ray { origin: eye, direction }, cloud) { return false }
+      if meets(falls, Ray { origin: eye, direction }, cloud) { return false }
+    }
+
+    // None of the cloud is on that line, but rock can cut a piece of it off below.
+    ends = column_ends(falls, cloud)
+    if ends.is_empty() { continue }
+    if ends.all(end => end.z < eye.z - touching) { return false }
+    if ends.any(end => Bearing.of(end - eye).altitude < top) { return false }
+    has_spray = true
+  }
+
+  has_spray
+}
+
+const columns_each_way = 20
+
+// The tops and bottoms of a cloud's spray that's in the open air, on a grid of upright lines.
+fn column_ends(falls: Falls, cloud: Cloud) -> List<Vector> {
+  var ends = List<Vector>()
+  for east in -columns_each_way..=columns_each_way {
+    for north in -columns_each_way..=columns_each_way {
+      step = vector(F64(east), F64(north), F64(columns_each_way)) * (1.0 / F64(columns_each_way))
+      down = Ray { origin: cloud.center + cloud.radii.times(step), direction: -geometry.zenith }
+      for span in falls.open_spray(cloud, down) {
+        ends.extend([down.at(span.from), down.at(span.to)])
+      }
     }
   }
 
-  not falls.clouds.is_empty()
+  ends
 }
 
-// Whether the ray enters the cloud before it comes down to the ground.
-fn meets(ray: Ray, cloud: Cloud) -> Bool {
-  cloud.chord(ray) is some(chord) and chord.span.from < ray.distance_to_ground()
+fn meets(falls: Falls, ray: Ray, cloud: Cloud) -> Bool {
+  not falls.open_spray(cloud, ray).is_empty()
 }

@@ -227,6 +227,37 @@ test "a wide block under a scene gives the arc and the reason that ground of its
   if expected is :bow(bow) { expect seen.expect_bow().length == bow.length }
 }
 
+test "no spray lies in the seams of a floor that's made of many blocks" {
+  crack = each(0.0, 9e-7)
+  var floor = List<Cliff>()
+  for north in -3..30 {
+    for layer in 0..3 {
+      corner = vector(-300.0, 7.1 * F64(north), 10.1 * F64(layer) + crack)
+      floor.push(Cliff(corner, corner + vector(600.0, 7.1 - crack, 10.1 - crack), 0.0))
+    }
+  }
+
+  cloud = Cloud(vector(0.0, 55.0, 25.0), vector(60.0, 45.0, 60.0), 60.0)
+  expect look(moon_at(170.0, 60.0), floor, [cloud], vector(0.0, 0.0, 32.0))
+    == :no_bow(:moon_too_high)
+}
+
+test "the moon isn't too high for spray that comes out under a floor" {
+  deck = Cliff(vector(-300.0, -300.0, 20.0), vector(300.0, 300.0, 100.0), 0.0)
+  eye = vector(0.0, 0.0, 102.0)
+  through = Cloud(vector(0.0, -60.0, 60.0), vector(9.0, 9.0, 50.0), 60.0)
+  resting = Cloud(vector(0.0, -60.0, 80.0), vector(9.0, 9.0, 50.0), 60.0)
+  expect look(moon_at(180.0, 75.0), [deck], [through], eye) == :no_bow(:no_spray)
+  expect look(moon_at(180.0, 75.0), [deck], [resting], eye) == :no_bow(:moon_too_high)
+}
+
+test "thick spray inside a cliff doesn't excuse it for hiding what's behind" {
+  wall = Cliff(vector(-300.0, 20.0, 0.0), vector(300.0, 38.0, 30.0), 0.0)
+  buried = Cloud(vector(0.0, 29.0, 0.0), vector(290.0, 8.0, 29.0), 0.1)
+  behind = Cloud(vector(0.0, 60.0, 0.0), vector(60.0, 15.0, 25.0), 60.0)
+  expect look(moon_at(180.0, 25.0), [wall], [buried, behind]) == :no_bow(:hidden)
+}
+
 test "a cloud that's wholly inside a block changes no reason" {
   set_time_limit(120s)
   seed = each(0..drawn_scenes)

@@ -59,10 +59,21 @@ fn Chord.integral(self, distance: F64) -> F64 {
   @scale * u * (1.0 - u * u * (2.0 / 3.0 - u * u / 5.0))
 }
 
-// The optical depth of all the clouds along a whole ray.
-pub fn depth_along(clouds: [Cloud], ray: Ray) -> F64 {
+// The same, if the cloud has no spray in any of the gaps.
+pub fn Chord.depth_outside(self, gaps: [Span], distance: F64) -> F64 {
+  if gaps.all(gap => gap.to <= @span.from or gap.from >= min(@span.to, distance)) {
+    return @depth_to(distance)
+  }
+
+  @span.without(gaps).sum(piece => {
+    max(@depth_to(min(piece.to, distance)) - @depth_to(piece.from), 0.0)
+  })
+}
+
+// The optical depth of all the clouds along a whole ray, but for the gaps.
+pub fn depth_along(clouds: [Cloud], ray: Ray, gaps: [Span] = []) -> F64 {
   clouds.sum(cloud => if cloud.chord(ray) is some(chord) {
-    chord.depth_to(chord.span.to)
+    chord.depth_outside(gaps, chord.span.to)
   } else {
     0.0
   })
