@@ -855,3 +855,29 @@ test "a high moon is too high over a valley floor that's a block" with scenarios
     ])
   })
 }
+
+test "a picture with no bow has spray in it, from two clouds or a sunken one" with scenarios {
+  spray = each(
+    `
+      {"center": [-60, 10, 10], "radii": [20, 20, 30], "droplet_mm": 0.5},
+      {"center": [60, 10, 10], "radii": [20, 20, 30], "droplet_mm": 0.5}
+      `,
+    `{"center": [0, 40, -60], "radii": [40, 20, 90], "droplet_mm": 0.5}`,
+  )
+  source = """
+    \{"moon": [\{"time": "23:00", "azimuth": 170, "altitude": 60}],
+    "viewpoints": [\{"name": "Footbridge", "at": [0, 0, 2]}], "spray": [{spray}]}
+    """
+  with_tool(() => {
+    // Spray that's too thin to see is aimed at in the same way.
+    pictures = [source, source.replace("0.5}", `0.5, "visibility": 1e7}`)].map(file => {
+      expect run_scene(file) == footbridge("no bow all night", [
+        "  23:00  no bow: the moon is too high, so the bow falls below the spray",
+      ])
+      read_file_bytes("night/1-footbridge-2300.ppm") else panic("there's a picture")
+    })
+
+    changes = List.filled_by(pictures[0].size, at => Int(pictures[0][at]) - Int(pictures[1][at]))
+    expect changes.count(change => change.abs() > 10) > 100
+  })
+}
