@@ -1,3 +1,4 @@
+import random
 import ./bow { Profile }
 import ./geometry { vector }
 import ./sighting { ArcLength, Bow, Outline }
@@ -212,6 +213,37 @@ test "with no bow, any lens faces spray that's above the ground" {
         inside.z > 0.0 and camera.shows(inside - eye)
       })
     })
+  }
+}
+
+// Whether any pixel looks through spray before it meets the ground.
+fn Camera.sees_spray(self, clouds: [Cloud]) -> Bool {
+  for at in 0..150 * 100 {
+    ray = @ray(F64(at % 150) + 0.5, F64(at / 150) + 0.5, 150)
+    if clouds.any(cloud => cloud.chord(ray) is some(chord) and ray.at(chord.span.from).z > 0.0) {
+      return true
+    }
+  }
+
+  false
+}
+
+test "with no bow, a picture has spray in it wherever the clouds are, with or without a lens" {
+  var rng = random.new(each(0..200))
+  eye = vector(0.0, 0.0, [2.0, 150.0][rng.below(2)])
+  clouds = List.filled_by(1 + rng.below(4), _ => {
+    radii = vector(rng.float(), rng.float(), 3.0 * rng.float()).map(share => 15.0 + 30.0 * share)
+    top = 12.0 + 200.0 * rng.float().powi(3)
+    Cloud(
+      vector(200.0 * rng.float() - 100.0, 200.0 * rng.float() - 100.0, top - radii.z),
+      radii,
+      60.0,
+    )
+  })
+
+  lenses: List<Lens?> = [none, 24, 600]
+  for lens in lenses {
+    expect Camera.aimed(eye, :no_bow(:moon_down), falls_of(clouds), lens).sees_spray(clouds)
   }
 }
 
