@@ -70,14 +70,15 @@ There are none.
   sum is at Radius, the band is the part that's as bright as Radius, so that it still holds it.
 - Without `--lens`, the camera faces the arc, and zooms out to hold its middle, and its whole length
   at the entry's radius. With only the secondary bow, it holds that one's longest arc, and faces the
-  bow's center if the arc curls too far around. With no bow, it faces the spray.
+  bow's center if the arc curls too far around. With no bow, it's the picture of a 24 mm lens.
 - With `--lens`, the camera turns if it has to, so that the middle of the arc is never cut off
   (rule 10). It takes the first of these aims that applies:
-  1. The same as without `--lens`, if the whole arc fits with 20% to spare.
+  1. The usual aim, if the whole arc fits with 20% to spare.
   2. The one that centers the whole arc, if it then fits with 5% to spare.
   3. Straight at the middle of the arc.
-- With `--lens` and no bow, the middle of one cloud stands in for the arc. It's the cloud that's
-  nearest the usual aim, and its middle is halfway up the part that's above the ground.
+- With no bow, with or without `--lens`, the usual aim is toward the clouds' centers, and the middle
+  of one cloud stands in for the arc. It's the cloud that's nearest that aim, and its middle is
+  halfway up the part that's above the ground.
 - A lens is exact from side to side. A picture's height is rounded down to whole pixels, so unless
   its width is a multiple of 3, it takes in up to two thirds of a pixel less from top to bottom.
 - Every picture has the same exposure, and the spray's white glow levels off so a bow shows on it.

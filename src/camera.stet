@@ -40,14 +40,14 @@ pub fn Camera.aimed(eye: Vector, seen: Sighting, falls: Falls, lens: Lens? = non
   claim if lens is some(mm) { identical(result.half_width, 18.0 / F64(mm)) }
 
   zoomed = Camera.zoomed(eye, seen, falls)
-  focal_length = lens else return zoomed
-  view = Camera { ..zoomed, half_width: half_width_of(focal_length) }
+  view = if lens is some(mm) { Camera { ..zoomed, half_width: half_width_of(mm) } } else { zoomed }
   frame = match seen {
+    :bow(_) | :secondary_only(_, _) if lens is none => view.frame
     :bow(bow) => view.frame_for(bow.middle(), bow.outline().directions)
     :secondary_only(_, arc) =>
       view.frame_for(arc.directions[arc.directions.size / 2], arc.directions)
     :no_bow(_) => {
-      // The usual aim can fall between the clouds, where a long lens would show none of them.
+      // The usual aim can fall between the clouds, or under the ground.
       nearest = falls.clouds
         .map(cloud => (middle_above_ground(cloud) - eye).normalize_or_zero())
         .max_by(way => way.dot(view.frame.forward))

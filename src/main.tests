@@ -878,6 +878,9 @@ test "a picture with no bow has spray in it, from two clouds or a sunken one" wi
     })
 
     changes = List.filled_by(pictures[0].size, at => Int(pictures[0][at]) - Int(pictures[1][at]))
-    expect changes.count(change => change.abs() > 10) > 100
+    expect changes.count(change => change.abs() > 10) > 30
+
+    expect run_lens(source, 24, "-w 30").exit_code == 0
+    expect read_file_bytes("night/1-footbridge-2300.ppm") == pictures[0]
   })
 }
