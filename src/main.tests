@@ -884,3 +884,64 @@ test "a picture with no bow has spray in it, from two clouds or a sunken one" wi
     expect read_file_bytes("night/1-footbridge-2300.ppm") == pictures[0]
   })
 }
+
+// README.md's spray behind these blocks, at two times.
+fn spray_behind(blocks: [Str]) -> Text {
+  """
+    \{"moon": [
+      \{"time": "23:00", "azimuth": 170, "altitude": 25},
+      \{"time": "23:11", "azimuth": 172.75, "altitude": 25}
+    ],
+    "viewpoints": [\{"name": "Footbridge", "at": [0, 0, 2]}], "cliffs": [{blocks.join(",")}],
+    "spray": [\{"center": [0, 55, 5], "radii": [60, 25, 40], "droplet_mm": 0.5}]}
+    """
+}
+
+test "a thin pole breaks the arc at every time" with scenarios {
+  with_tool(() => {
+    expect run_scene(spray_behind([`{"from": [5, 25, 0], "to": [5.02, 25.02, 15]}`]))
+      == footbridge("the longest arc is at 23:00", [
+        "* 23:00   93.9°  340.2°  15.3°  350.0° -25.0°   41.5°   1.0°    12.8",
+        "  23:11   89.8°  341.3°  14.9°  352.8° -25.0°   41.5°   1.0°    12.8",
+      ])
+  })
+}
+
+test "a pole that's behind the spray, or stops short of the bow, breaks nothing" with scenarios {
+  source = spray_behind([
+    `{"from": [5, 25, 0], "to": [5.002, 25.002, 5]}`,
+    `{"from": [15, 85, 0], "to": [15.002, 85.002, 60]}`,
+  ])
+  with_tool(() => {
+    expect run_scene(source) == footbridge("the longest arc is at 23:11", [
+      "  23:00  124.4°  350.7°  16.4°  350.0° -25.0°   41.5°   1.0°    12.8",
+      "* 23:11  124.7°  353.2°  16.4°  352.8° -25.0°   41.5°   1.0°    12.8",
+    ])
+  })
+}
+
+test "in a plan, a thin pole breaks the arc at every minute" with scenarios {
+  source = `
+    {
+      "moon": [
+        {"time": "23:00", "azimuth": 178, "altitude": 25},
+        {"time": "23:10", "azimuth": 180.5, "altitude": 25}
+      ],
+      "viewpoints": [{"name": "Footbridge", "at": [0, 0, 2]}],
+      "cliffs": [{"from": [-11, 25, 0], "to": [-10.998, 25.002, 15]}],
+      "spray": [
+        {"center": [-26, 55, 5], "radii": [24, 25, 30], "droplet_mm": 0.5},
+        {"center": [28, 55, 5], "radii": [15, 25, 22], "droplet_mm": 0.5}
+      ]
+    }
+    `
+  with_tool(() => {
+    expect run_plan(source) == footbridge("the longest arc is at 23:10", [
+      "  23:00   35.0°   26.2°   6.1°  358.0° -25.0°   41.5°   1.0°    12.3",
+      "* 23:10   38.2°   27.9°   6.7°    0.5° -25.0°   41.5°   1.0°    12.5",
+      "",
+      "Route, with 10 min for each move",
+      "  23:00-23:10  Footbridge, up to 38.2°",
+    ])
+  })
+}
