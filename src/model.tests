@@ -18,6 +18,7 @@ pub data Model {
   shading: List<Block>,      // The cliffs that can block the moon.
   ghosts: List<Block> = [],  // Cliffs that light now gets through. There's no spray in them.
   steps: Size = 400,         // How many a ray takes through each cloud.
+  shift: F64 = 0.0,  // Moves every point around the circle by this many tenths of a degree.
 }
 
 fn point_of(xyz: [F64]) -> Vector { vector(xyz[0], xyz[1], xyz[2]) }
@@ -180,7 +181,7 @@ pub fn Model.bows(self, direction: Vector) -> Color {
 // clockwise from the top.
 pub fn Model.on_circle(self, radius: F64, tenths: Int) -> Vector {
   up = (vector(0.0, 0.0, 1.0) - @to_moon * @to_moon.z).normalize_or_zero()
-  turn = (F64(tenths) / 10.0).to_radians()
+  turn = ((F64(tenths) + @shift) / 10.0).to_radians()
   outward = up * turn.cos() + up.cross(@to_moon) * turn.sin()
   outward * radius.to_radians().sin() - @to_moon * radius.to_radians().cos()
 }

@@ -1,3 +1,4 @@
+import random
 import ./bow { Profile }
 import ./cliffs { Cliff }
 import ./drawn
@@ -435,4 +436,96 @@ test "a bow that's visible alone isn't lost among faint ones of many other sizes
 
   expect alone is :bow(_)
   expect observe(Falls { cliffs: [], clouds, profiles }, moon_at(180.0, 20.0), viewer) == alone
+}
+
+// A block that's centered here, and reaches this far each way before it's turned.
+fn block_around(middle: Vector, reach: Vector, turn: F64) -> Block {
+  (from, to) = (middle - reach, middle + reach)
+  Block { from: [from.x, from.y, from.z], to: [to.x, to.y, to.z], turn }
+}
+
+// Whether the arc runs from this point on to the next.
+fn Bow.passes(self, point: Int) -> Bool {
+  @length == 3600 or (point - @start).floor_mod(3600) < @length - 1
+}
+
+test "a scrap of wire between two points breaks the arc just when a plain model finds it dark" {
+  set_time_limit(120s)
+  var broken = 0, whole = 0
+  for seed in 0..300 {
+    var given = drawn.gorge(seed, has_one_size: true), rng = random.new(seed)
+    :bow(before) = first_sighting(given) else continue
+    if before.length < 10 { continue }
+    point = before.start + 1 + rng.below(before.length - 3)
+    shift = 0.1 + 0.8 * rng.float()
+    open = Model { ..Model(given), shift }
+    distance = 0.5 + 120.0 * rng.float()
+    thickness = distance * 1e-5 * 1e-5.pow(rng.float())
+    var reach = [thickness, thickness, thickness]
+    reach[rng.below(3)] = distance * 5e-5
+    given.cliffs.push(
+      block_around(
+        open.eye + open.on_circle(before.radius, point) * distance,
+        vector(reach[0], reach[1], reach[2]),
+        360.0 * rng.float(),
+      )
+    )
+
+    level = Model { ..Model(given), shift }.level(point)
+    after = first_sighting(given).expect_bow()
+    if level < 1.0 - slack {
+      broken += 1
+      expect not after.passes(point)
+    } else if level > 1.0 + slack {
+      whole += 1
+      expect after == before
+    }
+  }
+
+  expect broken >= 20 and whole >= 20
+}
+
+// Each size has a circle of its own, and the pole crosses each at a different point.
+test "where sizes are mixed, no arc has its ends on both sides of a pole, however thin" {
+  set_time_limit(120s)
+  seed = each(0..60)
+  var given = drawn.overlapping(seed), rng = random.new(seed)
+  before = first_sighting(given).expect_bow()
+  toward_pole = before.direction_at(0.15 + 0.7 * rng.float(), before.radius)
+  thickness = 0.05 * 1e-4.pow(rng.float())
+  given.cliffs.push(
+    block_around(viewer + toward_pole * 9.0, vector(thickness, thickness, 99.0), 0.0)
+  )
+
+  after = first_sighting(given).expect_bow()
+  expect Model(given).radii.any(radius => {
+    sides = [0.0, 1.0].map(share => after.direction_at(share, radius).cross(toward_pole).z > 0.0)
+    sides[0] == sides[1]
+  })
+}
+
+test "a block that crosses only one of two bows leaves the arc whole" {
+  moon = moon_at(180.0, 20.0)
+  mist = Profile(0.02)
+  clouds = [curtain, Cloud(curtain.center, curtain.radii, each(60.0, 200.0))]
+  open = Falls { cliffs: [], clouds, profiles: [mist, raindrops] }
+  whole = observe(open, moon, viewer).expect_bow()
+
+  // An upright block that ends between the two circles, and goes inward or outward from there.
+  turn = each(-30.03, 0.04, 20.0)
+  tip = viewer + Frame.facing(whole.center).on_circle(40.0, turn) * 9.0
+  width = each(1e-4, 0.01, 0.2)
+  block = Cliff(tip, tip + vector(width, width, each(-2.0, 2.0)), 0.0)
+  expect observe(Falls { ..open, cliffs: [block] }, moon, viewer).expect_bow().length
+    == whole.length
+}
+
+test "the glow inside a bow is no way around a wire that hangs across it" {
+  wisp = Cloud(curtain.center, curtain.radii, 5000.0)
+  open = Falls { cliffs: [], clouds: [wisp, curtain], profiles: [Profile(0.05), raindrops] }
+  whole = observe(open, moon_at(180.0, 20.0), viewer).expect_bow()
+  tip = viewer + Frame.facing(whole.center).on_circle(41.0, each(0.0, 0.04)) * 9.0
+  wire = Cliff(tip - vector(1e-4, 1e-4, 0.0), tip + vector(1e-4, 1e-4, 2.0), 0.0)
+  split = observe(Falls { ..open, cliffs: [wire] }, moon_at(180.0, 20.0), viewer).expect_bow()
+  expect split.length == whole.length / 2
 }
