@@ -23,6 +23,7 @@ There are none.
 14. The lens changes no entry, star or route.
 15. Radius and Width are those of the bow that all my droplets make together.
 16. A cliff is never blamed for spray that's inside rock.
+17. No arc runs behind a block that hides it.
 
 ## Other rules
 - Times stay in the order that they're listed. Only `--plan` works out anything between them.
@@ -39,6 +40,10 @@ There are none.
   10,000 km.
 - The longest arc is the primary bow's longest unbroken stretch, in degrees around its circle, even
   where it runs from mist into large drops. Two stretches with a gap between them don't add up.
+- A block that stands across the bow breaks the arc however thin it is, unless the spray in front of
+  it is bright enough to count. A full circle that's broken once is at most 359.9°.
+- Where sizes are mixed, an arc can pass a block on another size's circle, if the block doesn't cross
+  that one, and it's bright enough without the glow of the bows that are cut.
 - A bow is visible where its brightest circle reaches 1 mcd/m², whatever is behind it. Its edge
   doesn't count.
 - The secondary bow is measured as the primary is, on its own brightest circle, with the same

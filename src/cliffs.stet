@@ -79,6 +79,49 @@ pub fn Cliff.new(corner: Vector, opposite: Vector, turn: F64) -> Cliff {
   Cliff { rock: Solid { sides }, axes, corners }
 }
 
+// The flat slice of space between two directions from an eye.
+pub type Wedge { eye: Vector, normal: Vector, inward: [Vector; 2] }
+
+pub fn Wedge.new(eye: Vector, one: Vector, other: Vector) -> Wedge {
+  normal = one.cross(other).normalize_or_zero()
+  Wedge { eye, normal, inward: [normal.cross(one), other.cross(normal)] }
+}
+
+// How far away a straight edge goes through the wedge. Its ends are measured from the eye.
+fn Wedge.distance_to(self, from: Vector, to: Vector) -> F64? {
+  (from_side, to_side) = (@normal.dot(from), @normal.dot(to))
+  if (from_side < 0.0) == (to_side < 0.0) { return none }
+
+  // An edge that the viewer stands on is in no direction at all.
+  if from.cross(to).length() < 2.0 * touching * (to - from).length() { return none }
+  place = from.mix(to, from_side / (from_side - to_side))
+  distance = place.length()
+  if @inward.all(side => side.dot(place) >= -grazing * distance) { distance } else { none }
+}
+
+// How far it is to the nearest place where one of the block's edges goes through the wedge. A block
+// that slips between two rays has such a place, however thin it is.
+pub fn Cliff.distance_to_edge(self, wedge: Wedge) -> F64? {
+  // Most blocks lie far to one side.
+  half_diagonal = (@corners[7] - @corners[0]) * 0.5
+  if wedge.normal.dot(@corners[0] + half_diagonal - wedge.eye).powi(2)
+      > half_diagonal.length_squared() {
+    return none
+  }
+
+  var distances = List<F64>()
+  for start, corner in @corners {
+    // An edge joins two corners whose numbers differ in one bit.
+    for bit in [1, 2, 4] {
+      if (start & bit) != 0 { continue }
+      (from, to) = (corner - wedge.eye, @corners[start + bit] - wedge.eye)
+      if wedge.distance_to(from, to) is some(distance) { distances.push(distance) }
+    }
+  }
+
+  distances.min()
+}
+
 // Whether the ray is in the rock from its very start.
 fn Cliff.stops(self, ray: Ray) -> Bool { @rock.crossing(ray)?.from == 0.0 }
 

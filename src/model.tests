@@ -18,7 +18,7 @@ pub data Model {
   shading: List<Block>,      // The cliffs that can block the moon.
   ghosts: List<Block> = [],  // Cliffs that light now gets through. There's no spray in them.
   steps: Size = 400,         // How many a ray takes through each cloud.
-  shift: F64 = 0.0,  // Moves every point around the circle by this many tenths of a degree.
+  shift: F64 = 0.0,          // Moves every point around the circle by this many tenths of a degree.
 }
 
 fn point_of(xyz: [F64]) -> Vector { vector(xyz[0], xyz[1], xyz[2]) }

@@ -248,7 +248,8 @@ test "however thick the spray, the bow brightens the pixels along its entry's ar
 
 // The longest run of whole degrees around the circle at which the model's bow is plainly visible.
 fn longest_run(plain: Model) -> List<Int> {
-  arc = arcs.longest(List.filled_by(360, turn => plain.level(10 * turn) > 1.1)) else return []
+  visible = List.filled_by(360, turn => plain.level(10 * turn) > 1.1)
+  arc = arcs.longest(visible, List.filled(360, false)) else return []
   List.filled_by(arc.length, i => arc.start + i)
 }
 

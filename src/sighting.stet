@@ -1,8 +1,10 @@
 // What can be seen of the bows from one place at one time, or why there's nothing to see.
+part gaps
+
 import ./airy { Order }
 import ./arcs
 import ./bow { Profile, luminance, mixed_width }
-import ./cliffs { touching }
+import ./cliffs { Wedge, touching }
 import ./geometry { Bearing, Frame, Ray, Vector, vector }
 import ./light { Falls, Moon, Stage }
 import ./spray { Cloud }
@@ -88,10 +90,13 @@ pub fn observe(falls: Falls, moon: Moon, eye: Vector) -> Sighting {
   claim result is not :secondary_only(:moon_down, _)
 
   // There's a bow just when some point of its circle is bright enough, under this moon and among
-  // these cliffs. Its arc is the longest run of such points, and its brightness is their highest.
-  spec seen = Ring(eye, moon, :primary).levels(Stage(falls, moon))
+  // these cliffs. Its arc is the longest run of such points that crosses no gap, and its
+  // brightness is their highest.
+  spec circle = Ring(eye, moon, :primary)
+  spec seen = circle.levels(Stage(falls, moon))
+  spec gaps = circle.gaps(Stage(falls, moon), circle.readings(Stage(falls, moon)))
   claim if moon.bearing.altitude > 0.0 { (result is :bow(_)) == reaches_visible(seen) }
-  claim if result is :bow(bow) { is_longest_arc(bow, seen.map(level => level >= 1.0)) }
+  claim if result is :bow(bow) { is_longest_arc(bow, seen.map(level => level >= 1.0), gaps) }
   claim if result is :bow(bow) { is_highest(bow.brightness, seen, bow.start, bow.length) }
 
   // The radius is the one that's measured at a point of the arc that has that brightness.
@@ -132,8 +137,9 @@ pub fn observe(falls: Falls, moon: Moon, eye: Vector) -> Sighting {
 
   stage = Stage(falls, moon)
   ring = Ring(eye, moon, :primary)
-  levels = ring.levels(stage)
-  arc = longest_visible(levels) else {
+  readings = ring.readings(stage)
+  levels = levels_of(readings)
+  arc = ring.longest_arc(stage, readings) else {
     reason = why_unseen(stage, ring, moon)
     outline = secondary_outline(stage, moon, eye) else return :no_bow(reason)
     return :secondary_only(reason, outline)
@@ -156,7 +162,7 @@ pub fn observe(falls: Falls, moon: Moon, eye: Vector) -> Sighting {
 // The secondary bow's longest arc, if any of it is visible.
 fn secondary_outline(stage: Stage, moon: Moon, eye: Vector) -> Outline? {
   ring = Ring(eye, moon, :secondary)
-  arc = try longest_visible(ring.levels(stage))
+  arc = try ring.longest_arc(stage, ring.readings(stage))
   directions = List.filled_by(outline_steps + 1, i => {
     point = (arc.start + (arc.length - 1) * i / outline_steps) % ring_size
     ring.ray(ring.lit_reading(stage, point).radius, point).direction
@@ -170,10 +176,10 @@ spec fn reaches_visible(levels: [F64]) -> Bool {
   any level in levels { level >= 1.0 }
 }
 
-spec fn is_longest_arc(bow: Bow, ring: [Bool]) -> Bool {
-  arcs.is_unbroken(ring, bow.start, bow.length) and every start: Int {
+spec fn is_longest_arc(bow: Bow, ring: [Bool], gaps: [Bool]) -> Bool {
+  arcs.is_unbroken(ring, gaps, bow.start, bow.length) and every start: Int {
     every length: Int {
-      if arcs.is_unbroken(ring, start, length) { length <= bow.length }
+      if arcs.is_unbroken(ring, gaps, start, length) { length <= bow.length }
     }
   }
 }
@@ -187,7 +193,7 @@ spec fn is_highest(level: F64, levels: [F64], start: Int, length: Int) -> Bool {
 
 fn brightest_point(levels: [F64], arc: arcs.Arc) -> Size {
   proved require levels.size == ring_size
-  proved require arcs.is_unbroken(levels.map(level => level >= 1.0), arc.start, arc.length)
+  proved require arcs.is_all_seen(levels.map(level => level >= 1.0), arc.start, arc.length)
 
   claim result < ring_size and is_highest(levels[result], levels, arc.start, arc.length)
   claim any at in arc.start..arc.start + arc.length { at.floor_mod(ring_size) == result }
@@ -201,17 +207,14 @@ fn brightest_point(levels: [F64], arc: arcs.Arc) -> Size {
 
 fn is_visible(level: F64) -> Bool { level >= faintest_visible }
 
-fn longest_visible(levels: [F64]) -> arcs.Arc? {
-  arcs.longest(levels.map(level => is_visible(level)))
-}
-
-// One bow's circle, as one viewer sees it. The frame faces its center.
-data Ring { eye: Vector, frame: Frame, order: Order }
+// One bow's circle, as one viewer sees it. The frame faces its center. Spray that's further away
+// than `reach` is left out.
+data Ring { eye: Vector, frame: Frame, order: Order, reach: F64 = F64.infinity() }
 
 fn Ring.new(eye: Vector, moon: Moon, order: Order) -> Ring {
   // The claims on `observe` measure this ring, so they rely on its being the right one.
   claim identical(result.eye, eye) and identical(result.frame, Frame.facing(moon.bow_center()))
-  claim result.order == order
+  claim result.order == order and result.reach == F64.infinity()
 
   Ring { eye, frame: Frame.facing(moon.bow_center()), order }
 }
@@ -232,27 +235,32 @@ fn Ring.reading(self, stage: Stage, point: Int) -> Reading? {
     identical(line.ray.origin, @eye) and stage.is_clear(line.ray, span)
   }
 
-  profiles = stage.falls.profiles
-  peaks = List.filled_by(profiles.size, cloud => {
-    crest = profiles[cloud].crest(@order)
+  peaks = @peaks(stage, point)
+  radii_to_try(stage.falls.profiles, @order, peaks)
+    .map(radius => Reading { radius, level: @level_on(stage, peaks, radius, point) })
+    .max_by(reading => reading.level)
+}
+
+// The luminance of each cloud's own bow.
+fn Ring.peaks(self, stage: Stage, point: Int) -> List<F64> {
+  List.filled_by(stage.falls.profiles.size, cloud => {
+    crest = stage.falls.profiles[cloud].crest(@order)
     @gather(stage, cloud, crest.radius, point) * crest.peak
   })
+}
 
-  readings = radii_to_try(profiles, @order, peaks).map(radius => {
-    by_cloud = List.filled_by(profiles.size, cloud => {
-      if peaks[cloud] == 0.0 or profiles[cloud].crest(@order).radius == radius {
-        return peaks[cloud]
-      }
+// The luminance of all the clouds together, on the circle of this radius.
+fn Ring.level_on(self, stage: Stage, peaks: [F64], radius: F64, point: Int) -> F64 {
+  profiles = stage.falls.profiles
+  by_cloud = List.filled_by(profiles.size, cloud => {
+    if peaks[cloud] == 0.0 or profiles[cloud].crest(@order).radius == radius { return peaks[cloud] }
 
-      // A cloud counts for no more than its own bow, or the glow inside a bow would pass for one.
-      level = @gather(stage, cloud, radius, point) * luminance(profiles[cloud].color_at(radius))
-      min(level, peaks[cloud])
-    })
-
-    Reading { radius, level: by_cloud.sum() }
+    // A cloud counts for no more than its own bow, or the glow inside a bow would pass for one.
+    level = @gather(stage, cloud, radius, point) * luminance(profiles[cloud].color_at(radius))
+    min(level, peaks[cloud])
   })
 
-  readings.max_by(reading => reading.level)
+  by_cloud.sum()
 }
 
 // The point has to be on a visible arc.
@@ -300,16 +308,26 @@ fn Ring.gather(self, stage: Stage, cloud: Size, radius: F64, point: Int) -> F64 
 
   // Most rays miss the cloud, and this spares them the cost of a sightline.
   if stage.falls.clouds[cloud].chord(ray) is none { return 0.0 }
-  stage.gather(stage.sightline(ray), cloud)
+  var line = stage.sightline(ray)
+  line.end = min(line.end, @reach)
+  stage.gather(line, cloud)
 }
 
-// The bow's luminance at each point of the circle.
-fn Ring.levels(self, stage: Stage) -> List<F64> {
+fn Ring.readings(self, stage: Stage) -> List<Reading?> {
   claim before Ring.reading(ring, measured, _) {
     identical(ring, self) and identical(measured, stage)
   }
 
-  List.filled_by(ring_size, point => @reading(stage, point)?.level else 0.0)
+  List.filled_by(ring_size, point => @reading(stage, point))
+}
+
+fn levels_of(readings: [Reading?]) -> List<F64> { readings.map(reading => reading?.level else 0.0) }
+
+// The bow's luminance at each point of the circle.
+fn Ring.levels(self, stage: Stage) -> List<F64> { levels_of(@readings(stage)) }
+
+fn Ring.longest_arc(self, stage: Stage, readings: [Reading?]) -> arcs.Arc? {
+  arcs.longest(levels_of(readings).map(level => is_visible(level)), @gaps(stage, readings))
 }
 
 fn Ring.shows_bow(self, stage: Stage) -> Bool { @levels(stage).any(level => is_visible(level)) }

@@ -520,12 +520,66 @@ test "a block that crosses only one of two bows leaves the arc whole" {
     == whole.length
 }
 
+test "an arc that steps over a block's corner, onto a fainter circle, isn't cut there" {
+  var given = scene.parse(`
+    {
+      "moon": [{"time": "1:00", "azimuth": 169.5, "altitude": 11.6}],
+      "viewpoints": [{"name": "A", "at": [0, 0, 2]}],
+      "cliffs": [{"from": [-27.1, 38.87, 0], "to": [-18.16, 51.16, 21.71]}],
+      "spray": [
+        {"center": [3.8, 74.6, 7.4], "radii": [41.4, 29.8, 26.7], "droplet_mm": 0.0102},
+        {"center": [-5.1, 45.5, 2.5], "radii": [69.9, 20.3, 31.4], "droplet_mm": 0.0175},
+        {"center": [2.8, 50.8, 0.7], "radii": [64.8, 21.3, 30.3], "droplet_mm": 0.066,
+          "visibility": 30},
+        {"center": [5.5, 52.6, 9.6], "radii": [61.7, 27.4, 40.7], "droplet_mm": 0.0108},
+        {"center": [22.4, 69.6, 7.5], "radii": [57.9, 24.7, 28.8], "droplet_mm": 0.276,
+          "visibility": 200}
+      ]
+    }
+    `)
+
+  // In a mirror, the arc steps off that circle instead.
+  if each(false, true) {
+    given.moon[0].azimuth = 360.0 - given.moon[0].azimuth
+    given.cliffs[0] = Block { from: [27.1, 38.87, 0.0], to: [18.16, 51.16, 21.71] }
+    for edit cloud in given.spray { cloud.center[0] = -cloud.center[0] }
+  }
+
+  bow = first_sighting(given).expect_bow()
+  expect bow.length == 1582
+  check_bow(Model(given), bow)
+}
+
 test "the glow inside a bow is no way around a wire that hangs across it" {
   wisp = Cloud(curtain.center, curtain.radii, 5000.0)
   open = Falls { cliffs: [], clouds: [wisp, curtain], profiles: [Profile(0.05), raindrops] }
   whole = observe(open, moon_at(180.0, 20.0), viewer).expect_bow()
-  tip = viewer + Frame.facing(whole.center).on_circle(41.0, each(0.0, 0.04)) * 9.0
+
+  // The wire lands on the top point, or falls just past it.
+  (turn, top_points) = each((0.0, 0), (0.04, 1))
+  tip = viewer + Frame.facing(whole.center).on_circle(41.0, turn) * 9.0
   wire = Cliff(tip - vector(1e-4, 1e-4, 0.0), tip + vector(1e-4, 1e-4, 2.0), 0.0)
   split = observe(Falls { ..open, cliffs: [wire] }, moon_at(180.0, 20.0), viewer).expect_bow()
-  expect split.length == whole.length / 2
+  expect split.length == whole.length / 2 + top_points
+}
+
+test "a wire that has no thickness to speak of opens a full circle" {
+  pool = Cloud(vector(0.0, 0.0, 10.0), vector(200.0, 200.0, 20.0), 60.0)
+  wire = Cliff(vector(0.0, 1.0, 60.0), vector(50.0, 1.0 + 1e-14, 60.0 + 1e-14), 0.0)
+  bow = look(moon_at(180.0, 90.0), [wire], [pool], vector(0.0, 0.0, 80.0)).expect_bow()
+  expect bow.length == 3599
+}
+
+test "the edges of the ledge that I stand on break nothing" {
+  eye = vector(0.0, 0.0, 30.0)
+  ledge = Cliff(vector(each(-9.0, 0.0), -9.0, 0.0), vector(9.0, 0.0, 30.0), 0.0)
+  moon = moon_at(each(170.0, 180.0), 30.0)
+  expect look(moon, [ledge], eye: eye).expect_bow().length
+    == look(moon, eye: eye).expect_bow().length
+}
+
+test "a thin pole breaks the secondary bow's arc too" {
+  pole = Cliff(vector(0.7, 9.0, 0.0), vector(0.7001, 9.0001, 9.0), 0.0)
+  :secondary_only(_, arc) = look(moon_at(180.0, 47.0), [pole]) else panic("it's the only one")
+  expect arc.directions.all(way => way.x / way.y < 0.7 / 9.0)
 }

@@ -1,0 +1,97 @@
+// Where a cliff stands across the bow between two of its points, and so hides neither.
+part of sighting
+
+// A point of the bow, on the circle of this radius. `point` may be on another time around.
+data Spot { point: Int, radius: F64 }
+
+// One bow, as it was measured at each of its points.
+data Survey { ring: Ring, stage: read Stage, readings: [Reading?] }
+
+// For each point, whether the step to it from the one before goes behind a cliff, with no way
+// around.
+fn Ring.gaps(self, stage: Stage, readings: [Reading?]) -> List<Bool> {
+  claim result.size == ring_size
+
+  survey = Survey { ring: self, stage, readings }
+  start = levels_of(readings).find_where(level => not is_visible(level)) else 0
+  var gaps = List.filled(ring_size, false), point = start, earliest = start - ring_size
+  while point < start + ring_size {
+    (here, next) = (survey.visible_spot(point), survey.visible_spot(point + 1))
+    point += 1
+    if here is some(from) and next is some(to) and survey.is_cut(from, to) {
+      if survey.way_around(from, to, earliest) is some(end) {
+        point = end
+      } else {
+        gaps[point % ring_size] = true
+      }
+
+      // The next way around can't set out from a point that was bypassed or cut off.
+      earliest = point
+    }
+  }
+
+  gaps
+}
+
+fn Survey.visible_spot(self, point: Int) -> Spot? {
+  reading = try @readings[point.floor_mod(ring_size)]
+  if is_visible(reading.level) { Spot { point, radius: reading.radius } } else { none }
+}
+
+// Whether a cliff's edge passes between two spots, and the spray in front of it is too faint to
+// make a bow at either.
+fn Survey.is_cut(self, one: Spot, other: Spot) -> Bool {
+  ray = @ring.ray(one.radius, one.point)
+  wedge = Wedge(@ring.eye, ray.direction, @ring.ray(other.radius, other.point).direction)
+  reach =
+    @stage.falls.cliffs.filter_map(cliff => cliff.distance_to_edge(wedge)).min() else return false
+
+  // Most edges are behind all of the spray, and this spares them the cost of a reading.
+  if @stage.falls.clouds.all(cloud => (cloud.chord(ray)?.span.to else 0.0) <= reach) {
+    return false
+  }
+
+  in_front = Ring { ..@ring, reach }
+  not [one, other].any(spot => is_visible(in_front.reading(@stage, spot.point)?.level else 0.0))
+}
+
+// Where sizes are mixed, a cliff may cross only some of their circles. Then the arc can leave for
+// another one before the step that's cut. This returns the point at which it comes back.
+fn Survey.way_around(self, from: Spot, to: Spot, earliest: Int) -> Int? {
+  for profile in @stage.falls.profiles {
+    radius = profile.crest(@ring.order).radius
+    first = @junction(from.point, -1, radius) else continue
+    last = @junction(to.point, 1, radius) else continue
+    if first < earliest { continue }
+    spots = List.filled_by(last + 1 - first, i => Spot { point: first + i, radius })
+    if spots[1..].any(spot => @is_cut(Spot { ..spot, point: spot.point - 1 }, spot)) { continue }
+
+    // A circle that the arc steps onto here is a bow in its own right, and keeps all of its light.
+    hidden = if radius == to.radius { radius } else { from.radius }
+    if spots.all(spot => @shows_without(hidden, spot)) { return last }
+  }
+
+  none
+}
+
+// The first point, going this way along the arc, at which nothing stands between it and the circle.
+fn Survey.junction(self, start: Int, way: Int, radius: F64) -> Int? {
+  for steps in 0..ring_size {
+    spot = try @visible_spot(start + way * steps)
+    if spot.radius == radius or not @is_cut(spot, Spot { ..spot, radius }) { return spot.point }
+  }
+
+  none
+}
+
+// Whether the spot is visible without any cloud whose circle is toward the hidden one. The glow of
+// a bow that's cut is no way around the cut.
+fn Survey.shows_without(self, hidden: F64, spot: Spot) -> Bool {
+  var peaks = @ring.peaks(@stage, spot.point)
+  for cloud, profile in @stage.falls.profiles {
+    offset = profile.crest(@ring.order).radius - spot.radius
+    if offset * (hidden - spot.radius) > 0.0 { peaks[cloud] = 0.0 }
+  }
+
+  is_visible(@ring.level_on(@stage, peaks, spot.radius, spot.point))
+}
