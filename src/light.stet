@@ -88,6 +88,8 @@ pub fn Stage.new(falls: Falls, moon: Moon) -> Stage {
 
 // The same, if the moon shone through the cliffs.
 pub fn Stage.unshaded(self) -> Stage {
+  claim result.has_light_of(self)
+
   // Light is gathered from just what's in view, so from nothing that's in a cliff or behind one.
   claim every ray: Ray {
     every distance: F64 {
@@ -101,6 +103,8 @@ pub fn Stage.unshaded(self) -> Stage {
 
 // The same, if one could see through them too. The inside of the rock stays dark.
 pub fn Stage.bare(self) -> Stage {
+  claim result.has_light_of(self)
+
   // Light is gathered from just what's above the ground and inside no cliff.
   claim every ray: Ray {
     every distance: F64 {
@@ -111,6 +115,13 @@ pub fn Stage.bare(self) -> Stage {
   }
 
   Stage { ..self, rocks: [], shadows: @rocks, lifted: @shadows }
+}
+
+// Both have the same falls, under the same moon.
+pub spec fn Stage.has_light_of(self, other: Stage) -> Bool {
+  identical(@falls, other.falls)
+    and identical(@to_moon, other.to_moon)
+    and identical(@illuminance, other.illuminance)
 }
 
 // The point at this distance along the ray is in one of the shadows.

@@ -304,6 +304,13 @@ fn Ring.gather(self, stage: Stage, cloud: Size, radius: F64, point: Int) -> F64 
     identical(line.ray.origin, @eye) and stage.is_clear(line.ray, span)
   }
 
+  // Only a ring that's given a reach leaves out any spray that's in view.
+  claim before Stage.gather(_, line, _) {
+    every distance: F64 {
+      if distance < @reach and stage.is_in_view(line.ray, distance) { distance < line.end }
+    }
+  }
+
   ray = @ray(radius, point)
 
   // Most rays miss the cloud, and this spares them the cost of a sightline.
