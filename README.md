@@ -116,6 +116,9 @@ Overlap clouds to mix sizes. For the falling water itself, use a tall, thin clou
 of a few meters.
 
 ## Limits
+- Many blocks are slow, since every ray is tried against every one. Among 10,000, as from a height
+  map, a picture only 300 pixels wide takes over half a minute on four cores, and one of the usual
+  width takes several minutes. The timetable takes seconds an entry. Use fewer, larger blocks.
 - A bow counts as visible when it reaches 1 mcd/m², whatever is behind it. So a white bow in fine
   mist can count though it's hard to pick out, and a picture can show a trace of a bow that doesn't
   count.
