@@ -1,7 +1,8 @@
 # Notes
 
 ## Open questions
-There are none.
+- Should a picture with no bow avoid spray that's inside rock? It's aimed as a lens's is, at spray
+  that's above the ground, so it can face a cliff that the middle of a cloud lies in.
 
 ## Rules that must always hold
 1. Spray in a cliff's shadow adds nothing to either bow.
@@ -59,6 +60,8 @@ There are none.
   3. The spray is in shadow, if the bow would show without the shadows. Some of it may still be lit.
   4. A cliff hides the spray, if the bow would show once one could see through the cliffs too.
   5. It's too faint.
+- To call the moon too high, a cloud's open air is also tried on 41 by 41 upright lines. A pocket of
+  spray that's sealed in rock and falls between them is overlooked.
 - Shadows have sharp edges. Spray in shadow still dims what's behind it, and is lit by the sky.
 - A low moon is dimmed by the air, but not reddened.
 - Within a cloud, droplets vary by about 15% around the size that's given.

@@ -17,12 +17,12 @@ The timetable begins like this:
       19:00  no bow: the moon is below the horizon
       20:00  no bow: the spray is in a cliff's shadow
       21:00   74.7°  329.8°  15.7°  300.1° -13.6°   41.5°   0.9°     9.1
-      22:00   97.6°  327.3°  15.3°  311.8° -23.3°   41.5°   0.9°    15.1
-    * 23:00  113.8°  327.4°  10.4°  325.5° -31.1°   41.5°   0.9°    16.9
+      22:00   97.6°  327.3°  15.3°  311.8° -23.3°   41.5°   1.0°    15.1
+    * 23:00  113.8°  327.4°  10.4°  325.5° -31.1°   41.5°   1.0°    16.9
 
 The arc is the longest unbroken part of the bow, out of a full circle of 360°. Point your camera at
 its middle, which is given as an azimuth and an altitude. The last three columns describe its
-brightest point.
+brightest point, with the light of all the clouds added together.
 
 Those are for the primary bow. Where it has no arc but the fainter bow outside it is visible, the line
 says `secondary bow only:`, and then why the primary is missing. Such a time is never starred, and
@@ -49,6 +49,9 @@ sensor, and the timetable ends with a line that says so. It needs `--out`.
 The camera stays level, and turns to fit the whole arc in if it can. If it can't, it points at the
 arc's middle, and the ends are cut off. An arc that would only just fit, with under about 15% to
 spare, may be cut off too. So may one that reaches over 60° below you, with more to spare than that.
+
+With or without a lens, a picture with no bow faces spray that's above the ground, though a cliff
+may be in the way.
 
 Pictures have the same names whatever the lens, so give each lens a folder of its own.
 
@@ -124,6 +127,9 @@ of a few meters.
   count.
 - A bow's edge doesn't count, only its brightest circle. In mist the edge is degrees wide, so a
   picture can show a clear band where the timetable says that there's no bow.
+- A block that hides the bow where it crosses it, such as a pole or a wire, breaks the arc however
+  thin it is. Other gaps of under 0.1°, such as a thin shadow or a slit between clouds, may be
+  missed.
 - An arc that runs from mist into large drops counts as unbroken, though its radius can jump by 6°.
 - Airy's theory is used for every size of droplet, but falls short in mist under 0.03 mm. The bow is
   about 20% too narrow at 0.02 mm and 30% at 0.01 mm, and the band just inside it is too dark and too
@@ -134,8 +140,9 @@ Each rule holds for any scene that's accepted, in a run that doesn't crash. The 
 three things, which are only tested:
 - **Reading** the scene file and the options, and refusing wrong ones, except as said below.
 - **The geometry and the light:** the shapes of blocks, shadows and clouds, where each bow's circle
-  lies, and how bright each point of it is. So the rules about arcs and reasons say that the right
-  answer is picked from the brightness that the program works out, and not that this is right.
+  lies, how bright each point of it is, and where a block makes a gap between two points. So the
+  rules about arcs and reasons say that the right answer is picked from the brightness and the gaps
+  that the program works out, and not that these are right.
 - **What a picture shows,** including where its camera faces.
 
 The rules:
@@ -147,15 +154,18 @@ The rules:
   moonlight is gathered from spray that's in a shadow, behind a block or under the ground, for
   either bow or for a picture's ray. Gathering from a cloud skips no other part of it.
 - **The arc.** The primary bow's circle is measured at 3,600 points. With the moon up, there's an arc
-  exactly when one of them reaches 1 mcd/m². The arc is the longest unbroken run of such points, and
-  its brightness is the highest on it. Its middle has the radius that's measured halfway along. The
-  Radius and Width columns are only tested.
+  exactly when one of them reaches 1 mcd/m². The arc is the longest run of such points that crosses
+  none of the gaps that were found, and its brightness is the highest on it. Its Radius is the one
+  that's measured at a point that's that bright, and its middle has the one that's measured halfway
+  along. Finding the gaps, and the Width column, are only tested.
 - **"No bow"** is said, with the moon up, exactly when no point of either bow reaches 1 mcd/m².
 - **The center** that an entry gives is directly opposite the moon.
 - **The reason** is "the moon is below the horizon" exactly when its altitude is 0 or less.
   Otherwise it's the first in NOTES.md that applies. A scene with no cliffs is never told that one is
   in the way, and the moon is never called too high while any of a primary bow's circle is above the
   horizon. The rest of telling a high moon from "no spray" is only tested.
+- **Spray inside a block** doesn't count as lying on the bow's circle, and no light is gathered from
+  it in deciding whether a cliff is to blame. That it dims nothing there is only tested.
 - **The best time** for a viewpoint has the longest arc of the listed times, and a tie goes to the
   one listed first. There's a best time whenever one of them has a primary arc. Without `--plan`, a
   time between them may have a longer arc.
@@ -187,6 +197,12 @@ The rules:
 - The arc and the reason, on 160 random scenes that have every reason among them, against a plain
   model with its own geometry, which walks each ray in small steps. They agree to about 0.1 mcd/m².
   The model takes the droplets' colors and the moon's light from the program.
+- The same in 100 scenes whose clouds are partly in rock. In the 160, a wide block for a floor gives
+  the arc and the reason that ground does, and a cloud that's wholly in a block changes no reason.
+- Radius and Width against that model, to 0.06°, in those scenes and 80 with mixed sizes. In 40 of
+  them, entering any cloud as two halves changes neither.
+- That a scrap of wire between two points breaks the arc just when that model finds it dark there,
+  and that no arc gets past a thin pole in 60 scenes with mixed sizes.
 - The brightness around the bow against that model, to 2% plus 0.05 mcd/m², in 100 scenes with
   narrow falls in wide banks of spray and 40 with eight sizes of droplet (both bows). In 400 more of
   the first kind, tried once, 7 points of 24,400 were further off, by about 0.2 mcd/m² at most.
@@ -208,6 +224,7 @@ The rules:
   them, and every pixel of 6 random scenes through three.
 - That a lens never cuts off the middle of either bow's arc, faces the spray if there's no bow, and
   holds a whole primary arc when a search of other aims says that it could, within the limits above.
+- That a picture with no bow looks through spray, with and without a lens, in 200 scenes of clouds.
 - The route, ties and all, against trying every route: in every night of two viewpoints, four minutes
   and arcs of 0 to 2, and in 2,000 random ones.
 - A plan's text in 24 random nights, and its pictures in one, against listing every minute.
