@@ -331,7 +331,13 @@ fn Ring.readings(self, stage: Stage) -> List<Reading?> {
 fn levels_of(readings: [Reading?]) -> List<F64> { readings.map(reading => reading?.level else 0.0) }
 
 // The bow's luminance at each point of the circle.
-fn Ring.levels(self, stage: Stage) -> List<F64> { levels_of(@readings(stage)) }
+fn Ring.levels(self, stage: Stage) -> List<F64> {
+  claim before Ring.reading(ring, measured, _) {
+    identical(ring, self) and identical(measured, stage)
+  }
+
+  levels_of(@readings(stage))
+}
 
 fn Ring.longest_arc(self, stage: Stage, readings: [Reading?]) -> arcs.Arc? {
   arcs.longest(levels_of(readings).map(level => is_visible(level)), @gaps(stage, readings))
