@@ -171,7 +171,7 @@ fn secondary_outline(stage: Stage, moon: Moon, eye: Vector) -> Outline? {
   Outline { center: moon.bow_center(), directions }
 }
 
-// The claims write out the 1 mcd/m² of NOTES.md, so that they don't follow a slip in the code's.
+// The claims write out the 1 mcd/m² of README.md, so that they don't follow a slip in the code's.
 spec fn reaches_visible(levels: [F64]) -> Bool {
   any level in levels { level >= 1.0 }
 }
