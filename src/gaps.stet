@@ -1,5 +1,5 @@
 // Where a cliff stands across the bow between two of its points, and so hides neither.
-part of sighting
+part of ring
 
 // A point of the bow, on the circle of this radius. `point` may be on another time around.
 data Spot { point: Int, radius: F64 }
@@ -9,7 +9,7 @@ data Survey { ring: Ring, stage: read Stage, readings: [Reading?] }
 
 // For each point, whether the step to it from the one before goes behind a cliff, with no way
 // around.
-fn Ring.gaps(self, stage: Stage, readings: [Reading?]) -> List<Bool> {
+pub fn Ring.gaps(self, stage: Stage, readings: [Reading?]) -> List<Bool> {
   claim result.size == ring_size
 
   survey = Survey { ring: self, stage, readings }

@@ -7,15 +7,15 @@ import ./light { Falls, Stage }
 import ./picture
 import ./plan { Schedule }
 import ./report
+import ./ring
 import ./route
 import ./scene
-import ./sighting
 import ./timetable { Night }
 
 // The claims on these functions cover all that's saved, and all the light that's gathered.
 claim never uses files except [files.read, io.make_folders, io.is_same_file, save]
 claim never uses save except [save_all]
-claim never uses Stage.gather except [sighting.Ring.gather, picture.light_along]
+claim never uses Stage.gather except [ring.Ring.gather, picture.light_along]
 
 // Predicts the moonbow in a waterfall's spray, and prints when each viewpoint sees the longest arc.
 data Options {

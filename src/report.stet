@@ -4,6 +4,7 @@ import printf
 import ./camera { Lens }
 import ./geometry { Bearing }
 import ./plan { Itinerary, Visit }
+import ./ring { points_per_degree }
 import ./scene { ClockTime }
 import ./sighting { Bow }
 import ./timetable { Entry, Night }
@@ -147,7 +148,7 @@ fn visit_line(visit: Visit) -> Text {
 }
 
 fn arc_degrees(length: Size, width: Size) -> Text {
-  degrees(F64(length) / F64(sighting.points_per_degree), width)
+  degrees(F64(length) / F64(points_per_degree), width)
 }
 
 // An azimuth that rounds up to 360 is written as 0.

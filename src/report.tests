@@ -1,7 +1,8 @@
 // These tests read the printed text back, as a photographer would, and compare it with the entries.
 import ./geometry { angle_between }
+import ./reasons { Reason }
 import ./scene { MoonPosition, Viewpoint }
-import ./sighting { ArcLength, Outline, Reason, Sighting }
+import ./sighting { ArcLength, Outline, Sighting }
 
 type Tenths = Int where 0 <= it < 3600
 type Share = Int where 0 <= it <= 1000

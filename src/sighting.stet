@@ -1,20 +1,9 @@
 // What can be seen of the bows from one place at one time, or why there's nothing to see.
-part gaps
-
-import ./airy { Order }
 import ./arcs
-import ./bow { Profile, luminance, mixed_width }
-import ./cliffs { Wedge, touching }
-import ./geometry { Bearing, Frame, Ray, Vector, vector }
+import ./geometry { Bearing, Frame, Vector }
 import ./light { Falls, Moon, Stage }
-import ./spray { Cloud }
-
-// The bow's circle is tried at every tenth of a degree.
-pub const points_per_degree = 10
-const ring_size = 360 * points_per_degree
-
-// In mcd/m². A moonlit sky is about 4.
-const faintest_visible = 1.0
+import ./reasons { Reason, why_unseen }
+import ./ring { Ring, levels_of, reaches_visible, ring_size, turn_at }
 
 // A `Bow` and a `Reason` are both about the primary bow.
 pub type Sighting = bow(Bow) | secondary_only(Reason, Outline) | no_bow(Reason)
@@ -48,15 +37,6 @@ pub data Outline { center: Bearing, directions: List<Vector> }
 
 const outline_steps = 60
 
-pub table Reason | message: Str {
-  moon_down      | "the moon is below the horizon"
-  moon_too_high  | "the moon is too high, so the bow falls below the spray"
-  no_spray       | "no spray lies where the bow would be"
-  too_faint      | "too faint: the spray sends back too little moonlight"
-  hidden         | "a cliff hides the spray"
-  in_shadow      | "the spray is in a cliff's shadow"
-}
-
 // The direction that's `share` of the way from the arc's start to its end, on a circle of this
 // radius.
 pub fn Bow.direction_at(self, share: F64, radius: F64) -> Vector {
@@ -75,8 +55,6 @@ pub fn Bow.outline(self) -> Outline {
     ),
   }
 }
-
-fn turn_at(point: F64) -> F64 { point / F64(points_per_degree) }
 
 pub fn observe(falls: Falls, moon: Moon, eye: Vector) -> Sighting {
   // The center is half a turn from the moon, and as far below the horizon as the moon is above it.
@@ -171,11 +149,6 @@ fn secondary_outline(stage: Stage, moon: Moon, eye: Vector) -> Outline? {
   Outline { center: moon.bow_center(), directions }
 }
 
-// The claims write out the 1 mcd/m² of README.md, so that they don't follow a slip in the code's.
-spec fn reaches_visible(levels: [F64]) -> Bool {
-  any level in levels { level >= 1.0 }
-}
-
 spec fn is_longest_arc(bow: Bow, ring: [Bool], gaps: [Bool]) -> Bool {
   arcs.is_unbroken(ring, gaps, bow.start, bow.length) and every start: Int {
     every length: Int {
@@ -203,235 +176,4 @@ fn brightest_point(levels: [F64], arc: arcs.Arc) -> Size {
   best = points.find_max_by(point => levels[point]) else panic("an arc has a point")
   prove points[best] == (arc.start + best).floor_mod(ring_size)
   points[best]
-}
-
-fn is_visible(level: F64) -> Bool { level >= faintest_visible }
-
-// One bow's circle, as one viewer sees it. The frame faces its center. Spray that's further away
-// than `reach` is left out.
-data Ring { eye: Vector, frame: Frame, order: Order, reach: F64 = F64.infinity() }
-
-fn Ring.new(eye: Vector, moon: Moon, order: Order) -> Ring {
-  // The claims on `observe` measure this ring, so they rely on its being the right one.
-  claim identical(result.eye, eye) and identical(result.frame, Frame.facing(moon.bow_center()))
-  claim result.order == order and result.reach == F64.infinity()
-
-  Ring { eye, frame: Frame.facing(moon.bow_center()), order }
-}
-
-// Each cloud's bow has a radius of its own, so each is measured along its own ray.
-fn Ring.ray(self, radius: F64, point: Int) -> Ray {
-  Ray { origin: @eye, direction: @frame.on_circle(radius, turn_at(F64(point))) }
-}
-
-// The radius that a point of the bow is measured at, and the luminance there.
-data Reading { radius: F64, level: F64 }
-
-// Only light from the same direction adds up, so this tries the circles of the clouds that shine at
-// the point, and takes the brightest. It's none if no cloud does.
-fn Ring.reading(self, stage: Stage, point: Int) -> Reading? {
-  // An arc gets no moonlight from spray that's in a shadow, behind a cliff or under the ground.
-  claim before Stage.gather_span(_, line, _, span) {
-    identical(line.ray.origin, @eye) and stage.is_clear(line.ray, span)
-  }
-
-  peaks = @peaks(stage, point)
-  radii_to_try(stage.falls.profiles, @order, peaks)
-    .map(radius => Reading { radius, level: @level_on(stage, peaks, radius, point) })
-    .max_by(reading => reading.level)
-}
-
-// The luminance of each cloud's own bow.
-fn Ring.peaks(self, stage: Stage, point: Int) -> List<F64> {
-  List.filled_by(stage.falls.profiles.size, cloud => {
-    crest = stage.falls.profiles[cloud].crest(@order)
-    @gather(stage, cloud, crest.radius, point) * crest.peak
-  })
-}
-
-// The luminance of all the clouds together, on the circle of this radius.
-fn Ring.level_on(self, stage: Stage, peaks: [F64], radius: F64, point: Int) -> F64 {
-  profiles = stage.falls.profiles
-  by_cloud = List.filled_by(profiles.size, cloud => {
-    if peaks[cloud] == 0.0 or profiles[cloud].crest(@order).radius == radius { return peaks[cloud] }
-
-    // A cloud counts for no more than its own bow, or the glow inside a bow would pass for one.
-    level = @gather(stage, cloud, radius, point) * luminance(profiles[cloud].color_at(radius))
-    min(level, peaks[cloud])
-  })
-
-  by_cloud.sum()
-}
-
-// The point has to be on a visible arc.
-fn Ring.lit_reading(self, stage: Stage, point: Int) -> Reading {
-  @reading(stage, point) else panic("every point of an arc is lit")
-}
-
-// Each cloud is taken to be as thick and as well lit across the bow as it is on this radius.
-fn Ring.width(self, stage: Stage, radius: F64, point: Int) -> F64 {
-  amounts = List.filled_by(stage.falls.clouds.size, cloud => @gather(stage, cloud, radius, point))
-  mixed_width(stage.falls.profiles, amounts, radius)
-}
-
-// Each circle takes a ray through all of the spray, so trying every one would be far too slow.
-const max_circles = 3
-
-// `peaks[i]` is the luminance of cloud i's own bow. The brightest of those is always tried, and
-// then the circles that would have most light if each cloud were as thick there as on its own.
-fn radii_to_try(profiles: [Profile], order: Order, peaks: [F64]) -> List<F64> {
-  brightest = peaks.find_max_by(peak => peak) else return []
-  var radii = List<F64>()
-  for cloud, peak in peaks {
-    if peak > 0.0 { radii.push_unique(profiles[cloud].crest(order).radius) }
-  }
-
-  radii.sort_by(radius => {
-    var estimate = 0.0
-    for cloud, profile in profiles {
-      estimate += peaks[cloud] * luminance(profile.color_at(radius)) / profile.crest(order).peak
-    }
-
-    (radius != profiles[brightest].crest(order).radius, -estimate)
-  })
-
-  radii.first_items(max_circles)
-}
-
-// One cloud's moonlight, at a point of the circle that has this radius.
-fn Ring.gather(self, stage: Stage, cloud: Size, radius: F64, point: Int) -> F64 {
-  claim before Stage.gather_span(_, line, _, span) {
-    identical(line.ray.origin, @eye) and stage.is_clear(line.ray, span)
-  }
-
-  // Only a ring that's given a reach leaves out any spray that's in view.
-  claim before Stage.gather(_, line, _) {
-    every distance: F64 {
-      if distance < @reach and stage.is_in_view(line.ray, distance) { distance < line.end }
-    }
-  }
-
-  ray = @ray(radius, point)
-
-  // Most rays miss the cloud, and this spares them the cost of a sightline.
-  if stage.falls.clouds[cloud].chord(ray) is none { return 0.0 }
-  var line = stage.sightline(ray)
-  line.end = min(line.end, @reach)
-  stage.gather(line, cloud)
-}
-
-fn Ring.readings(self, stage: Stage) -> List<Reading?> {
-  claim before Ring.reading(ring, measured, _) {
-    identical(ring, self) and identical(measured, stage)
-  }
-
-  List.filled_by(ring_size, point => @reading(stage, point))
-}
-
-fn levels_of(readings: [Reading?]) -> List<F64> { readings.map(reading => reading?.level else 0.0) }
-
-// The bow's luminance at each point of the circle.
-fn Ring.levels(self, stage: Stage) -> List<F64> {
-  claim before Ring.reading(ring, measured, _) {
-    identical(ring, self) and identical(measured, stage)
-  }
-
-  levels_of(@readings(stage))
-}
-
-fn Ring.longest_arc(self, stage: Stage, readings: [Reading?]) -> arcs.Arc? {
-  arcs.longest(levels_of(readings).map(level => is_visible(level)), @gaps(stage, readings))
-}
-
-fn Ring.shows_bow(self, stage: Stage) -> Bool { @levels(stage).any(level => is_visible(level)) }
-
-// Whether any spray in the open air lies on the circle, however thin it is.
-fn Ring.meets_spray(self, falls: Falls) -> Bool {
-  claim result == any at, cloud in falls.clouds {
-    any point in 0..ring_size {
-      meets(falls, @ray(falls.profiles[at].crest(@order).radius, point), cloud)
-    }
-  }
-
-  for at, cloud in falls.clouds {
-    for point in 0..ring_size {
-      if meets(falls, @ray(falls.profiles[at].crest(@order).radius, point), cloud) { return true }
-    }
-  }
-
-  false
-}
-
-// A cliff is only blamed if the bow would show without it. So the shadows are taken away first, and
-// then the view is cleared too. Neither sets free the spray that's inside the rock.
-fn why_unseen(stage: Stage, ring: Ring, moon: Moon) -> Reason {
-  spec is_on_circle = ring.meets_spray(stage.falls)
-  spec shows_unshaded = reaches_visible(ring.levels(stage.unshaded()))
-  spec shows_bare = reaches_visible(ring.levels(stage.bare()))
-  claim match result {
-    :moon_down => false
-    :moon_too_high => not is_on_circle and is_below_all_spray(stage.falls, ring.eye, moon)
-    :no_spray => not is_on_circle and not is_below_all_spray(stage.falls, ring.eye, moon)
-    :in_shadow => is_on_circle and shows_unshaded
-    :hidden => is_on_circle and not shows_unshaded and shows_bare
-    :too_faint => is_on_circle and not shows_unshaded and not shows_bare
-  }
-
-  if not ring.meets_spray(stage.falls) {
-    return if is_below_all_spray(stage.falls, ring.eye, moon) { :moon_too_high } else { :no_spray }
-  }
-
-  if ring.shows_bow(stage.unshaded()) { return :in_shadow }
-  if ring.shows_bow(stage.bare()) { return :hidden }
-  :too_faint
-}
-
-// Whether even the top of the bow passes under all the spray that's in the open air, whatever the
-// moon's azimuth. From above the spray, a high moon can still give a bow.
-fn is_below_all_spray(falls: Falls, eye: Vector, moon: Moon) -> Bool {
-  // A moon is never called too high while any of a bow is above the horizon.
-  claim if result {
-    every profile in falls.profiles { profile.radius - moon.bearing.altitude < 0.0 }
-  }
-
-  var has_spray = false
-  for at, cloud in falls.clouds {
-    top = falls.profiles[at].radius - moon.bearing.altitude
-    if not (top < 0.0) { return false }
-    for point in 0..ring_size {
-      direction = Bearing { azimuth: turn_at(F64(point)), altitude: top }.direction()
-      if meets(falls, Ray { origin: eye, direction }, cloud) { return false }
-    }
-
-    // None of the cloud is on that line, but rock can cut a piece of it off below.
-    ends = column_ends(falls, cloud)
-    if ends.is_empty() { continue }
-    if ends.all(end => end.z < eye.z - touching) { return false }
-    if ends.any(end => Bearing.of(end - eye).altitude < top) { return false }
-    has_spray = true
-  }
-
-  has_spray
-}
-
-const columns_each_way = 20
-
-// The tops and bottoms of a cloud's spray that's in the open air, on a grid of upright lines.
-fn column_ends(falls: Falls, cloud: Cloud) -> List<Vector> {
-  var ends = List<Vector>()
-  for east in -columns_each_way..=columns_each_way {
-    for north in -columns_each_way..=columns_each_way {
-      step = vector(F64(east), F64(north), F64(columns_each_way)) * (1.0 / F64(columns_each_way))
-      down = Ray { origin: cloud.center + cloud.radii.times(step), direction: -geometry.zenith }
-      for span in falls.open_spray(cloud, down) {
-        ends.extend([down.at(span.from), down.at(span.to)])
-      }
-    }
-  }
-
-  ends
-}
-
-fn meets(falls: Falls, ray: Ray, cloud: Cloud) -> Bool {
-  not falls.open_spray(cloud, ray).is_empty()
 }

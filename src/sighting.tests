@@ -1,4 +1,5 @@
 import random
+import ./airy { Order }
 import ./bow { Profile }
 import ./cliffs { Cliff }
 import ./drawn
@@ -6,6 +7,7 @@ import ./geometry { vector }
 import ./model { Model }
 import ./report
 import ./scene { Block, Scene, Spray }
+import ./spray { Cloud }
 import ./timetable
 
 const raindrops = Profile(1.0)
