@@ -51,8 +51,7 @@ fn Survey.is_cut(self, one: Spot, other: Spot) -> Bool {
     return false
   }
 
-  in_front = Ring { ..@ring, reach }
-  not [one, other].any(spot => is_visible(in_front.reading(@stage, spot.point)?.level else 0.0))
+  not [one, other].any(spot => is_visible(@ring.reading(@stage, spot.point, reach)?.level else 0.0))
 }
 
 // Where sizes are mixed, a cliff may cross only some of their circles. Then the arc can leave for
@@ -87,11 +86,10 @@ fn Survey.junction(self, start: Int, way: Int, radius: F64) -> Int? {
 // Whether the spot is visible without any cloud whose circle is toward the hidden one. The glow of
 // a bow that's cut is no way around the cut.
 fn Survey.shows_without(self, hidden: F64, spot: Spot) -> Bool {
-  var peaks = @ring.peaks(@stage, spot.point)
-  for cloud, profile in @stage.falls.profiles {
-    offset = profile.crest(@ring.order).radius - spot.radius
-    if offset * (hidden - spot.radius) > 0.0 { peaks[cloud] = 0.0 }
-  }
-
-  is_visible(@ring.level_on(@stage, peaks, spot.radius, spot.point))
+  profiles = @stage.falls.profiles
+  is_visible(mixing.level_on(spot.radius, profiles, @ring.order, (cloud, radius) => {
+    offset = profiles[cloud].crest(@ring.order).radius - spot.radius
+    if offset * (hidden - spot.radius) > 0.0 { return 0.0 }
+    @ring.gather(@stage, cloud, radius, spot.point)
+  }))
 }
