@@ -4,22 +4,18 @@ part of ring
 // A point of the bow, on the circle of this radius. `point` may be on another time around.
 data Spot { point: Int, radius: F64 }
 
-// One bow, as it was measured at each of its points.
-data Survey { ring: Ring, stage: read Stage, readings: [Reading?] }
-
 // For each point, whether the step to it from the one before goes behind a cliff, with no way
 // around.
-pub fn Ring.gaps(self, stage: Stage, readings: [Reading?]) -> List<Bool> {
+pub fn Survey.gaps(self) -> List<Bool> {
   claim result.size == ring_size
 
-  survey = Survey { ring: self, stage, readings }
-  start = levels_of(readings).find_where(level => not is_visible(level)) else 0
+  start = @levels().find_where(level => not is_visible(level)) else 0
   var gaps = List.filled(ring_size, false), point = start, earliest = start - ring_size
   while point < start + ring_size {
-    (here, next) = (survey.visible_spot(point), survey.visible_spot(point + 1))
+    (here, next) = (@visible_spot(point), @visible_spot(point + 1))
     point += 1
-    if here is some(from) and next is some(to) and survey.is_cut(from, to) {
-      if survey.way_around(from, to, earliest) is some(end) {
+    if here is some(from) and next is some(to) and @is_cut(from, to) {
+      if @way_around(from, to, earliest) is some(end) {
         point = end
       } else {
         gaps[point % ring_size] = true

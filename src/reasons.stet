@@ -2,7 +2,7 @@
 import ./cliffs { touching }
 import ./geometry { Bearing, Ray, Vector, vector }
 import ./light { Falls, Moon, Stage }
-import ./ring { Ring, reaches_visible, ring_size, turn_at }
+import ./ring { Ring, Survey, reaches_visible, ring_size, turn_at }
 import ./spray { Cloud }
 
 pub table Reason | message: Str {
@@ -18,8 +18,8 @@ pub table Reason | message: Str {
 // then the view is cleared too. Neither sets free the spray that's inside the rock.
 pub fn why_unseen(stage: Stage, ring: Ring, moon: Moon) -> Reason {
   spec is_on_circle = meets_spray(ring, stage.falls)
-  spec shows_unshaded = reaches_visible(ring.levels(stage.unshaded()))
-  spec shows_bare = reaches_visible(ring.levels(stage.bare()))
+  spec shows_unshaded = reaches_visible(Survey(ring, stage.unshaded()).levels())
+  spec shows_bare = reaches_visible(Survey(ring, stage.bare()).levels())
   claim match result {
     :moon_down => false
     :moon_too_high => not is_on_circle and is_below_all_spray(stage.falls, ring.eye, moon)
@@ -33,8 +33,8 @@ pub fn why_unseen(stage: Stage, ring: Ring, moon: Moon) -> Reason {
     return if is_below_all_spray(stage.falls, ring.eye, moon) { :moon_too_high } else { :no_spray }
   }
 
-  if ring.shows_bow(stage.unshaded()) { return :in_shadow }
-  if ring.shows_bow(stage.bare()) { return :hidden }
+  if Survey(ring, stage.unshaded()).shows_bow() { return :in_shadow }
+  if Survey(ring, stage.bare()).shows_bow() { return :hidden }
   :too_faint
 }
 

@@ -49,14 +49,14 @@ pub fn Ring.reading(self, stage: Stage, point: Int, reach: F64 = F64.infinity())
     identical(line.ray.origin, @eye) and stage.is_clear(line.ray, span)
   }
 
+  // Its light is gathered on this ring, with just this reach.
+  claim before Ring.gather(ring, _, _, _, _, limit) {
+    identical(ring, self) and identical(limit, reach)
+  }
+
   mixing.brightest(stage.falls.profiles, @order, (cloud, radius) => {
     @gather(stage, cloud, radius, point, reach)
   })
-}
-
-// The point has to be on a visible arc.
-pub fn Ring.lit_reading(self, stage: Stage, point: Int) -> Reading {
-  @reading(stage, point) else panic("every point of an arc is lit")
 }
 
 // Each cloud is taken to be as thick and as well lit across the bow as it is on this radius.
@@ -94,29 +94,28 @@ fn Ring.gather(
   stage.gather(line, cloud)
 }
 
-pub fn Ring.readings(self, stage: Stage) -> List<Reading?> {
-  claim before Ring.reading(ring, measured, _, reach) {
-    identical(ring, self) and identical(measured, stage) and reach == F64.infinity()
-  }
+// One bow, as it was measured at each point of its ring.
+pub data Survey { ring: Ring, stage: read Stage, readings: List<Reading?> }
 
-  List.filled_by(ring_size, point => @reading(stage, point))
+pub fn Survey.new(ring: Ring, stage: Stage) -> Survey {
+  // Every point is measured on this ring and this stage, however far away its spray is.
+  claim identical(result.ring, ring) and identical(result.stage, stage)
+  claim result.readings.size == ring_size
+  claim every point, reading in result.readings { identical(reading, ring.reading(stage, point)) }
+
+  Survey { ring, stage, readings: List.filled_by(ring_size, point => ring.reading(stage, point)) }
 }
 
-pub fn levels_of(readings: [Reading?]) -> List<F64> {
-  readings.map(reading => reading?.level else 0.0)
+// The bow's luminance at each point.
+pub fn Survey.levels(self) -> List<F64> { @readings.map(reading => reading?.level else 0.0) }
+
+pub fn Survey.shows_bow(self) -> Bool { @levels().any(level => is_visible(level)) }
+
+pub fn Survey.longest_arc(self) -> arcs.Arc? {
+  arcs.longest(@levels().map(level => is_visible(level)), @gaps())
 }
 
-// The bow's luminance at each point of the circle.
-pub fn Ring.levels(self, stage: Stage) -> List<F64> {
-  claim before Ring.reading(ring, measured, _, reach) {
-    identical(ring, self) and identical(measured, stage) and reach == F64.infinity()
-  }
-
-  levels_of(@readings(stage))
+// The radius that a point of a visible arc was measured at.
+pub fn Survey.radius_at(self, point: Size) -> F64 {
+  @readings[point]?.radius else panic("every point of an arc is lit")
 }
-
-pub fn Ring.longest_arc(self, stage: Stage, readings: [Reading?]) -> arcs.Arc? {
-  arcs.longest(levels_of(readings).map(level => is_visible(level)), @gaps(stage, readings))
-}
-
-pub fn Ring.shows_bow(self, stage: Stage) -> Bool { @levels(stage).any(level => is_visible(level)) }

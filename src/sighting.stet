@@ -3,7 +3,7 @@ import ./arcs
 import ./geometry { Bearing, Frame, Vector }
 import ./light { Falls, Moon, Stage }
 import ./reasons { Reason, why_unseen }
-import ./ring { Ring, levels_of, reaches_visible, ring_size, turn_at }
+import ./ring { Ring, Survey, reaches_visible, ring_size, turn_at }
 
 // A `Bow` and a `Reason` are both about the primary bow.
 pub type Sighting = bow(Bow) | secondary_only(Reason, Outline) | no_bow(Reason)
@@ -70,9 +70,10 @@ pub fn observe(falls: Falls, moon: Moon, eye: Vector) -> Sighting {
   // There's a bow just when some point of its circle is bright enough, under this moon and among
   // these cliffs. Its arc is the longest run of such points that crosses no gap, and its
   // brightness is their highest.
-  spec circle = Ring(eye, moon, :primary)
-  spec seen = circle.levels(Stage(falls, moon))
-  spec gaps = circle.gaps(Stage(falls, moon), circle.readings(Stage(falls, moon)))
+  spec moonlit = Stage(falls, moon)
+  spec primary = Survey(Ring(eye, moon, :primary), moonlit)
+  spec seen = primary.levels()
+  spec gaps = primary.gaps()
   claim if moon.bearing.altitude > 0.0 { (result is :bow(_)) == reaches_visible(seen) }
   claim if result is :bow(bow) { is_longest_arc(bow, seen.map(level => level >= 1.0), gaps) }
   claim if result is :bow(bow) { is_highest(bow.brightness, seen, bow.start, bow.length) }
@@ -81,7 +82,7 @@ pub fn observe(falls: Falls, moon: Moon, eye: Vector) -> Sighting {
   claim if result is :bow(bow) {
     any at in bow.start..bow.start + bow.length {
       seen[at % ring_size] == bow.brightness
-        and Ring(eye, moon, :primary).reading(Stage(falls, moon), at % ring_size) is some(reading)
+        and primary.readings[at % ring_size] is some(reading)
         and identical(bow.radius, reading.radius)
     }
   }
@@ -90,7 +91,7 @@ pub fn observe(falls: Falls, moon: Moon, eye: Vector) -> Sighting {
   claim if result is :bow(bow) {
     every at in bow.start..bow.start + bow.length {
       if 0 <= (bow.start + bow.length - 1 - at) - (at - bow.start) <= 1 {
-        Ring(eye, moon, :primary).reading(Stage(falls, moon), at % ring_size) is some(reading)
+        primary.readings[at % ring_size] is some(reading)
           and identical(bow.middle_radius, reading.radius)
       }
     }
@@ -100,12 +101,12 @@ pub fn observe(falls: Falls, moon: Moon, eye: Vector) -> Sighting {
   claim if moon.bearing.altitude > 0.0 {
     (result is :no_bow(_))
       == not (reaches_visible(seen)
-        or reaches_visible(Ring(eye, moon, :secondary).levels(Stage(falls, moon))))
+        or reaches_visible(Survey(Ring(eye, moon, :secondary), moonlit).levels()))
   }
 
   // With the moon up, the reason is the first of NOTES.md's that applies.
   claim if result.reason() is some(reason) and moon.bearing.altitude > 0.0 {
-    reason == why_unseen(Stage(falls, moon), Ring(eye, moon, :primary), moon)
+    reason == why_unseen(moonlit, primary.ring, moon)
   }
 
   // A scene that has no cliffs is never told that one is in the way.
@@ -115,22 +116,22 @@ pub fn observe(falls: Falls, moon: Moon, eye: Vector) -> Sighting {
 
   stage = Stage(falls, moon)
   ring = Ring(eye, moon, :primary)
-  readings = ring.readings(stage)
-  levels = levels_of(readings)
-  arc = ring.longest_arc(stage, readings) else {
+  survey = Survey(ring, stage)
+  arc = survey.longest_arc() else {
     reason = why_unseen(stage, ring, moon)
     outline = secondary_outline(stage, moon, eye) else return :no_bow(reason)
     return :secondary_only(reason, outline)
   }
 
+  levels = survey.levels()
   brightest = brightest_point(levels, arc)
-  radius = ring.lit_reading(stage, brightest).radius
+  radius = survey.radius_at(brightest)
   middle = (arc.start + (arc.length - 1) / 2) % ring_size
   :bow(Bow {
     center: moon.bow_center(),
     start: arc.start,
     length: arc.length,
-    middle_radius: ring.lit_reading(stage, middle).radius,
+    middle_radius: survey.radius_at(middle),
     radius,
     width: ring.width(stage, radius, brightest),
     brightness: levels[brightest],
@@ -140,10 +141,11 @@ pub fn observe(falls: Falls, moon: Moon, eye: Vector) -> Sighting {
 // The secondary bow's longest arc, if any of it is visible.
 fn secondary_outline(stage: Stage, moon: Moon, eye: Vector) -> Outline? {
   ring = Ring(eye, moon, :secondary)
-  arc = try ring.longest_arc(stage, ring.readings(stage))
+  survey = Survey(ring, stage)
+  arc = try survey.longest_arc()
   directions = List.filled_by(outline_steps + 1, i => {
     point = (arc.start + (arc.length - 1) * i / outline_steps) % ring_size
-    ring.ray(ring.lit_reading(stage, point).radius, point).direction
+    ring.ray(survey.radius_at(point), point).direction
   })
 
   Outline { center: moon.bow_center(), directions }
