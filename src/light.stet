@@ -295,7 +295,7 @@ fn Stage.stops(self, ray: Ray, span: Span) -> List<F64> {
     step = shade.length() / F64(steps_per_shade)
     if step >= span.length() / F64(steps_per_span) { continue }
     for at, stop in shade.divided(steps_per_shade) {
-      // An edge always gets its own, since there may be a bright gap between two shades.
+      // An edge always gets its own, since there may be a bright strip between two shades.
       leeway = if 0 < at < steps_per_shade { step / 2.0 } else { 0.0 }
       if span.from < stop < span.to { wanted.push((stop, leeway)) }
     }

@@ -27,30 +27,31 @@ pub spec fn in_order(spans: [Span]) -> Bool {
   }
 }
 
-// Returns the parts of this span that are in none of the gaps. The gaps may overlap, in any order.
-pub fn Span.without(self, gaps: [Span]) -> List<Span> {
+// Returns the parts of this span that are in none of the holes. The holes may overlap, in any
+// order.
+pub fn Span.without(self, holes: [Span]) -> List<Span> {
   claim every distance: F64 {
-    covers(result, distance) == (@has(distance) and not covers(gaps, distance))
+    covers(result, distance) == (@has(distance) and not covers(holes, distance))
   }
 
   claim in_order(result)
 
   var pieces: List<Span> = [self]
-  for at, gap in gaps {
-    // What's left is the whole span, less the gaps so far.
+  for at, hole in holes {
+    // What's left is the whole span, less the holes so far.
     invariant every distance: F64 {
-      covers(pieces, distance) == (@has(distance) and not covers(gaps[..at], distance))
+      covers(pieces, distance) == (@has(distance) and not covers(holes[..at], distance))
     }
 
-    pieces = cut(pieces, gap)
+    pieces = cut(pieces, hole)
   }
 
   pieces
 }
 
-fn cut(pieces: [Span], gap: Span) -> List<Span> {
+fn cut(pieces: [Span], hole: Span) -> List<Span> {
   claim every distance: F64 {
-    covers(result, distance) == (covers(pieces, distance) and not gap.has(distance))
+    covers(result, distance) == (covers(pieces, distance) and not hole.has(distance))
   }
 
   claim if in_order(pieces) { in_order(result) }
@@ -58,7 +59,7 @@ fn cut(pieces: [Span], gap: Span) -> List<Span> {
   var left = List<Span>()
   for at, piece in pieces {
     invariant every distance: F64 {
-      covers(left, distance) == (covers(pieces[..at], distance) and not gap.has(distance))
+      covers(left, distance) == (covers(pieces[..at], distance) and not hole.has(distance))
     }
 
     invariant if in_order(pieces) {
@@ -67,21 +68,21 @@ fn cut(pieces: [Span], gap: Span) -> List<Span> {
       }
     }
 
-    if piece.from < gap.from {
-      left.push(Span { from: piece.from, to: min(piece.to, gap.from) })
+    if piece.from < hole.from {
+      left.push(Span { from: piece.from, to: min(piece.to, hole.from) })
     }
 
-    if gap.to < piece.to {
-      left.push(Span { from: max(piece.from, gap.to), to: piece.to })
+    if hole.to < piece.to {
+      left.push(Span { from: max(piece.from, hole.to), to: piece.to })
     }
   }
 
   left
 }
 
-test "gaps may overlap, touch or miss" {
+test "holes may overlap, touch or miss" {
   whole = Span { from: 0.0, to: 10.0 }
-  gaps = [(4.0, 6.0), (2.0, 5.0), (6.0, 7.0), (10.0, 12.0)].map(((from, to)) => Span { from, to })
-  expect whole.without(gaps) == [Span { from: 0.0, to: 2.0 }, Span { from: 7.0, to: 10.0 }]
+  holes = [(4.0, 6.0), (2.0, 5.0), (6.0, 7.0), (10.0, 12.0)].map(((from, to)) => Span { from, to })
+  expect whole.without(holes) == [Span { from: 0.0, to: 2.0 }, Span { from: 7.0, to: 10.0 }]
   expect whole.without([Span { from: 0.0, to: F64.infinity() }]).is_empty()
 }

@@ -59,21 +59,21 @@ fn Chord.integral(self, distance: F64) -> F64 {
   @scale * u * (1.0 - u * u * (2.0 / 3.0 - u * u / 5.0))
 }
 
-// The same, if the cloud has no spray in any of the gaps.
-pub fn Chord.depth_outside(self, gaps: [Span], distance: F64) -> F64 {
-  if gaps.all(gap => gap.to <= @span.from or gap.from >= min(@span.to, distance)) {
+// The same, leaving out the stretches of the ray that are in rock.
+pub fn Chord.depth_outside(self, in_rock: [Span], distance: F64) -> F64 {
+  if in_rock.all(rock => rock.to <= @span.from or rock.from >= min(@span.to, distance)) {
     return @depth_to(distance)
   }
 
-  @span.without(gaps).sum(piece => {
+  @span.without(in_rock).sum(piece => {
     max(@depth_to(min(piece.to, distance)) - @depth_to(piece.from), 0.0)
   })
 }
 
-// The optical depth of all the clouds along a whole ray, but for the gaps.
-pub fn depth_along(clouds: [Cloud], ray: Ray, gaps: [Span] = []) -> F64 {
+// The optical depth of all the clouds along a whole ray, but for its stretches in rock.
+pub fn depth_along(clouds: [Cloud], ray: Ray, in_rock: [Span] = []) -> F64 {
   clouds.sum(cloud => if cloud.chord(ray) is some(chord) {
-    chord.depth_outside(gaps, chord.span.to)
+    chord.depth_outside(in_rock, chord.span.to)
   } else {
     0.0
   })
