@@ -10,6 +10,23 @@ import ./spray { Chord, Cloud }
 pub data Falls { cliffs: List<Cliff>, clouds: List<Cloud>, profiles: List<Profile> }
   where clouds.size == profiles.size
 
+// A cloud may overlap a cliff, but there's no spray inside rock. So wherever a ray may go through
+// the cliffs, these stretches of it are cut out of the spray, and neither shine nor dim anything.
+// Each cliff is first made larger by `margin`.
+fn Falls.rock_along(self, ray: Ray, margin: F64) -> List<Span> {
+  claim every distance: F64 {
+    spans.covers(result, distance) == @is_in_rock(ray, distance, margin)
+  }
+
+  @cliffs.filter_map(cliff => cliff.rock.crossing(ray, margin))
+}
+
+pub spec fn Falls.is_in_rock(self, ray: Ray, distance: F64, margin: F64) -> Bool {
+  any cliff in @cliffs {
+    cliff.rock.crossing(ray, margin) is some(span) and span.has(distance)
+  }
+}
+
 // The stretches of a ray that are in this cloud and in the open air, whatever is in front of them.
 // The cliffs are given a margin, so that the seam between two that touch isn't open.
 pub fn Falls.open_spray(self, cloud: Cloud, ray: Ray) -> List<Span> {
@@ -18,18 +35,12 @@ pub fn Falls.open_spray(self, cloud: Cloud, ray: Ray) -> List<Span> {
       == (cloud.chord(ray) is some(chord)
         and chord.span.has(distance)
         and distance < ray.distance_to_ground()
-        and not @is_in_rock(ray, distance))
+        and not @is_in_rock(ray, distance, touching))
   }
 
   chord = cloud.chord(ray) else return []
   above = Span.between(chord.span.from, min(chord.span.to, ray.distance_to_ground())) else return []
-  above.without(@cliffs.filter_map(cliff => cliff.rock.crossing(ray, touching)))
-}
-
-pub spec fn Falls.is_in_rock(self, ray: Ray, distance: F64) -> Bool {
-  any cliff in @cliffs {
-    cliff.rock.crossing(ray, touching) is some(span) and span.has(distance)
-  }
+  above.without(@rock_along(ray, touching))
 }
 
 // `brightness` is 1 for a full moon.
@@ -53,27 +64,31 @@ pub fn Moon.illuminance(self) -> F64 {
   full_moon * @brightness * (-0.18 * air_mass).exp()
 }
 
-// The falls under one position of the moon. Where light is let through the cliffs, to see what they
-// cost, `lifted[i]` is the shadow that cliff i would have cast. Otherwise it's empty.
-pub data Stage {
-  falls: read Falls,
-  to_moon: Vector,
-  illuminance: F64,
-  rocks: List<Solid>,
-  shadows: List<Solid>,
-  lifted: List<Solid> = [],
+// The falls under one position of the moon. `shadows[i]` is the space behind cliff i, as the moon
+// sees it. Real cliffs shade that space and hide what's behind them, but either can be turned off,
+// to find out what the cliffs cost.
+pub type Stage {
+  pub readonly falls: read Falls,
+  pub readonly to_moon: Vector,
+  pub readonly illuminance: F64,
+  pub readonly rocks: List<Solid>,
+  pub readonly shadows: List<Solid>,
+  cliffs_shade: Bool = true,
+  cliffs_hide: Bool = true,
 }
+  claim @rocks.size == @falls.cliffs.size and @shadows.size == @falls.cliffs.size
+
+  // The rocks are the cliffs' own, copied side by side since every ray tries them all.
+  claim every at, cliff in @falls.cliffs { identical(@rocks[at], cliff.rock) }
 
 pub fn Stage.new(falls: Falls, moon: Moon) -> Stage {
   // Each of the scene's cliffs is there, with the shadow that it casts under this moon.
   claim identical(result.falls, falls)
   claim identical(result.to_moon, moon.bearing.direction())
   claim identical(result.illuminance, moon.illuminance())
-  claim result.lifted.is_empty()
-  claim result.rocks.size == falls.cliffs.size and result.shadows.size == falls.cliffs.size
+  claim result.cliffs_shade and result.cliffs_hide
   claim every at, cliff in falls.cliffs {
-    identical(result.rocks[at], cliff.rock)
-      and identical(result.shadows[at], cliff.shadow(moon.bearing.direction()))
+    identical(result.shadows[at], cliff.shadow(moon.bearing.direction()))
   }
 
   to_moon = moon.bearing.direction()
@@ -98,23 +113,28 @@ pub fn Stage.unshaded(self) -> Stage {
     }
   }
 
-  Stage { ..self, shadows: [], lifted: @shadows }
+  @letting_light_through(cliffs_hide: @cliffs_hide)
 }
 
-// The same, if one could see through them too. The inside of the rock stays dark.
+// The same, if one could see through them too. There's still no spray inside them.
 pub fn Stage.bare(self) -> Stage {
   claim result.has_light_of(self)
 
-  // Light is gathered from just what's above the ground and inside no cliff.
+  // All that's above the ground is in view, and in the moonlight.
   claim every ray: Ray {
     every distance: F64 {
-      result.is_in_view(ray, distance) == (distance < ray.distance_to_ground())
-        and result.is_shaded(ray, distance)
-          == any rock in @rocks { rock.crossing(ray) is some(span) and span.has(distance) }
+      not result.is_shaded(ray, distance)
+        and result.is_in_view(ray, distance) == (distance < ray.distance_to_ground())
     }
   }
 
-  Stage { ..self, rocks: [], shadows: @rocks, lifted: @shadows }
+  @letting_light_through(cliffs_hide: false)
+}
+
+fn Stage.letting_light_through(self, cliffs_hide: Bool) -> Stage {
+  // With no cliffs it's the very same stage, which is how `observe` proves that none is blamed.
+  if @falls.cliffs.is_empty() { return self }
+  Stage { ..self, cliffs_shade: false, cliffs_hide }
 }
 
 // Both have the same falls, under the same moon.
@@ -124,14 +144,15 @@ pub spec fn Stage.has_light_of(self, other: Stage) -> Bool {
     and identical(@illuminance, other.illuminance)
 }
 
-// The point at this distance along the ray is in one of the shadows.
+// A cliff keeps the moon from the point at this distance along the ray.
 pub spec fn Stage.is_shaded(self, ray: Ray, distance: F64) -> Bool {
-  any shadow in @shadows { shadow.crossing(ray) is some(span) and span.has(distance) }
+  @cliffs_shade
+    and any shadow in @shadows { shadow.crossing(ray) is some(span) and span.has(distance) }
 }
 
-// The ray gets this far without meeting the ground or a cliff.
+// The ray gets this far without being stopped by the ground or a cliff.
 pub spec fn Stage.is_in_view(self, ray: Ray, distance: F64) -> Bool {
-  distance < ray.distance_to_ground() and is_short_of(@rocks, ray, distance)
+  distance < ray.distance_to_ground() and if @cliffs_hide { is_short_of(@rocks, ray, distance) }
 }
 
 spec fn is_short_of(rocks: [Solid], ray: Ray, distance: F64) -> Bool {
@@ -140,18 +161,23 @@ spec fn is_short_of(rocks: [Solid], ray: Ray, distance: F64) -> Bool {
   }
 }
 
-// Every point of the span is in view and in the moonlight.
+// Every point of the span is in view, outside the rock and in the moonlight.
 pub spec fn Stage.is_clear(self, ray: Ray, span: Span) -> Bool {
   every distance: F64 {
-    if span.has(distance) { @is_in_view(ray, distance) and not @is_shaded(ray, distance) }
+    if span.has(distance) {
+      @is_in_view(ray, distance)
+        and not @falls.is_in_rock(ray, distance, margin: 0.0)
+        and not @is_shaded(ray, distance)
+    }
   }
 }
 
-// How far one can see along the ray before it meets a cliff or the ground.
+// How far one can see along the ray before a cliff or the ground stops it.
 pub fn Stage.view_distance(self, ray: Ray) -> F64 {
   claim every distance: F64 { (distance < result) == @is_in_view(ray, distance) }
 
   var distance = ray.distance_to_ground()
+  if not @cliffs_hide { return distance }
   for at, rock in @rocks {
     invariant every near: F64 {
       (near < distance)
@@ -164,44 +190,66 @@ pub fn Stage.view_distance(self, ray: Ray) -> F64 {
   distance
 }
 
-// What one ray passes through. `chords[i]` is its path through cloud i.
-//
-// Spray that's inside a cliff dims nothing, which only matters once light is let through. Then
-// `lifted` has the number of each cliff whose shadow it would cross, and where, and `in_rock` has
-// its paths through the cliffs themselves.
+// What one ray passes through, up to its `end`. `chords[i]` is its path through cloud i. Among real
+// cliffs, `in_rock` and `lit_through` are empty.
 pub data Sightline {
   ray: Ray,
   end: F64,
   chords: List<Chord?>,
   shadows: List<Span>,
-  lifted: List<(Size, Span)>,
   in_rock: List<Span>,
+  lit_through: List<LitThrough>,
 }
 
+// A stretch of a sightline that the moon only reaches by shining through this cliff.
+pub data LitThrough { cliff: Size, span: Span }
+
 pub fn Stage.sightline(self, ray: Ray) -> Sightline {
-  // It ends at the first cliff or the ground, and it has all of the shadows and no others.
+  // It ends where the view does, and has all of the shadows and the rock that it crosses, and no
+  // others.
   claim identical(result.ray, ray)
   claim every distance: F64 { (distance < result.end) == @is_in_view(ray, distance) }
   claim every distance: F64 {
     spans.covers(result.shadows, distance) == @is_shaded(ray, distance)
   }
 
+  claim every distance: F64 {
+    if distance < result.end {
+      spans.covers(result.in_rock, distance) == @falls.is_in_rock(ray, distance, margin: 0.0)
+    }
+  }
+
   claim result.chords.size == @falls.clouds.size
   claim every at, cloud in @falls.clouds { identical(result.chords[at], cloud.chord(ray)) }
-
-  var lifted = List<(Size, Span)>()
-  for cliff, shadow in @lifted {
-    if shadow.crossing(ray) is some(span) { lifted.push((cliff, span)) }
-  }
 
   Sightline {
     ray,
     end: @view_distance(ray),
     chords: @falls.clouds.map(cloud => cloud.chord(ray)),
-    shadows: @shadows.filter_map(shadow => shadow.crossing(ray)),
-    in_rock: lifted.filter_map(((cliff, _)) => @falls.cliffs[cliff].rock.crossing(ray)),
-    lifted,
+    shadows: if @cliffs_shade { @shadows.filter_map(shadow => shadow.crossing(ray)) } else { [] },
+    in_rock: if @cliffs_hide { [] } else { @falls.rock_along(ray, margin: 0.0) },
+    lit_through: if @cliffs_shade { [] } else { @lit_through(ray) },
   }
+}
+
+// A moonbeam goes through a cliff just if it ends in that cliff's shadow. So one pass over the
+// shadows says which of perhaps thousands of cliffs to try, for all of a sightline's moonbeams.
+fn Stage.lit_through(self, ray: Ray) -> List<LitThrough> {
+  var stretches = List<LitThrough>()
+  for cliff, shadow in @shadows {
+    if shadow.crossing(ray) is some(span) { stretches.push(LitThrough { cliff, span }) }
+  }
+
+  stretches
+}
+
+// What `Falls.rock_along` would give for the moonbeam that lights a sightline at this distance, but
+// without trying every cliff.
+fn Stage.rock_along_moonbeam(self, line: Sightline, distance: F64, moonbeam: Ray) -> List<Span> {
+  line.lit_through.filter_map(stretch => {
+    if not (stretch.span.from <= distance <= stretch.span.to) { return none }
+    @rocks[stretch.cliff].crossing(moonbeam)
+  })
 }
 
 // The optical depth of all the spray between the eye and this distance.
@@ -209,28 +257,30 @@ pub fn Sightline.depth_to(self, distance: F64) -> F64 {
   @chords.sum(chord => chord?.depth_outside(@in_rock, distance) else 0.0)
 }
 
+// Any spray that's at this distance can be seen, and is in the moonlight.
+pub spec fn Sightline.is_clear_at(self, distance: F64) -> Bool {
+  distance < @end and not spans.covers(@in_rock, distance) and not spans.covers(@shadows, distance)
+}
+
 // Returns the stretches of a chord that count toward the bow.
 fn Sightline.moonlit_spans(self, chord: Chord) -> List<Span> {
   claim every distance: F64 {
-    spans.covers(result, distance)
-      == (chord.span.has(distance) and distance < @end and not spans.covers(@shadows, distance))
+    spans.covers(result, distance) == (chord.span.has(distance) and @is_clear_at(distance))
   }
 
   claim spans.in_order(result)
 
   in_view = Span.between(chord.span.from, min(chord.span.to, @end)) else return []
-  in_view.without(@shadows)
+  spans.without(in_view.without(@in_rock), @shadows)
 }
 
 // The moonlight that one cloud intercepts along a sightline, less what other spray dims on its way
 // in and out. Multiply it by a profile's color to get the light that's seen.
 pub fn Stage.gather(self, line: Sightline, cloud: Size) -> F64 {
-  // No light is gathered from any point that's in a shadow, or behind a cliff.
+  // No light is gathered from any point that's in a shadow, or inside or behind a cliff.
   claim before Stage.gather_span(_, _, _, span) {
     every distance: F64 {
-      if span.has(distance) {
-        distance < line.end and not spans.covers(line.shadows, distance)
-      }
+      if span.has(distance) { line.is_clear_at(distance) }
     }
   }
 
@@ -238,8 +288,7 @@ pub fn Stage.gather(self, line: Sightline, cloud: Size) -> F64 {
   claim every distance: F64 {
     if line.chords[cloud] is some(chord)
         and chord.span.has(distance)
-        and distance < line.end
-        and not spans.covers(line.shadows, distance) {
+        and line.is_clear_at(distance) {
       any Stage.gather_span(_, _, _, span) returned _ { span.has(distance) }
     }
   }
@@ -268,11 +317,7 @@ fn Sample.dimming(self) -> F64 { @way_in + @way_out }
 
 fn Stage.sample(self, line: Sightline, chord: Chord, distance: F64) -> Sample {
   moonbeam = Ray { origin: line.ray.at(distance), direction: @to_moon }
-  in_rock = line.lifted.filter_map(((cliff, shadow)) => {
-    if not (shadow.from <= distance <= shadow.to) { return none }
-    @falls.cliffs[cliff].rock.crossing(moonbeam)
-  })
-
+  in_rock = @rock_along_moonbeam(line, distance, moonbeam)
   Sample {
     distance,
     passed: chord.depth_to(distance),

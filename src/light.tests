@@ -71,7 +71,7 @@ test "spray in a cliff's shadow adds nothing, not even a little" {
 
   shaded = Stage(falls, full_moon_at(180.0, 20.0))
   expect shaded.spray_light(shaded.sightline(ray)).bows == bow.color(0.0, 0.0, 0.0)
-  unshaded = Stage { ..shaded, shadows: [] }
+  unshaded = shaded.unshaded()
   expect bow.luminance(unshaded.spray_light(unshaded.sightline(ray)).bows) > 1.0
 }
 

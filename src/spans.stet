@@ -36,11 +36,22 @@ pub fn Span.without(self, holes: [Span]) -> List<Span> {
 
   claim in_order(result)
 
-  var pieces: List<Span> = [self]
+  without([self], holes)
+}
+
+// The same for several spans.
+pub fn without(take pieces: List<Span>, holes: [Span]) -> List<Span> {
+  claim every distance: F64 {
+    covers(result, distance) == (covers(old pieces, distance) and not covers(holes, distance))
+  }
+
+  claim if in_order(old pieces) { in_order(result) }
+
   for at, hole in holes {
-    // What's left is the whole span, less the holes so far.
+    // What's left is all that there was, less the holes so far.
     invariant every distance: F64 {
-      covers(pieces, distance) == (@has(distance) and not covers(holes[..at], distance))
+      covers(pieces, distance)
+        == (covers(old pieces, distance) and not covers(holes[..at], distance))
     }
 
     pieces = cut(pieces, hole)

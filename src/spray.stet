@@ -59,8 +59,9 @@ fn Chord.integral(self, distance: F64) -> F64 {
   @scale * u * (1.0 - u * u * (2.0 / 3.0 - u * u / 5.0))
 }
 
-// The same, leaving out the stretches of the ray that are in rock.
-pub fn Chord.depth_outside(self, in_rock: [Span], distance: F64) -> F64 {
+// The same, leaving out the stretches of the ray that are in rock. This is in the innermost loop,
+// and the timetable takes up to a fifth longer unless it's inline.
+pub inline fn Chord.depth_outside(self, in_rock: [Span], distance: F64) -> F64 {
   if in_rock.all(rock => rock.to <= @span.from or rock.from >= min(@span.to, distance)) {
     return @depth_to(distance)
   }
