@@ -4,6 +4,7 @@ import random
 import server/scenarios { CommandResult, read_file, read_file_bytes, run_command, write_file }
 import ./drawn
 import ./minutes
+import ./written { moon, scene_file, usual_cliff, usual_cloud, usual_moon }
 
 // Spray lies north of the bridge, and a wall to the west shades it at the end of the night. The
 // camp is behind that wall.
@@ -61,29 +62,26 @@ test "the folder gets the timetable, and a picture for each entry" with scenario
 }
 
 const two_moons = [
-  ("0105", `{"time": "1:05", "azimuth": 160, "altitude": 20}`),
-  ("1050", `{"time": "10:50", "azimuth": 200, "altitude": 30, "brightness": 0.7}`),
+  ("0105", moon("1:05", 160.0, 20.0)),
+  ("1050", moon("10:50", 200.0, 30.0, brightness: 0.7)),
 ]
 
 // In a file's name, both of these come out as "rim".
-const two_viewpoints = [`{"name": "Rim", "at": [0, 0, 2]}`, `{"name": "rim!", "at": [20, 9, 30]}`]
-
-fn scene_of(moons: [Str], viewpoints: [Str]) -> Text {
-  """
-    \{"moon": [{moons.join(",")}], "viewpoints": [{viewpoints.join(",")}],
-    "spray": [\{"center": [0, 60, 10], "radii": [60, 20, 40], "droplet_mm": 0.5}]}
-    """
-}
+const two_viewpoints: List<Text> = [
+  `{"name": "Rim", "at": [0, 0, 2]}`,
+  `{"name": "rim!", "at": [20, 9, 30]}`,
+]
 
 test "each picture is the one that its viewpoint and time would get alone" with scenarios {
+  spray: List<Text> = [`{"center": [0, 60, 10], "radii": [60, 20, 40], "droplet_mm": 0.5}`]
   with_tool(() => {
-    write_file("all.json", scene_of(two_moons.map(moon => moon.1), two_viewpoints))
+    write_file("all.json", scene_file(two_moons.map(pair => pair.1), two_viewpoints, spray: spray))
     expect run_command("all.json --out all --width 30").exit_code == 0
 
     var pictures = Set<List<u8>>()
     for at, viewpoint in two_viewpoints {
-      for (time, moon) in two_moons {
-        write_file("one.json", scene_of([moon], [viewpoint]))
+      for (time, position) in two_moons {
+        write_file("one.json", scene_file([position], [viewpoint], spray: spray))
         expect run_command("one.json --out one --width 30").exit_code == 0
         alone = read_file_bytes("one/1-rim-{time}.ppm") else panic("there's a picture")
         expect read_file_bytes("all/{at + 1}-rim-{time}.ppm") == alone
@@ -98,18 +96,17 @@ test "each picture is the one that its viewpoint and time would get alone" with 
 // The bow's top is straight ahead, against a cliff so that no star is mistaken for it. Returns the
 // saved picture's middle column, from the top down.
 fn middle_column(droplet_mm: F64, visibility: F64 = 60.0) -> List<[Int; 3]> {
-  write_file(
-    "bow.json",
+  cloud = """
+    \{"center": [0, 60, 20], "radii": [200, 20, 120], "droplet_mm": {droplet_mm},
+    "visibility": {visibility}}
     """
-      \{"moon": [\{"time": "23:00", "azimuth": 180, "altitude": 25}],
-      "viewpoints": [\{"name": "A", "at": [0, 0, 2]}],
-      "cliffs": [\{"from": [-900, 200, 0], "to": [900, 210, 900]}],
-      "spray": [\{"center": [0, 60, 20], "radii": [200, 20, 120], "droplet_mm": {droplet_mm},
-      "visibility": {visibility}}]}
-      """,
+  source = scene_file(
+    [moon("23:00", 180.0, 25.0)],
+    cliffs: [`{"from": [-900, 200, 0], "to": [900, 210, 900]}`],
+    spray: [cloud],
   )
-  expect run_command("bow.json --out night --width 300").exit_code == 0
-  file = read_file_bytes("night/1-a-2300.ppm") else panic("there's a picture")
+  expect run_scene(source, width: 300).exit_code == 0
+  file = read_file_bytes("night/1-footbridge-2300.ppm") else panic("there's a picture")
   pixels = file.strip_prefix("P6\n300 200\n255\n") else panic("there's a header")
   List.filled_by(200, y => {
     at = (y * 300 + 150) * 3
@@ -212,11 +209,8 @@ fn odd_scene(edit rng: random.Rng) -> Text {
     \{"center": {triple(edit rng, coordinates)}, "radii": {triple(edit rng, lengths)},
     "droplet_mm": {pick(edit rng, [0.01, 0.5, 6.0])}, "visibility": {pick(edit rng, lengths)}}
     """)
-  """
-    \{"moon": [\{"time": "1:00", "azimuth": {azimuth}, "altitude": {altitude}}],
-    "ground": 0, "viewpoints": [\{"name": "A", "at": {triple(edit rng, coordinates)}}],
-    "cliffs": [{cliffs.join(",")}], "spray": [{spray.join(",")}]}
-    """
+  viewpoint = "\{\"name\": \"A\", \"at\": {triple(edit rng, coordinates)}}"
+  scene_file([moon("1:00", azimuth, altitude)], [viewpoint], cliffs, spray, ground: 0)
 }
 
 test "the oddest scenes get a picture, and a brightness that's possible" {
@@ -231,10 +225,10 @@ test "the oddest scenes get a picture, and a brightness that's possible" {
     [entry] = night.entries else panic("there's one time")
 
     // Spray can't intercept more than all of the moonlight.
-    moon = entry.position.moon()
-    if entry.sighting is :bow(bow) { expect bow.brightness <= 0.14 * moon.illuminance() }
+    lit_by = entry.position.moon()
+    if entry.sighting is :bow(bow) { expect bow.brightness <= 0.14 * lit_by.illuminance() }
     view = Camera.aimed(night.eye, entry.sighting, falls)
-    expect picture.render(Stage(falls, moon), view, 30).size == 13 + 30 * 20 * 3
+    expect picture.render(Stage(falls, lit_by), view, 30).size == 13 + 30 * 20 * 3
   }
 
   expect accepted > 300
@@ -248,10 +242,10 @@ test "a saved bow shows in spray that's as thick as the falling water" with scen
   })
 }
 
-// Runs the command on this scene, and saves small pictures in night/.
-fn run_scene(source: Str) -> CommandResult {
+// Runs the command on this scene, and saves pictures in night/.
+fn run_scene(source: Str, options: Str = "", width: Int = 30) -> CommandResult {
   write_file("scene.json", source)
-  run_command("scene.json --out night --width 30")
+  run_command("scene.json --out night --width {width} {options}")
 }
 
 // A run that prints this, and then the legend.
@@ -267,7 +261,7 @@ fn with_legend(body: Str) -> CommandResult {
 }
 
 // What's printed for a scene whose one viewpoint is the footbridge.
-fn footbridge(heading: Str, lines: [Str]) -> CommandResult {
+fn at_footbridge(heading: Str, lines: [Str]) -> CommandResult {
   with_legend("""
     1. Footbridge: {heading}
       Time      Arc  Middle of arc  Center of bow  Radius  Width  mcd/m²
@@ -276,19 +270,16 @@ fn footbridge(heading: Str, lines: [Str]) -> CommandResult {
 }
 
 // README.md's scene, with its heights given from sea level.
-const from_a_map = `
-  {
-    "ground": 1200,
-    "moon": [{"time": "23:00", "azimuth": 170, "altitude": 25}],
-    "viewpoints": [{"name": "Footbridge", "at": [0, 0, 1202]}],
-    "cliffs": [{"from": [-100, 80, 1200], "to": [100, 120, 1260]}],
-    "spray": [{"center": [0, 55, 1205], "radii": [60, 25, 40], "droplet_mm": 0.5}]
-  }
-  `
+const from_a_map = scene_file(
+  viewpoints: [`{"name": "Footbridge", "at": [0, 0, 1202]}`],
+  cliffs: [`{"from": [-100, 80, 1200], "to": [100, 120, 1260]}`],
+  spray: [`{"center": [0, 55, 1205], "radii": [60, 25, 40], "droplet_mm": 0.5}`],
+  ground: 1200,
+)
 
 test "heights from a map give the right arc, with the ground's height" with scenarios {
   with_tool(() => {
-    expect run_scene(from_a_map) == footbridge("the longest arc is at 23:00", [
+    expect run_scene(from_a_map) == at_footbridge("the longest arc is at 23:00", [
       "* 23:00  124.4°  350.7°  16.4°  350.0° -25.0°   41.5°   1.0°    12.8",
     ])
   })
@@ -314,17 +305,13 @@ test "a scene that doesn't fit its ground exits with 2, and saves nothing" with 
 }
 
 test "all of the spray may hang in the air, if the ground is given" with scenarios {
-  hanging = `
-    {
-      "ground": 0,
-      "moon": [{"time": "23:00", "azimuth": 170, "altitude": 25}],
-      "viewpoints": [{"name": "Footbridge", "at": [0, 0, 2]}],
-      "cliffs": [{"from": [-100, 80, 0], "to": [100, 120, 60]}],
-      "spray": [{"center": [0, 55, 22], "radii": [40, 20, 15], "droplet_mm": 0.5}]
-    }
-    `
+  hanging = scene_file(
+    cliffs: [usual_cliff],
+    spray: [`{"center": [0, 55, 22], "radii": [40, 20, 15], "droplet_mm": 0.5}`],
+    ground: 0,
+  )
   with_tool(() => {
-    expect run_scene(hanging) == footbridge("the longest arc is at 23:00", [
+    expect run_scene(hanging) == at_footbridge("the longest arc is at 23:00", [
       "* 23:00   67.4°  353.9°  16.3°  350.0° -25.0°   41.5°   1.0°     9.7",
     ])
   })
@@ -357,24 +344,16 @@ test "a drawn scene that's raised or lowered without its ground gets no timetabl
   })
 }
 
-// README.md's scene under these moons, with any more cliffs after its own.
-fn falls_under(moons: [Str], more_cliffs: Str = "") -> Text {
-  """
-    \{"moon": [{moons.join(",")}], "viewpoints": [\{"name": "Footbridge", "at": [0, 0, 2]}],
-    "cliffs": [\{"from": [-100, 80, 0], "to": [100, 120, 60]}{more_cliffs}],
-    "spray": [\{"center": [0, 55, 5], "radii": [60, 25, 40], "droplet_mm": 0.5}]}
-    """
-}
-
 test "a secondary bow that's bright enough is mentioned, but not starred" with scenarios {
-  source = falls_under([
-    `{"time": "23:00", "azimuth": 180, "altitude": 42}`,
-    `{"time": "00:00", "azimuth": 180, "altitude": 47}`,
-    `{"time": "01:00", "azimuth": 180, "altitude": 60}`,
-    `{"time": "02:00", "azimuth": 180, "altitude": 47, "brightness": 0.25}`,
-  ])
+  moons = [
+    moon("23:00", 180.0, 42.0),
+    moon("00:00", 180.0, 47.0),
+    moon("01:00", 180.0, 60.0),
+    moon("02:00", 180.0, 47.0, brightness: 0.25),
+  ]
+  source = scene_file(moons, cliffs: [usual_cliff])
   with_tool(() => {
-    expect run_scene(source) == footbridge("the longest arc is at 23:00", [
+    expect run_scene(source) == at_footbridge("the longest arc is at 23:00", [
       "* 23:00   47.3°    0.0°  -0.6°    0.0° -42.0°   41.5°   1.0°    13.0",
       "  00:00  secondary bow only: the moon is too high, so the bow falls below the spray",
       "  01:00  no bow: the moon is too high, so the bow falls below the spray",
@@ -384,15 +363,12 @@ test "a secondary bow that's bright enough is mentioned, but not starred" with s
 }
 
 test "a night may have only the secondary bow, until that's in shadow" with scenarios {
-  source = falls_under(
-    [
-      `{"time": "23:00", "azimuth": 150, "altitude": 47}`,
-      `{"time": "01:00", "azimuth": 210, "altitude": 47}`,
-    ],
-    `, {"from": [-200, -30, 0], "to": [10, -10, 200]}`,
-  )
+  source = scene_file([moon("23:00", 150.0, 47.0), moon("01:00", 210.0, 47.0)], cliffs: [
+    usual_cliff,
+    `{"from": [-200, -30, 0], "to": [10, -10, 200]}`,
+  ])
   with_tool(() => {
-    expect run_scene(source) == footbridge("only the secondary bow shows", [
+    expect run_scene(source) == at_footbridge("only the secondary bow shows", [
       "  23:00  secondary bow only: the moon is too high, so the bow falls below the spray",
       "  01:00  no bow: the moon is too high, so the bow falls below the spray",
     ])
@@ -400,57 +376,30 @@ test "a night may have only the secondary bow, until that's in shadow" with scen
 }
 
 test "the middle of a mist bow is on it, though its ends are in large drops" with scenarios {
-  source = `
-    {
-      "moon": [{"time": "23:00", "azimuth": 180, "altitude": 20}],
-      "viewpoints": [{"name": "Footbridge", "at": [0, 0, 2]}],
-      "spray": [
-        {"center": [0, 55, 5], "radii": [45, 25, 45], "droplet_mm": 0.02},
-        {"center": [-35, 50, 0], "radii": [20, 20, 22], "droplet_mm": 1, "visibility": 30},
-        {"center": [35, 50, 0], "radii": [20, 20, 22], "droplet_mm": 1, "visibility": 30}
-      ]
-    }
-    `
+  source = scene_file([moon("23:00", 180.0, 20.0)], spray: [
+    `{"center": [0, 55, 5], "radii": [45, 25, 45], "droplet_mm": 0.02}`,
+    `{"center": [-35, 50, 0], "radii": [20, 20, 22], "droplet_mm": 1, "visibility": 30}`,
+    `{"center": [35, 50, 0], "radii": [20, 20, 22], "droplet_mm": 1, "visibility": 30}`,
+  ])
   with_tool(() => {
-    expect run_scene(source) == footbridge("the longest arc is at 23:00", [
+    expect run_scene(source) == at_footbridge("the longest arc is at 23:00", [
       "* 23:00  140.1°    0.0°  17.8°    0.0° -20.0°   41.7°   1.1°    12.8",
     ])
   })
 }
 
-// Runs the command with --plan on this scene, and saves small pictures in night/.
-fn run_plan(source: Str, options: Str = "") -> CommandResult {
-  write_file("scene.json", source)
-  run_command("scene.json --plan --out night --width 30 {options}")
-}
-
-// README.md's spray with no cliff, seen from both sides, under these times, azimuths and altitudes.
-fn banks_under(moons: [(Str, Int, Int)]) -> Text {
-  positions = moons.map(((time, azimuth, altitude)) => """
-    \{"time": "{time}", "azimuth": {azimuth}, "altitude": {altitude}}
-    """)
-  """
-    \{"moon": [{positions.join(",")}], "viewpoints": [
-      \{"name": "East bank", "at": [30, 10, 2]}, \{"name": "West bank", "at": [-30, 10, 2]}
-    ],
-    "spray": [\{"center": [0, 55, 5], "radii": [60, 25, 40], "droplet_mm": 0.5}]}
-    """
-}
+// The usual cloud, seen from both sides.
+const east_bank: Text = `{"name": "East bank", "at": [30, 10, 2]}`
+const banks: List<Text> = [east_bank, `{"name": "West bank", "at": [-30, 10, 2]}`]
 
 test "a plan has a line for each change, as the moon crosses north and fades" with scenarios {
   set_time_limit(120s)
-  source = `
-    {
-      "moon": [
-        {"time": "23:30", "azimuth": 14, "altitude": 39},
-        {"time": "00:30", "azimuth": 352, "altitude": 47.5, "brightness": 0.6}
-      ],
-      "viewpoints": [{"name": "Footbridge", "at": [0, 0, 2]}],
-      "spray": [{"center": [0, -55, 5], "radii": [60, 25, 40], "droplet_mm": 0.5}]
-    }
-    `
+  source = scene_file(
+    [moon("23:30", 14.0, 39.0), moon("00:30", 352.0, 47.5, brightness: 0.6)],
+    spray: [`{"center": [0, -55, 5], "radii": [60, 25, 40], "droplet_mm": 0.5}`],
+  )
   with_tool(() => {
-    expect run_plan(source) == with_legend("""
+    expect run_scene(source, "--plan") == with_legend("""
       1. Footbridge: the longest arc is at 23:30
         Time      Arc  Middle of arc  Center of bow  Radius  Width  mcd/m²
       * 23:30   68.4°  193.2°   2.4°  194.0° -39.0°   41.5°   1.0°    13.1
@@ -467,13 +416,19 @@ test "a plan has a line for each change, as the moon crosses north and fades" wi
 test "a plan whose neighbors are too far apart exits with 2, and saves nothing" with scenarios {
   (source, problem) = each(
     (
-      banks_under([("23:00", 150, 25), ("01:00", 181, 29), ("00:00", 165, 28)]),
+      scene_file(
+        [moon("23:00", 150.0, 25.0), moon("01:00", 181.0, 29.0), moon("00:00", 165.0, 28.0)],
+        banks,
+      ),
       "01:00 and 00:00 are over 120 minutes apart, going forward",
     ),
-    (banks_under([("23:00", 150, 25), ("00:00", 265, 28)]), "23:00 and 00:00 are over 40° apart"),
+    (
+      scene_file([moon("23:00", 150.0, 25.0), moon("00:00", 265.0, 28.0)], banks),
+      "23:00 and 00:00 are over 40° apart",
+    ),
   )
   with_tool(() => {
-    expect run_plan(source)
+    expect run_scene(source, "--plan")
       == CommandResult { exit_code: 2, stderr: "moonbow: the moon's positions at {problem}\n" }
     expect read_file("night/timetable.txt") is none
     expect run_scene(source).exit_code == 0
@@ -482,9 +437,12 @@ test "a plan whose neighbors are too far apart exits with 2, and saves nothing" 
 
 test "a route moves when the other bank is better, and its arrival gets a line" with scenarios {
   set_time_limit(120s)
-  source = banks_under([("23:00", 150, 25), ("00:00", 165, 28), ("02:00", 197, 28)])
+  source = scene_file(
+    [moon("23:00", 150.0, 25.0), moon("00:00", 165.0, 28.0), moon("02:00", 197.0, 28.0)],
+    banks,
+  )
   with_tool(() => {
-    expect run_plan(source) == with_legend("""
+    expect run_scene(source, "--plan") == with_legend("""
       1. East bank: the longest arc is at 23:00
         Time      Arc  Middle of arc  Center of bow  Radius  Width  mcd/m²
       * 23:00  125.7°  331.2°  16.4°  330.0° -25.0°   41.5°   1.0°    14.2
@@ -508,16 +466,15 @@ test "a route moves when the other bank is better, and its arrival gets a line" 
 
 test "a route stays put when a move takes too long" with scenarios {
   set_time_limit(120s)
-  source = banks_under([
-    ("23:00", 150, 25),
-    ("01:00", 181, 29),
-    ("03:00", 211, 25),
-    ("04:00", 224, 19),
-  ])
-    .replace("West bank", "Meadow")
-    .replace("[-30, 10, 2]", "[-25, -5, 2]")
+  moons = [
+    moon("23:00", 150.0, 25.0),
+    moon("01:00", 181.0, 29.0),
+    moon("03:00", 211.0, 25.0),
+    moon("04:00", 224.0, 19.0),
+  ]
+  source = scene_file(moons, [east_bank, `{"name": "Meadow", "at": [-25, -5, 2]}`])
   with_tool(() => {
-    expect run_plan(source, "--walk 300") == with_legend("""
+    expect run_scene(source, "--plan --walk 300") == with_legend("""
       1. East bank: the longest arc is at 23:00
         Time      Arc  Middle of arc  Center of bow  Radius  Width  mcd/m²
       * 23:00  125.7°  331.2°  16.4°  330.0° -25.0°   41.5°   1.0°    14.2
@@ -541,23 +498,15 @@ test "a route stays put when a move takes too long" with scenarios {
 
 test "a plan follows a rising moon, and takes the first of two like viewpoints" with scenarios {
   set_time_limit(120s)
-  source = `
-    {
-      "ground": 1200,
-      "moon": [
-        {"time": "20:00", "azimuth": 160, "altitude": -2.5},
-        {"time": "21:30", "azimuth": 175, "altitude": 14}
-      ],
-      "viewpoints": [
-        {"name": "Bench", "at": [0, 0, 1202]},
-        {"name": "Same bench", "at": [0, 0, 1202]}
-      ],
-      "cliffs": [{"from": [-300, -120, 1200], "to": [300, -100, 1245]}],
-      "spray": [{"center": [0, 55, 1205], "radii": [60, 25, 40], "droplet_mm": 0.5}]
-    }
-    `
+  source = scene_file(
+    [moon("20:00", 160.0, -2.5), moon("21:30", 175.0, 14.0)],
+    [`{"name": "Bench", "at": [0, 0, 1202]}`, `{"name": "Same bench", "at": [0, 0, 1202]}`],
+    cliffs: [`{"from": [-300, -120, 1200], "to": [300, -100, 1245]}`],
+    spray: [`{"center": [0, 55, 1205], "radii": [60, 25, 40], "droplet_mm": 0.5}`],
+    ground: 1200,
+  )
   with_tool(() => {
-    expect run_plan(source, "--walk 0") == with_legend("""
+    expect run_scene(source, "--plan --walk 0") == with_legend("""
       1. Bench: the longest arc is at 21:30
         Time      Arc  Middle of arc  Center of bow  Radius  Width  mcd/m²
         20:00  no bow: the moon is below the horizon
@@ -581,9 +530,9 @@ test "a plan follows a rising moon, and takes the first of two like viewpoints" 
 }
 
 test "a night with no primary arc has no route" with scenarios {
-  source = falls_under([`{"time": "23:00", "azimuth": 170, "altitude": -5}`])
+  source = scene_file([moon("23:00", 170.0, -5.0)], cliffs: [usual_cliff])
   with_tool(() => {
-    expect run_plan(source) == with_legend("""
+    expect run_scene(source, "--plan") == with_legend("""
       1. Footbridge: no bow all night
         Time      Arc  Middle of arc  Center of bow  Radius  Width  mcd/m²
         23:00  no bow: the moon is below the horizon
@@ -594,10 +543,10 @@ test "a night with no primary arc has no route" with scenarios {
 }
 
 test "--walk is a whole number from 0 to 1440, and needs --plan" with scenarios {
-  source = banks_under([("23:00", 150, 25)])
+  source = scene_file([moon("23:00", 150.0, 25.0)], banks)
   with_tool(() => {
     for walk in ["-1", "1441", "2.5", "ten"] {
-      refused = run_plan(source, "--walk {walk}")
+      refused = run_scene(source, "--plan --walk {walk}")
       expect refused.exit_code == 2 and refused.stdout == "" and refused.stderr.contains("--walk")
     }
 
@@ -607,13 +556,13 @@ test "--walk is a whole number from 0 to 1440, and needs --plan" with scenarios 
     }
 
     expect read_file("night/timetable.txt") is none
-    expect run_plan(source, "--walk 1440").stdout
+    expect run_scene(source, "--plan --walk 1440").stdout
       .contains("\nRoute, with 1440 min for each move\n  23:00-23:00  East bank, up to 125.7°\n")
   })
 }
 
 test "a run that would overwrite the scene saves nothing, with or without --plan" with scenarios {
-  source = banks_under([("23:00", 150, 25), ("23:02", 151, 25)])
+  source = scene_file([moon("23:00", 150.0, 25.0), moon("23:02", 151.0, 25.0)], banks)
   name = each("timetable.txt", "2-west-bank-2302.ppm")
   options = each("", "--plan")
   with_tool(() => {
@@ -627,7 +576,7 @@ test "a run that would overwrite the scene saves nothing, with or without --plan
 }
 
 test "a scene under a picture's name leaves the folder's timetable as it was" with scenarios {
-  source = falls_under([`{"time": "23:00", "azimuth": 170, "altitude": 25}`])
+  source = scene_file(cliffs: [usual_cliff])
   with_tool(() => {
     write_file("night/1-footbridge-2300.ppm", source)
     write_file("night/timetable.txt", source)
@@ -636,7 +585,7 @@ test "a scene under a picture's name leaves the folder's timetable as it was" wi
       stderr: "moonbow: 1-footbridge-2300.ppm would overwrite the scene\n",
     }
 
-    expect run_command("night/timetable.txt") == footbridge("the longest arc is at 23:00", [
+    expect run_command("night/timetable.txt") == at_footbridge("the longest arc is at 23:00", [
       "* 23:00  124.4°  350.7°  16.4°  350.0° -25.0°   41.5°   1.0°    12.8",
     ])
   })
@@ -644,18 +593,18 @@ test "a scene under a picture's name leaves the folder's timetable as it was" wi
 
 test "a plan saves what it prints, and each line's picture under its own moon" with scenarios {
   set_time_limit(120s)
-  source = banks_under([("23:55", 170, -3), ("00:10", 200, 20)])
-  moon = minutes.fill_in(scene.parse(source).moon)
+  source = scene_file([moon("23:55", 170.0, -3.0), moon("00:10", 200.0, 20.0)], banks)
+  moons = minutes.fill_in(scene.parse(source).moon)
   with_tool(() => {
-    plan_text = run_plan(source, "--walk 1").stdout
+    plan_text = run_scene(source, "--plan --walk 1").stdout
     expect read_file("night/timetable.txt") == plan_text
 
-    write_file("all.json", json.encode(scene.Scene { ..scene.parse(source), moon }))
+    write_file("all.json", json.encode(scene.Scene { ..scene.parse(source), moon: moons }))
     expect run_command("all.json --out all --width 30").exit_code == 0
     var pictures = 0
     for at, viewpoint in ["1-east-bank", "2-west-bank"] {
       section = plan_text.split_text("\n\n").get(at) else panic("there's a section")
-      for position in moon {
+      for position in moons {
         name = "{viewpoint}-{"{position.time}".replace(":", "")}.ppm"
         if section.contains(" {position.time}  ") {
           expect read_file_bytes("night/{name}") is some(file)
@@ -667,14 +616,8 @@ test "a plan saves what it prints, and each line's picture under its own moon" w
       }
     }
 
-    expect 4 < pictures < 2 * moon.size
+    expect 4 < pictures < 2 * moons.size
   })
-}
-
-// Runs the command on this scene, and saves pictures through this lens in night/.
-fn run_lens(source: Str, lens: Int, options: Str = "-w 60") -> CommandResult {
-  write_file("scene.json", source)
-  run_command("scene.json --out night --lens {lens} {options}")
 }
 
 fn with_lens_line(run: CommandResult, lens: Int, angles: Str) -> CommandResult {
@@ -683,47 +626,43 @@ fn with_lens_line(run: CommandResult, lens: Int, angles: Str) -> CommandResult {
 
 test "a lens gets the last line of the timetable, printed and saved" with scenarios {
   set_time_limit(120s)
-  bow_moon = `{"time": "23:00", "azimuth": 170, "altitude": 25}`
-  high_moon = `{"time": "23:30", "azimuth": 170, "altitude": 45}`
-  set_moon = `{"time": "19:00", "azimuth": 100, "altitude": -5}`
   bow_line = "* 23:00  124.4°  350.7°  16.4°  350.0° -25.0°   41.5°   1.0°    12.8"
-  (source, lens, angles, without_lens) = each(
+  (moons, lens, angles, without_lens) = each(
     (
-      falls_under([bow_moon]),
+      [usual_moon][..],
       35,
       "54.4° by 37.8°",
-      footbridge("the longest arc is at 23:00", [bow_line]),
+      at_footbridge("the longest arc is at 23:00", [bow_line]),
     ),
     (
-      falls_under([bow_moon, high_moon]),
+      [usual_moon, moon("23:30", 170.0, 45.0)][..],
       8,
       "132.1° by 112.6°",
-      footbridge("the longest arc is at 23:00", [
+      at_footbridge("the longest arc is at 23:00", [
         bow_line,
         "  23:30  secondary bow only: too faint: the spray sends back too little moonlight",
       ]),
     ),
     (
-      falls_under([set_moon]),
+      [moon("19:00", 100.0, -5.0)][..],
       600,
       "3.4° by 2.3°",
-      footbridge("no bow all night", ["  19:00  no bow: the moon is below the horizon"]),
+      at_footbridge("no bow all night", ["  19:00  no bow: the moon is below the horizon"]),
     ),
   )
+  source = scene_file(moons, cliffs: [usual_cliff])
   with_tool(() => {
     expected = with_lens_line(without_lens, lens, angles)
-    expect run_lens(source, lens) == expected
+    expect run_scene(source, "--lens {lens}", width: 60) == expected
     expect read_file("night/timetable.txt") == expected.stdout
   })
 }
 
 test "a plan's lens comes after its route and the legend" with scenarios {
   set_time_limit(120s)
-  source = falls_under([
-    `{"time": "23:50", "azimuth": 170, "altitude": 22}`,
-    `{"time": "00:10", "azimuth": 175, "altitude": 25}`,
-  ])
-  without_lens = footbridge("the longest arc is at 23:53", [
+  source =
+    scene_file([moon("23:50", 170.0, 22.0), moon("00:10", 175.0, 25.0)], cliffs: [usual_cliff])
+  without_lens = at_footbridge("the longest arc is at 23:53", [
     "  23:50  130.7°  351.4°  19.4°  350.0° -22.0°   41.5°   1.0°    12.0",
     "* 23:53  131.5°  351.4°  19.0°  350.7° -22.5°   41.5°   1.0°    12.2",
     "  00:10  124.8°  355.3°  16.4°  355.0° -25.0°   41.5°   1.0°    12.8",
@@ -732,7 +671,7 @@ test "a plan's lens comes after its route and the legend" with scenarios {
     "  23:50-00:10  Footbridge, up to 131.5°",
   ])
   with_tool(() => {
-    expect run_lens(source, 24, "--plan -w 60")
+    expect run_scene(source, "--lens 24 --plan", width: 60)
       == with_lens_line(without_lens, 24, "73.7° by 53.1°")
   })
 }
@@ -756,14 +695,21 @@ test "a tower is as wide in a saved picture as the lens would make it" with scen
   set_time_limit(120s)
   (lens, speck_height) = each((8, 30), (24, 30), (50, 30), (135, 170), (600, 170))
   half = 12.0 * 100.0 / F64(lens)
-  source = """
-    \{"ground": 0, "moon": [\{"time": "19:00", "azimuth": 100, "altitude": -5}],
-    "viewpoints": [\{"name": "A", "at": [0, 0, 100]}],
-    "cliffs": [\{"from": [{-half}, 100, 0], "to": [{half}, 101, 900]}],
-    "spray": [\{"center": [0, 1000, {speck_height}], "radii": [0.01, 0.01, 0.01], "droplet_mm": 1}]}
+  tower = """
+    \{"from": [{-half}, 100, 0], "to": [{half}, 101, 900]}
     """
+  speck = """
+    \{"center": [0, 1000, {speck_height}], "radii": [0.01, 0.01, 0.01], "droplet_mm": 1}
+    """
+  source = scene_file(
+    [moon("19:00", 100.0, -5.0)],
+    [`{"name": "A", "at": [0, 0, 100]}`],
+    cliffs: [tower],
+    spray: [speck],
+    ground: 0,
+  )
   with_tool(() => {
-    expect run_lens(source, lens, "-w 300 {each("", "--plan")}").exit_code == 0
+    expect run_scene(source, "--lens {lens} {each("", "--plan")}", width: 300).exit_code == 0
     file = read_file_bytes("night/1-a-1900.ppm") else panic("there's a picture")
     pixels = file.strip_prefix("P6\n300 200\n255\n") else panic("there's a header")
 
@@ -774,53 +720,39 @@ test "a tower is as wide in a saved picture as the lens would make it" with scen
   })
 }
 
-// README.md's spray, filled once for each of these sizes of droplet and visibilities.
-fn mixture(parts: [(F64, Int)]) -> Text {
-  clouds = parts.map(((droplet_mm, visibility)) => """
-    \{"center": [0, 55, 5], "radii": [60, 25, 40], "droplet_mm": {droplet_mm},
-    "visibility": {visibility}}
-    """)
-  """
-    \{"moon": [\{"time": "23:00", "azimuth": 180, "altitude": 20}],
-    "viewpoints": [\{"name": "Footbridge", "at": [0, 0, 2]}], "spray": [{clouds.join(",")}]}
-    """
+// The usual cloud's shape, filled with other spray.
+fn filled_with(droplet_mm: F64, visibility: Int) -> Text {
+  usual_cloud.replace("0.5}", "{droplet_mm}, \"visibility\": {visibility}}")
 }
 
 test "drops in mist have one radius and width, as one cloud or as two" with scenarios {
-  source = each(mixture([(1.0, 120), (0.05, 60)]), mixture([(1.0, 240), (1.0, 240), (0.05, 60)]))
+  drops = each([filled_with(1.0, 120)][..], [filled_with(1.0, 240), filled_with(1.0, 240)][..])
+  source = scene_file([moon("23:00", 180.0, 20.0)], spray: drops + [filled_with(0.05, 60)])
   with_tool(() => {
-    expect run_scene(source) == footbridge("the longest arc is at 23:00", [
+    expect run_scene(source) == at_footbridge("the longest arc is at 23:00", [
       "* 23:00  138.5°    0.0°  21.7°    0.0° -20.0°   41.7°   4.1°     6.7",
     ])
   })
 }
 
 test "a few large drops widen a mist bow" with scenarios {
+  spray = [filled_with(1.0, 200), filled_with(0.03, 40)]
+  source = scene_file([moon("23:00", 180.0, 20.0)], spray: spray)
   with_tool(() => {
-    expect run_scene(mixture([(1.0, 200), (0.03, 40)]))
-      == footbridge("the longest arc is at 23:00", [
-        "* 23:00  137.9°    0.0°  18.8°    0.0° -20.0°   38.8°   5.7°     5.8",
-      ])
+    expect run_scene(source) == at_footbridge("the longest arc is at 23:00", [
+      "* 23:00  137.9°    0.0°  18.8°    0.0° -20.0°   38.8°   5.7°     5.8",
+    ])
   })
 }
 
 test "a cliff isn't blamed for the spray that's inside it, but is for what it hides"
     with scenarios {
-  source = `
-    {
-      "moon": [
-        {"time": "23:00", "azimuth": 170, "altitude": 25, "brightness": 0.1},
-        {"time": "00:00", "azimuth": 185, "altitude": 26}
-      ],
-      "viewpoints": [
-        {"name": "Footbridge", "at": [0, 0, 2]}, {"name": "Behind the boulder", "at": [20, 0, 2]}
-      ],
-      "cliffs": [
-        {"from": [-100, 80, 0], "to": [100, 120, 60]}, {"from": [14, 2, 0], "to": [26, 4, 6]}
-      ],
-      "spray": [{"center": [0, 80, 5], "radii": [60, 25, 40], "droplet_mm": 0.5}]
-    }
-    `
+  source = scene_file(
+    [moon("23:00", 170.0, 25.0, brightness: 0.1), moon("00:00", 185.0, 26.0)],
+    [written.footbridge, `{"name": "Behind the boulder", "at": [20, 0, 2]}`],
+    cliffs: [usual_cliff, `{"from": [14, 2, 0], "to": [26, 4, 6]}`],
+    spray: [`{"center": [0, 80, 5], "radii": [60, 25, 40], "droplet_mm": 0.5}`],
+  )
   with_tool(() => {
     expect run_scene(source) == with_legend("""
       1. Footbridge: the longest arc is at 00:00
@@ -837,19 +769,14 @@ test "a cliff isn't blamed for the spray that's inside it, but is for what it hi
 }
 
 test "a high moon is too high over a valley floor that's a block" with scenarios {
-  source = `
-    {
-      "moon": [
-        {"time": "23:00", "azimuth": 170, "altitude": 25},
-        {"time": "01:00", "azimuth": 180, "altitude": 60}
-      ],
-      "viewpoints": [{"name": "Footbridge", "at": [0, 0, 32]}],
-      "cliffs": [{"from": [-300, -200, 0], "to": [300, 300, 30]}],
-      "spray": [{"center": [0, 55, 35], "radii": [60, 25, 40], "droplet_mm": 0.5}]
-    }
-    `
+  source = scene_file(
+    [usual_moon, moon("01:00", 180.0, 60.0)],
+    [`{"name": "Footbridge", "at": [0, 0, 32]}`],
+    cliffs: [`{"from": [-300, -200, 0], "to": [300, 300, 30]}`],
+    spray: [`{"center": [0, 55, 35], "radii": [60, 25, 40], "droplet_mm": 0.5}`],
+  )
   with_tool(() => {
-    expect run_scene(source) == footbridge("the longest arc is at 23:00", [
+    expect run_scene(source) == at_footbridge("the longest arc is at 23:00", [
       "* 23:00  124.4°  350.7°  16.4°  350.0° -25.0°   41.5°   1.0°    12.8",
       "  01:00  no bow: the moon is too high, so the bow falls below the spray",
     ])
@@ -864,14 +791,11 @@ test "a picture with no bow has spray in it, from two clouds or a sunken one" wi
       `,
     `{"center": [0, 40, -60], "radii": [40, 20, 90], "droplet_mm": 0.5}`,
   )
-  source = """
-    \{"moon": [\{"time": "23:00", "azimuth": 170, "altitude": 60}],
-    "viewpoints": [\{"name": "Footbridge", "at": [0, 0, 2]}], "spray": [{spray}]}
-    """
+  source = scene_file([moon("23:00", 170.0, 60.0)], spray: [spray])
   with_tool(() => {
     // Spray that's too thin to see is aimed at in the same way.
     pictures = [source, source.replace("0.5}", `0.5, "visibility": 1e7}`)].map(file => {
-      expect run_scene(file) == footbridge("no bow all night", [
+      expect run_scene(file) == at_footbridge("no bow all night", [
         "  23:00  no bow: the moon is too high, so the bow falls below the spray",
       ])
       read_file_bytes("night/1-footbridge-2300.ppm") else panic("there's a picture")
@@ -880,40 +804,30 @@ test "a picture with no bow has spray in it, from two clouds or a sunken one" wi
     changes = List.filled_by(pictures[0].size, at => Int(pictures[0][at]) - Int(pictures[1][at]))
     expect changes.count(change => change.abs() > 10) > 30
 
-    expect run_lens(source, 24, "-w 30").exit_code == 0
+    expect run_scene(source, "--lens 24").exit_code == 0
     expect read_file_bytes("night/1-footbridge-2300.ppm") == pictures[0]
   })
 }
 
-// README.md's spray behind these blocks, at two times.
-fn spray_behind(blocks: [Str]) -> Text {
-  """
-    \{"moon": [
-      \{"time": "23:00", "azimuth": 170, "altitude": 25},
-      \{"time": "23:11", "azimuth": 172.75, "altitude": 25}
-    ],
-    "viewpoints": [\{"name": "Footbridge", "at": [0, 0, 2]}], "cliffs": [{blocks.join(",")}],
-    "spray": [\{"center": [0, 55, 5], "radii": [60, 25, 40], "droplet_mm": 0.5}]}
-    """
-}
+const minutes_apart = [usual_moon, moon("23:11", 172.75, 25.0)]
 
 test "a thin pole breaks the arc at every time" with scenarios {
+  source = scene_file(minutes_apart, cliffs: [`{"from": [5, 25, 0], "to": [5.02, 25.02, 15]}`])
   with_tool(() => {
-    expect run_scene(spray_behind([`{"from": [5, 25, 0], "to": [5.02, 25.02, 15]}`]))
-      == footbridge("the longest arc is at 23:00", [
-        "* 23:00   93.9°  340.2°  15.3°  350.0° -25.0°   41.5°   1.0°    12.8",
-        "  23:11   89.8°  341.3°  14.9°  352.8° -25.0°   41.5°   1.0°    12.8",
-      ])
+    expect run_scene(source) == at_footbridge("the longest arc is at 23:00", [
+      "* 23:00   93.9°  340.2°  15.3°  350.0° -25.0°   41.5°   1.0°    12.8",
+      "  23:11   89.8°  341.3°  14.9°  352.8° -25.0°   41.5°   1.0°    12.8",
+    ])
   })
 }
 
 test "a pole that's behind the spray, or stops short of the bow, breaks nothing" with scenarios {
-  source = spray_behind([
+  source = scene_file(minutes_apart, cliffs: [
     `{"from": [5, 25, 0], "to": [5.002, 25.002, 5]}`,
     `{"from": [15, 85, 0], "to": [15.002, 85.002, 60]}`,
   ])
   with_tool(() => {
-    expect run_scene(source) == footbridge("the longest arc is at 23:11", [
+    expect run_scene(source) == at_footbridge("the longest arc is at 23:11", [
       "  23:00  124.4°  350.7°  16.4°  350.0° -25.0°   41.5°   1.0°    12.8",
       "* 23:11  124.7°  353.2°  16.4°  352.8° -25.0°   41.5°   1.0°    12.8",
     ])
@@ -921,22 +835,16 @@ test "a pole that's behind the spray, or stops short of the bow, breaks nothing"
 }
 
 test "in a plan, a thin pole breaks the arc at every minute" with scenarios {
-  source = `
-    {
-      "moon": [
-        {"time": "23:00", "azimuth": 178, "altitude": 25},
-        {"time": "23:10", "azimuth": 180.5, "altitude": 25}
-      ],
-      "viewpoints": [{"name": "Footbridge", "at": [0, 0, 2]}],
-      "cliffs": [{"from": [-11, 25, 0], "to": [-10.998, 25.002, 15]}],
-      "spray": [
-        {"center": [-26, 55, 5], "radii": [24, 25, 30], "droplet_mm": 0.5},
-        {"center": [28, 55, 5], "radii": [15, 25, 22], "droplet_mm": 0.5}
-      ]
-    }
-    `
+  source = scene_file(
+    [moon("23:00", 178.0, 25.0), moon("23:10", 180.5, 25.0)],
+    cliffs: [`{"from": [-11, 25, 0], "to": [-10.998, 25.002, 15]}`],
+    spray: [
+      `{"center": [-26, 55, 5], "radii": [24, 25, 30], "droplet_mm": 0.5}`,
+      `{"center": [28, 55, 5], "radii": [15, 25, 22], "droplet_mm": 0.5}`,
+    ],
+  )
   with_tool(() => {
-    expect run_plan(source) == footbridge("the longest arc is at 23:10", [
+    expect run_scene(source, "--plan") == at_footbridge("the longest arc is at 23:10", [
       "  23:00   35.0°   26.2°   6.1°  358.0° -25.0°   41.5°   1.0°    12.3",
       "* 23:10   38.2°   27.9°   6.7°    0.5° -25.0°   41.5°   1.0°    12.5",
       "",
