@@ -7,6 +7,10 @@ pub const usual_moon: Text = moon("23:00", 170.0, 25.0)
 pub const usual_cliff: Text = `{"from": [-100, 80, 0], "to": [100, 120, 60]}`
 pub const usual_cloud: Text = `{"center": [0, 55, 5], "radii": [60, 25, 40], "droplet_mm": 0.5}`
 
+// The usual cloud, seen from both sides.
+pub const east_bank: Text = `{"name": "East bank", "at": [30, 10, 2]}`
+pub const banks: List<Text> = [east_bank, `{"name": "West bank", "at": [-30, 10, 2]}`]
+
 pub fn moon(time: Str, azimuth: F64, altitude: F64, brightness: F64? = none) -> Text {
   dimmed = if brightness is some(share) { ", \"brightness\": {share}" } else { "" }
   """
