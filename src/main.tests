@@ -71,6 +71,14 @@ test "a scene that's missing or wrong exits with 2" with scenarios {
   })
 }
 
+test "a viewpoint that's inside a cliff exits with 2" with scenarios {
+  source = scene_file(viewpoints: [`{"name": "Cave", "at": [0, 100, 2]}`], cliffs: [usual_cliff])
+  with_tool(() => {
+    expect run_scene(source)
+      == CommandResult { exit_code: 2, stderr: "moonbow: viewpoint \"Cave\" is inside cliffs[0]\n" }
+  })
+}
+
 test "the folder gets the timetable, and a picture for each entry" with scenarios {
   with_tool(() => {
     expect run_command("gorge.json --out night --width 30")
@@ -100,6 +108,17 @@ test "a second run replaces its own files, and leaves others alone" with scenari
 test "a folder that can't be made exits with 3" with scenarios {
   with_tool(() => {
     expect run_command("gorge.json --out bad.json").exit_code == 3
+  })
+}
+
+test "the scene can't be its own folder" with scenarios {
+  with_tool(() => {
+    write_file("scene.json", scene_file())
+    refused = run_command("scene.json --out scene.json -w 60")
+    expect refused.exit_code == 3
+      and refused.stdout == ""
+      and refused.stderr.starts_with("moonbow: ")
+    expect read_file("scene.json") == scene_file()
   })
 }
 

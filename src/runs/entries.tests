@@ -3,6 +3,18 @@ import server/scenarios
 import ../main { at_footbridge, run_scene, with_legend, with_tool }
 import ../written { footbridge, moon, scene_file, usual_cliff, usual_cloud, usual_moon }
 
+test "times stay in the order that they're listed, and the first of two like arcs is starred"
+    with scenarios {
+  moons = [moon("3:00", 0.0, 25.0), moon("01:30", 170.0, 25.0), moon("22:00", 170.0, 25.0)]
+  with_tool(() => {
+    expect run_scene(scene_file(moons)) == at_footbridge("the longest arc is at 01:30", [
+      "  03:00  no bow: no spray lies where the bow would be",
+      "* 01:30  124.4°  350.7°  16.4°  350.0° -25.0°   41.5°   1.0°    12.8",
+      "  22:00  124.4°  350.7°  16.4°  350.0° -25.0°   41.5°   1.0°    12.8",
+    ])
+  })
+}
+
 test "a secondary bow that's bright enough is mentioned, but not starred" with scenarios {
   moons = [
     moon("23:00", 180.0, 42.0),
@@ -34,6 +46,16 @@ test "a night may have only the secondary bow, until that's in shadow" with scen
   })
 }
 
+test "a fence can hide the primary bow, and leave the secondary" with scenarios {
+  fence = `{"from": [-50, 5, 0], "to": [50, 6, 3.5]}`
+  source = scene_file([moon("23:00", 180.0, 30.0)], cliffs: [fence])
+  with_tool(() => {
+    expect run_scene(source) == at_footbridge("only the secondary bow shows", [
+      "  23:00  secondary bow only: a cliff hides the spray",
+    ])
+  })
+}
+
 test "a cliff isn't blamed for the spray that's inside it, but is for what it hides"
     with scenarios {
   source = scene_file(
@@ -54,6 +76,21 @@ test "a cliff isn't blamed for the spray that's inside it, but is for what it hi
         23:00  no bow: too faint: the spray sends back too little moonlight
         00:00  no bow: a cliff hides the spray
       """)
+  })
+}
+
+test "a cliff that's full of thick spray is still blamed for what it hides" with scenarios {
+  source = scene_file(
+    [moon("23:00", 180.0, 25.0)],
+    cliffs: [`{"from": [-300, 20, 0], "to": [300, 38, 30]}`],
+    spray: [
+      `{"center": [0, 29, 0], "radii": [290, 8, 29], "droplet_mm": 0.5, "visibility": 0.1}`,
+      `{"center": [0, 60, 0], "radii": [60, 15, 25], "droplet_mm": 0.5}`,
+    ],
+  )
+  with_tool(() => {
+    expect run_scene(source)
+      == at_footbridge("no bow all night", ["  23:00  no bow: a cliff hides the spray"])
   })
 }
 
@@ -107,6 +144,48 @@ test "a few large drops widen a mist bow" with scenarios {
     expect run_scene(source) == at_footbridge("the longest arc is at 23:00", [
       "* 23:00  137.9°    0.0°  18.8°    0.0° -20.0°   38.8°   5.7°     5.8",
     ])
+  })
+}
+
+test "a turned block cuts the arc short, for a viewer who is behind it" with scenarios {
+  source = scene_file(
+    [moon("23:00", 180.0, 25.0)],
+    [footbridge, `{"name": "Path", "at": [-14, 0, 2]}`],
+    cliffs: [`{"from": [4, 12, 0], "to": [6, 28, 20], "turn": 60}`],
+  )
+  with_tool(() => {
+    expect run_scene(source) == with_legend("""
+      1. Footbridge: the longest arc is at 23:00
+        Time      Arc  Middle of arc  Center of bow  Radius  Width  mcd/m²
+      * 23:00   50.5°  336.1°   9.3°    0.0° -25.0°   41.5°   1.0°    12.7
+
+      2. Path: the longest arc is at 23:00
+        Time      Arc  Middle of arc  Center of bow  Radius  Width  mcd/m²
+      * 23:00  120.3°  359.0°  16.4°    0.0° -25.0°   41.5°   1.0°    13.1
+      """)
+  })
+}
+
+test "a full circle is 360°, and one that a wire breaks is 359.9°" with scenarios {
+  source = scene_file(
+    [moon("00:00", 180.0, 85.0)],
+    [`{"name": "Balloon", "at": [0, 0, 80]}`, `{"name": "Cable car", "at": [300, 0, 80]}`],
+    cliffs: [`{"from": [300, 1, 60], "to": [350, 1.001, 60.001]}`],
+    spray: [
+      `{"center": [-10, 0, 10], "radii": [140, 140, 20], "droplet_mm": 1}`,
+      `{"center": [290, 0, 10], "radii": [140, 140, 20], "droplet_mm": 1}`,
+    ],
+  )
+  with_tool(() => {
+    expect run_scene(source) == with_legend("""
+      1. Balloon: the longest arc is at 00:00
+        Time      Arc  Middle of arc  Center of bow  Radius  Width  mcd/m²
+      * 00:00  360.0°  179.9° -53.3°    0.0° -85.0°   41.7°   1.1°    16.0
+
+      2. Cable car: the longest arc is at 00:00
+        Time      Arc  Middle of arc  Center of bow  Radius  Width  mcd/m²
+      * 00:00  359.9°  278.0° -47.9°    0.0° -85.0°   41.7°   1.1°    16.0
+      """)
   })
 }
 

@@ -185,6 +185,17 @@ test "a plan whose neighbors are too far apart exits with 2, and saves nothing" 
   })
 }
 
+test "a plan whose night comes around to 24 hours exits with 2" with scenarios {
+  times = List.filled_by(12, i => "{(19 + 2 * i) % 24}:00") + ["18:30", "19:10"]
+  source = scene_file(times.map(time => moon(time, 170.0, 25.0)))
+  with_tool(() => {
+    expect run_scene(source, "--plan") == CommandResult {
+      exit_code: 2,
+      stderr: "moonbow: a plan's night has to be under 24 hours\n",
+    }
+  })
+}
+
 test "--walk is a whole number from 0 to 1440, and needs --plan" with scenarios {
   source = scene_file([moon("23:00", 150.0, 25.0)], banks)
   with_tool(() => {
