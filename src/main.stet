@@ -5,12 +5,12 @@ import system
 import ./camera { Camera, Lens }
 import ./light { Falls, Stage }
 import ./picture
-import ./plan { Schedule }
+import ./plan
 import ./report
 import ./ring
 import ./route
 import ./scene
-import ./timetable { Night }
+import ./timetable { Section, Timetable }
 
 // The claims on these functions cover all that's saved, and all the light that's gathered.
 claim never uses files except [files.read, io.make_folders, io.is_same_file, save]
@@ -50,21 +50,21 @@ fn check_not_scene(folder: Path, name: Str, scene_path: Path) {
   }
 }
 
-fn check_picture_names(folder: Path, nights: [Night], scene_path: Path) {
+fn check_picture_names(folder: Path, sections: [Section], scene_path: Path) {
   claim if succeeds {
-    every at, night in nights {
-      every entry in night.entries {
+    every at, section in sections {
+      every entry in section.entries {
         io.is_same_file(
-          file_in(folder, report.picture_name(at, night.viewpoint.name, entry.position.time)),
+          file_in(folder, report.picture_name(at, section.viewpoint.name, entry.position.time)),
           scene_path,
         ) returned false
       }
     }
   }
 
-  for at, night in nights {
-    for entry in night.entries {
-      name = report.picture_name(at, night.viewpoint.name, entry.position.time)
+  for at, section in sections {
+    for entry in section.entries {
+      name = report.picture_name(at, section.viewpoint.name, entry.position.time)
       check_not_scene(folder, name, scene_path)
     }
   }
@@ -83,23 +83,16 @@ fn save(folder: Path, name: Str, contents: [u8], scene_path: Path) {
   io.save(file_in(folder, name), contents, durable: false)
 }
 
-fn printed(schedule: Schedule, lens: Lens?) -> Text {
-  // The claims below rely on this being the whole report, route and all.
-  claim result == report.text(schedule.nights, schedule.itinerary, lens)
-
-  report.text(schedule.nights, schedule.itinerary, lens)
-}
-
-fn save_all(folder: Path, options: Options, falls: Falls, schedule: Schedule) {
+fn save_all(folder: Path, options: Options, falls: Falls, timetable: Timetable) {
   // Each file is the timetable, or the picture of the entry that it's named for.
   claim before save(_, name, contents, _) {
-    (name == report.timetable_name and contents == printed(schedule, options.lens).bytes)
-      or any at, night in schedule.nights {
-        any entry in night.entries {
-          name == report.picture_name(at, night.viewpoint.name, entry.position.time)
+    (name == report.timetable_name and contents == report.text(timetable, options.lens).bytes)
+      or any at, section in timetable.sections {
+        any entry in section.entries {
+          name == report.picture_name(at, section.viewpoint.name, entry.position.time)
             and contents == picture.render(
               Stage(falls, entry.position.moon()),
-              Camera.aimed(night.eye, entry.sighting, falls, options.lens),
+              Camera.aimed(section.eye, entry.sighting, falls, options.lens),
               options.width,
             )
         }
@@ -109,7 +102,7 @@ fn save_all(folder: Path, options: Options, falls: Falls, schedule: Schedule) {
   // Nothing is saved until every picture's name is known not to be the scene's. The timetable comes
   // first, so its own check is in time.
   claim before save(_, name, _, _) {
-    check_picture_names(folder, schedule.nights, options.scene.path()) returned _
+    check_picture_names(folder, timetable.sections, options.scene.path()) returned _
       and (name == report.timetable_name or save(name: report.timetable_name) returned _)
   }
 
@@ -119,10 +112,10 @@ fn save_all(folder: Path, options: Options, falls: Falls, schedule: Schedule) {
   }
 
   claim if succeeds {
-    every at, night in schedule.nights {
-      every entry in night.entries {
+    every at, section in timetable.sections {
+      every entry in section.entries {
         any save(_, name, _, _) returned _ {
-          name == report.picture_name(at, night.viewpoint.name, entry.position.time)
+          name == report.picture_name(at, section.viewpoint.name, entry.position.time)
         }
       }
     }
@@ -131,15 +124,15 @@ fn save_all(folder: Path, options: Options, falls: Falls, schedule: Schedule) {
   io.make_folders(folder)
 
   // A run that's refused saves nothing, so it can't wait for each file's own check.
-  check_picture_names(folder, schedule.nights, options.scene.path())
-  save(folder, report.timetable_name, printed(schedule, options.lens), options.scene.path())
-  for at, night in schedule.nights {
-    for entry in night.entries {
-      view = Camera.aimed(night.eye, entry.sighting, falls, options.lens)
+  check_picture_names(folder, timetable.sections, options.scene.path())
+  save(folder, report.timetable_name, report.text(timetable, options.lens), options.scene.path())
+  for at, section in timetable.sections {
+    for entry in section.entries {
+      view = Camera.aimed(section.eye, entry.sighting, falls, options.lens)
       file = picture.render(Stage(falls, entry.position.moon()), view, options.width)
       save(
         folder,
-        report.picture_name(at, night.viewpoint.name, entry.position.time),
+        report.picture_name(at, section.viewpoint.name, entry.position.time),
         file,
         options.scene.path(),
       )
@@ -147,22 +140,17 @@ fn save_all(folder: Path, options: Options, falls: Falls, schedule: Schedule) {
   }
 }
 
-fn schedule_for(options: Options, given: scene.Scene, falls: Falls) -> Schedule {
+fn timetable_for(options: Options, given: scene.Scene, falls: Falls) -> Timetable {
   // Only --plan and --walk have a say, so the lens changes no entry, star or route.
   claim if not options.plan {
-    succeeds
-      and identical(result.nights, timetable.as_listed(given, falls))
-      and result.itinerary is none
+    succeeds and identical(result, timetable.as_listed(given, falls))
   }
 
   claim if options.plan and succeeds {
     identical(result, plan.to_the_minute(given, falls, options.walk else 10))
   }
 
-  if not options.plan {
-    return Schedule { nights: timetable.as_listed(given, falls), itinerary: none }
-  }
-
+  if not options.plan { return timetable.as_listed(given, falls) }
   plan.to_the_minute(given, falls, options.walk else usual_walk) catch e {
     fail Failure.bad_input(e.message)
   }
@@ -172,25 +160,26 @@ fn run(options: Options) {
   // What's printed is the timetable of the scene that was read, and nothing else.
   claim if succeeds {
     any scene.parse(_) returned parsed {
-      io.printed() == printed(schedule_for(options, parsed, parsed.falls()), options.lens).bytes
+      io.printed()
+        == report.text(timetable_for(options, parsed, parsed.falls()), options.lens).bytes
     }
   }
 
   // With --out it's saved too, and is for that scene and that lens.
   claim if succeeds and options.out is not none { save_all returned _ }
   claim before save_all(_, chosen, _, _) { chosen.lens == options.lens }
-  claim before save_all(_, _, falls, schedule) {
+  claim before save_all(_, _, falls, saved) {
     any scene.parse(_) returned parsed {
-      identical(falls, parsed.falls()) and identical(schedule, schedule_for(options, parsed, falls))
+      identical(falls, parsed.falls()) and identical(saved, timetable_for(options, parsed, falls))
     }
   }
 
   given = read_scene(options.scene.path())
   falls = given.falls()
-  schedule = schedule_for(options, given, falls)
+  timetable = timetable_for(options, given, falls)
   {
-    if options.out is some(folder) { save_all(folder.path(), options, falls, schedule) }
-    io.with_stdout(add => add(printed(schedule, options.lens)))
+    if options.out is some(folder) { save_all(folder.path(), options, falls, timetable) }
+    io.with_stdout(add => add(report.text(timetable, options.lens)))
   } catch io.Error(e) {
     fail Failure.write_failed("{e}")
   }

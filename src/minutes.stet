@@ -45,13 +45,16 @@ pub fn fill_in(listed: [MoonPosition]) -> List<MoonPosition> {
   }
 
   first = listed.first() else return []
-  var night: List<MoonPosition> = [first]
+  var positions: List<MoonPosition> = [first]
   for at in 1..listed.size {
-    invariant night.size == minute_of(listed, at - 1) + 1
-    invariant every minute, position in night { first.time.minutes_until(position.time) == minute }
+    invariant positions.size == minute_of(listed, at - 1) + 1
+    invariant every minute, position in positions {
+      first.time.minutes_until(position.time) == minute
+    }
+
     invariant every done in 0..at {
-      minute_of(listed, done) < night.size
-        and identical(night[minute_of(listed, done)], listed[done])
+      minute_of(listed, done) < positions.size
+        and identical(positions[minute_of(listed, done)], listed[done])
     }
 
     (from, to) = (listed[at - 1], listed[at])
@@ -59,11 +62,11 @@ pub fn fill_in(listed: [MoonPosition]) -> List<MoonPosition> {
       fail Invalid { message: "a plan's night has to be under 24 hours" }
     }
 
-    for minute in 1..from.time.minutes_until(to.time) { night.push(between(from, to, minute)) }
-    night.push(to)
+    for minute in 1..from.time.minutes_until(to.time) { positions.push(between(from, to, minute)) }
+    positions.push(to)
   }
 
-  night
+  positions
 }
 
 fn check_neighbors(from: MoonPosition, to: MoonPosition) {

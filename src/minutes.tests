@@ -1,7 +1,7 @@
 import ./geometry { Bearing, Frame, Vector, angle_between }
 import ./scene { ClockTime }
 
-fn moon_at(time: Str, azimuth: F64, altitude: F64) -> MoonPosition {
+fn position_at(time: Str, azimuth: F64, altitude: F64) -> MoonPosition {
   MoonPosition { time: ClockTime.read(time) else panic("it's a time"), azimuth, altitude }
 }
 
@@ -13,55 +13,60 @@ fn refusal(listed: [MoonPosition]) -> Text {
 }
 
 test "a night runs through midnight, and keeps the listed positions as they are" {
-  listed = [moon_at("23:58", 360.0, 20.0), moon_at("0:01", 1.0, 20.0), moon_at("0:02", 1.0, 0.1)]
-  night = fill_in(listed)
-  expect night.map(moon => "{moon.time}") == ["23:58", "23:59", "00:00", "00:01", "00:02"]
-  expect [night[0], night[3], night[4]] == listed
+  listed = [
+    position_at("23:58", 360.0, 20.0),
+    position_at("0:01", 1.0, 20.0),
+    position_at("0:02", 1.0, 0.1),
+  ]
+  positions = fill_in(listed)
+  expect positions.map(moon => "{moon.time}") == ["23:58", "23:59", "00:00", "00:01", "00:02"]
+  expect [positions[0], positions[3], positions[4]] == listed
   expect fill_in(listed[..1]) == listed[..1]
 }
 
 test "neighbors may be 120 minutes apart going forward, and no more" {
-  start = moon_at("23:00", 150.0, 25.0)
-  expect fill_in([start, moon_at("1:00", 150.0, 25.0)]).size == 121
+  start = position_at("23:00", 150.0, 25.0)
+  expect fill_in([start, position_at("1:00", 150.0, 25.0)]).size == 121
   time = each("01:01", "22:59")
-  expect refusal([start, moon_at(time, 150.0, 25.0)])
+  expect refusal([start, position_at(time, 150.0, 25.0)])
     == "the moon's positions at 23:00 and {time} are over 120 minutes apart, going forward"
 }
 
 test "neighbors may be 40° apart in the sky, and no more" {
   for low in -90..50 {
-    start = moon_at("1:00", F64(low + 90), F64(low))
-    expect refusal([start, moon_at("2:00", start.azimuth, start.altitude + 40.0)]) == "accepted"
-    expect refusal([start, moon_at("2:00", start.azimuth, start.altitude + 40.001)])
+    start = position_at("1:00", F64(low + 90), F64(low))
+    expect refusal([start, position_at("2:00", start.azimuth, start.altitude + 40.0)]) == "accepted"
+    expect refusal([start, position_at("2:00", start.azimuth, start.altitude + 40.001)])
       == "the moon's positions at 01:00 and 02:00 are over 40° apart"
   }
 
   for azimuth in 0..360 {
-    later = moon_at("2:00", F64((azimuth + 40) % 360), 0.0)
-    expect refusal([moon_at("1:00", F64(azimuth), 0.0), later]) == "accepted"
+    later = position_at("2:00", F64((azimuth + 40) % 360), 0.0)
+    expect refusal([position_at("1:00", F64(azimuth), 0.0), later]) == "accepted"
   }
 
-  expect refusal([moon_at("1:00", 90.0, 70.0), moon_at("2:00", 270.0, 70.0)]) == "accepted"
+  expect refusal([position_at("1:00", 90.0, 70.0), position_at("2:00", 270.0, 70.0)]) == "accepted"
 }
 
 test "a night has to be under 24 hours" {
-  day = List.filled_by(12, i => moon_at("{(19 + 2 * i) % 24}:00", 180.0, 20.0))
-  expect fill_in(day + [moon_at("18:59", 180.0, 20.0)]).size == 1440
+  day = List.filled_by(12, i => position_at("{(19 + 2 * i) % 24}:00", 180.0, 20.0))
+  expect fill_in(day + [position_at("18:59", 180.0, 20.0)]).size == 1440
   expect refusal(
-    day + [moon_at("18:30", 180.0, 20.0), moon_at(each("19:00", "19:01"), 180.0, 20.0)]
+    day + [position_at("18:30", 180.0, 20.0), position_at(each("19:00", "19:01"), 180.0, 20.0)]
   ) == "a plan's night has to be under 24 hours"
 }
 
 test "a moon that's on the horizon at some minute isn't up" {
   for azimuth in 0..360 {
-    night = fill_in([moon_at("1:00", F64(azimuth), -1.0), moon_at("1:30", F64(azimuth), 2.0)])
-    expect night.find_where(position => position.moon().is_up()) == 11
+    positions =
+      fill_in([position_at("1:00", F64(azimuth), -1.0), position_at("1:30", F64(azimuth), 2.0)])
+    expect positions.find_where(position => position.moon().is_up()) == 11
   }
 }
 
 test "a moon that's listed twice in one place stays there" {
-  night = fill_in([moon_at("1:00", 123.4, 56.7), moon_at("2:00", 123.4, 56.7)])
-  expect night.all(moon => (moon.azimuth, moon.altitude, moon.brightness) == (123.4, 56.7, 1.0))
+  positions = fill_in([position_at("1:00", 123.4, 56.7), position_at("2:00", 123.4, 56.7)])
+  expect positions.all(moon => (moon.azimuth, moon.altitude, moon.brightness) == (123.4, 56.7, 1.0))
 }
 
 type Azimuth = Int where 0 <= it <= 360
@@ -93,12 +98,12 @@ test "the moon takes the shortest path at a steady pace" (
     })
   }
 
-  night = fill_in(listed)
-  expect night.size == 1 + legs.sum(leg => leg.minutes)
+  positions = fill_in(listed)
+  expect positions.size == 1 + legs.sum(leg => leg.minutes)
   for at, leg in legs {
     (from, to) = (listed[at], listed[at + 1])
     for minute in 0..=leg.minutes {
-      moon = night[legs[..at].sum(earlier => earlier.minutes) + minute]
+      moon = positions[legs[..at].sum(earlier => earlier.minutes) + minute]
       done = F64(minute) / F64(leg.minutes)
       left = 1.0 - done
       expect angle_between(from.direction(), moon.direction())

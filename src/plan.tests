@@ -60,7 +60,7 @@ test "a plan has the lines that matter, as they'd be if every minute were listed
 
   walk = seed % 3
   planned = to_the_minute(given, falls, walk)
-  expect report.text(planned.nights, planned.itinerary)
+  expect report.text(planned)
     == "{expected_plan(given, parts[..3].map(part => part.lines()), walk)}\n{parts[3]}"
 }
 

@@ -3,11 +3,10 @@
 import printf
 import ./camera { Lens }
 import ./geometry { Bearing }
-import ./plan { Itinerary, Visit }
 import ./ring { points_per_degree }
 import ./scene { ClockTime }
 import ./sighting { Bow }
-import ./timetable { Entry, Night }
+import ./timetable { Entry, PrintedRoute, PrintedStop, Section, Timetable }
 
 const columns = "  Time      Arc  Middle of arc  Center of bow  Radius  Width  mcd/m²"
 
@@ -16,19 +15,21 @@ const legend = """
   Directions are azimuth and altitude. A moonlit sky is about 4 mcd/m².
   """
 
-pub fn text(nights: [Night], itinerary: Itinerary? = none, lens: Lens? = none) -> Text {
+pub fn text(timetable: Timetable, lens: Lens? = none) -> Text {
   // Each viewpoint has one section, in order and under its own number. Any route comes next,
   // and any lens has the last line.
   claim result.bytes
-    == range_list(0, nights.size).flat_map(at => section(at + 1, nights[at]).bytes)
-      + (if itinerary is some(planned) { route_section(planned).bytes } else { [] })
+    == range_list(0, timetable.sections.size)
+        .flat_map(at => section_text(at + 1, timetable.sections[at]).bytes)
+      + (if timetable.route is some(route) { route_text(route).bytes } else { [] })
       + "{legend}\n".bytes
       + (if lens is some(chosen) { lens_line(chosen).bytes } else { [] })
 
   var report = ""
-  for at, night in nights { report.add(section(at + 1, night)) }
-  prove report.bytes == range_list(0, nights.size).flat_map(at => section(at + 1, nights[at]).bytes)
-  if itinerary is some(planned) { report.add(route_section(planned)) }
+  for at, section in timetable.sections { report.add(section_text(at + 1, section)) }
+  prove report.bytes == range_list(0, timetable.sections.size)
+    .flat_map(at => section_text(at + 1, timetable.sections[at]).bytes)
+  if timetable.route is some(route) { report.add(route_text(route)) }
   report.add("{legend}\n")
   if lens is some(chosen) { report.add(lens_line(chosen)) }
   report
@@ -41,13 +42,13 @@ fn lens_line(lens: Lens) -> Text {
 
 expect lens_line(50) == "The pictures' lens is 50 mm, and takes in 39.6° by 27.0°.\n"
 
-fn section(number: Int, night: Night) -> Text {
+fn section_text(number: Int, section: Section) -> Text {
   claim result.bytes
-    == "{number}. {heading(night)}\n{columns}\n".bytes
-      + entry_lines(night).flat_map(line => "{line}\n".bytes)
+    == "{number}. {heading(section)}\n{columns}\n".bytes
+      + entry_lines(section).flat_map(line => "{line}\n".bytes)
       + ['\n']
 
-  "{number}. {heading(night)}\n{columns}\n{joined(entry_lines(night))}\n"
+  "{number}. {heading(section)}\n{columns}\n{joined(entry_lines(section))}\n"
 }
 
 fn joined(lines: [Text]) -> Text {
@@ -58,21 +59,21 @@ fn joined(lines: [Text]) -> Text {
   all
 }
 
-fn heading(night: Night) -> Text {
+fn heading(section: Section) -> Text {
   // It names the viewpoint and the best entry's time, and says "no bow" only if every entry does.
-  spec shown = printf.replace_control_chars(night.viewpoint.name)
-  claim if night.best() is some(best) {
-    result == "{shown}: the longest arc is at {night.entries[best].position.time}"
-  } else if every entry in night.entries { entry.sighting is :no_bow(_) } {
+  spec shown = printf.replace_control_chars(section.viewpoint.name)
+  claim if section.best() is some(best) {
+    result == "{shown}: the longest arc is at {section.entries[best].position.time}"
+  } else if every entry in section.entries { entry.sighting is :no_bow(_) } {
     result == "{shown}: no bow all night"
   } else {
     result == "{shown}: only the secondary bow shows"
   }
 
-  name = printf.replace_control_chars(night.viewpoint.name)
-  if night.best() is some(best) {
-    "{name}: the longest arc is at {night.entries[best].position.time}"
-  } else if night.entries.any(entry => entry.sighting is :secondary_only(_, _)) {
+  name = printf.replace_control_chars(section.viewpoint.name)
+  if section.best() is some(best) {
+    "{name}: the longest arc is at {section.entries[best].position.time}"
+  } else if section.entries.any(entry => entry.sighting is :secondary_only(_, _)) {
     "{name}: only the secondary bow shows"
   } else {
     "{name}: no bow all night"
@@ -84,9 +85,9 @@ spec fn is_line_for(line: [u8], entry: Entry, details: [u8]) -> Bool {
   line.size >= 9 and line[2..7] == scene.clock_digits(entry.position.time) and line[9..] == details
 }
 
-fn entry_lines(night: Night) -> List<Text> {
-  claim result.size == night.entries.size
-  claim every at, entry in night.entries {
+fn entry_lines(section: Section) -> List<Text> {
+  claim result.size == section.entries.size
+  claim every at, entry in section.entries {
     match entry.sighting {
       :bow(bow) => is_line_for(result[at].bytes, entry, bow_columns(bow).bytes)
       :secondary_only(reason, _) =>
@@ -96,10 +97,10 @@ fn entry_lines(night: Night) -> List<Text> {
   }
 
   // The best entry has a star, and no other does.
-  claim every at, line in result { line.size > 0 and (line[0] == '*') == (night.best() == at) }
+  claim every at, line in result { line.size > 0 and (line[0] == '*') == (section.best() == at) }
 
-  best = night.best()
-  List.filled_by(night.entries.size, at => entry_line(night.entries[at], best == at))
+  best = section.best()
+  List.filled_by(section.entries.size, at => entry_line(section.entries[at], best == at))
 }
 
 fn entry_line(entry: Entry, is_best: Bool) -> Text {
@@ -123,28 +124,28 @@ fn bow_columns(bow: Bow) -> Text {
   ].join("  ")
 }
 
-fn route_section(itinerary: Itinerary) -> Text {
+fn route_text(route: PrintedRoute) -> Text {
   claim result.bytes
-    == if itinerary.visits.is_empty() {
+    == if route.stops.is_empty() {
       "No route: no viewpoint has a primary arc\n\n".bytes
     } else {
-      "Route, with {itinerary.walk} min for each move\n".bytes
-        + itinerary.visits.map(visit => visit_line(visit)).flat_map(line => "{line}\n".bytes)
+      "Route, with {route.walk} min for each move\n".bytes
+        + route.stops.map(stop => stop_line(stop)).flat_map(line => "{line}\n".bytes)
         + ['\n']
     }
 
-  if itinerary.visits.is_empty() { return "No route: no viewpoint has a primary arc\n\n" }
-  lines = itinerary.visits.map(visit => visit_line(visit))
-  "Route, with {itinerary.walk} min for each move\n{joined(lines)}\n"
+  if route.stops.is_empty() { return "No route: no viewpoint has a primary arc\n\n" }
+  lines = route.stops.map(stop => stop_line(stop))
+  "Route, with {route.walk} min for each move\n{joined(lines)}\n"
 }
 
-fn visit_line(visit: Visit) -> Text {
+fn stop_line(stop: PrintedStop) -> Text {
   claim result.size >= 13
-    and result.bytes[2..7] == scene.clock_digits(visit.first)
-    and result.bytes[8..13] == scene.clock_digits(visit.last)
+    and result.bytes[2..7] == scene.clock_digits(stop.first)
+    and result.bytes[8..13] == scene.clock_digits(stop.last)
 
-  name = printf.replace_control_chars(visit.name)
-  "  {visit.first}-{visit.last}  {name}, up to {arc_degrees(visit.longest, 0)}"
+  name = printf.replace_control_chars(stop.name)
+  "  {stop.first}-{stop.last}  {name}, up to {arc_degrees(stop.longest, 0)}"
 }
 
 fn arc_degrees(length: Size, width: Size) -> Text {

@@ -20,7 +20,7 @@ data Arc {
 type Seen = arc(Arc) | usual | secondary(Reason) | nothing(Reason)
 
 data Row { time: ClockTime, azimuth: Share, altitude: Share, seen: Seen }
-data Section { name: Text, rows: List<Row> }
+data Listing { name: Text, rows: List<Row> }
 
 fn scaled(share: Share, low: F64, high: F64) -> F64 { low + (high - low) * F64(share) / 1000.0 }
 
@@ -56,8 +56,8 @@ fn Row.entry(self) -> Entry {
   Entry { position: MoonPosition { time: @time, azimuth: 0.0, altitude: 0.0 }, sighting: seen }
 }
 
-fn Section.night(self) -> Night {
-  Night {
+fn Listing.section(self) -> Section {
+  Section {
     viewpoint: Viewpoint { name: "Rim{@name}", at: [0.0, 0.0, 2.0] },
     eye: geometry.vector(0.0, 0.0, 2.0),
     entries: @rows.map(row => row.entry()),
@@ -124,29 +124,29 @@ fn check_best(title: Str, rows: [Str]) {
 }
 
 test "the printed timetable reads back as its entries, whatever the names hold" (
-  sections: List<Section>,
+  listings: List<Listing>,
 ) {
-  nights = sections.map(one => one.night())
-  printed = text(nights)
+  sections = listings.map(one => one.section())
+  printed = text(Timetable { sections, route: none })
   parts = printed.split_text("\n\n").list()
-  expect parts.size == nights.size + 1 and parts.last() == "{legend}\n"
-  for at, night in nights {
+  expect parts.size == sections.size + 1 and parts.last() == "{legend}\n"
+  for at, section in sections {
     lines = parts[at].lines()
-    expect lines.size == night.entries.size + 2
+    expect lines.size == section.entries.size + 2
     expect lines[0].starts_with("{at + 1}. Rim") and lines[1] == columns
-    for row, entry in night.entries { check_row(lines[row + 2], entry) }
+    for row, entry in section.entries { check_row(lines[row + 2], entry) }
     check_best(lines[0], lines[2..])
   }
 }
 
 test "a name can't add a line of its own" {
-  forged = Section { name: "\n* 23:00  360.0°\r\u{1b}[2J", rows: [] }
-  expect heading(forged.night())
+  forged = Listing { name: "\n* 23:00  360.0°\r\u{1b}[2J", rows: [] }
+  expect heading(forged.section())
     == "Rim\u{fffd}* 23:00  360.0°\u{fffd}\u{fffd}[2J: no bow all night"
 }
 
 test "a name can't add a stop to the route" {
   time = ClockTime { hour: 1, minute: 5 }
-  forged = Visit { name: "Rim\n  02:00-03:00  Camp", first: time, last: time, longest: 5 }
-  expect visit_line(forged) == "  01:05-01:05  Rim\u{fffd}  02:00-03:00  Camp, up to 0.5°"
+  forged = PrintedStop { name: "Rim\n  02:00-03:00  Camp", first: time, last: time, longest: 5 }
+  expect stop_line(forged) == "  01:05-01:05  Rim\u{fffd}  02:00-03:00  Camp, up to 0.5°"
 }

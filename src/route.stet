@@ -4,7 +4,8 @@ part proofs/route
 // How many whole minutes a move takes.
 pub type Walk = Int where 0 <= it <= 1440
 
-// `first` and `last` count minutes from the night's start, and both are part of the stop.
+// A stay at one viewpoint. `first` and `last` count minutes from the night's start, and both are
+// part of the stop.
 pub data Stop { viewpoint: Size, first: Size, last: Size }
 
 // `lengths[viewpoint][minute]` is the primary arc's length, or 0 if there's none.
@@ -178,6 +179,7 @@ fn Best.include(edit self, other: Best, arcs: Arcs) {
   @catching = theirs
 }
 
+// Stops in the night's order, and the sum of the arcs that are seen in all of their minutes.
 data Route { stops: List<Stop> = [], total: Int = 0 }
 
 // This route, after seeing the arc at an earlier minute. If its first stop is at the same

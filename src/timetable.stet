@@ -1,9 +1,18 @@
-// What each viewpoint sees at each time, and when its arc is longest.
+// The timetable: what each viewpoint sees at each time, and when its arc is longest.
 import parallel
 import ./geometry { Vector }
 import ./light { Falls }
-import ./scene { MoonPosition, Scene, Viewpoint }
+import ./route { Walk }
+import ./scene { ClockTime, MoonPosition, Scene, Viewpoint }
 import ./sighting { Sighting }
+
+// All that a run works out. It has a section for each viewpoint, and a route only if it's a plan.
+pub data Timetable { sections: List<Section>, route: PrintedRoute? }
+
+// A route in a photographer's terms. The search for it goes by numbers (see `route.Stop`), and this
+// has names and clock times. `longest` is the length of a stop's longest arc.
+pub data PrintedRoute { walk: Walk, stops: List<PrintedStop> }
+pub data PrintedStop { name: Text, first: ClockTime, last: ClockTime, longest: Size }
 
 pub data Entry { position: MoonPosition, sighting: Sighting }
 
@@ -13,10 +22,10 @@ pub fn Entry.arc_length(self) -> Size {
 }
 
 // One viewpoint's part of the timetable. `eye` is its place, measured from the ground.
-pub data Night { viewpoint: Viewpoint, eye: Vector, entries: List<Entry> }
+pub data Section { viewpoint: Viewpoint, eye: Vector, entries: List<Entry> }
 
 // Which entry has the longest arc. A tie goes to the first.
-pub fn Night.best(self) -> Size? {
+pub fn Section.best(self) -> Size? {
   claim (result is none) == every entry in @entries { entry.sighting is not :bow(_) }
   claim if result is some(best) {
     best < @entries.size
@@ -32,14 +41,14 @@ pub fn Night.best(self) -> Size? {
   if @entries[best].sighting is :bow(_) { best } else { none }
 }
 
-pub fn as_listed(scene: Scene, falls: Falls) -> List<Night> {
+pub fn as_listed(scene: Scene, falls: Falls) -> Timetable {
   // Each viewpoint and time gets exactly one entry, and it's for that place and that moon.
-  claim result.size == scene.viewpoints.size
-  claim every v, night in result {
-    identical(night.viewpoint, scene.viewpoints[v])
-      and identical(night.eye, scene.eye(scene.viewpoints[v]))
-      and night.entries.size == scene.moon.size
-      and every t, entry in night.entries {
+  claim result.sections.size == scene.viewpoints.size
+  claim every v, section in result.sections {
+    identical(section.viewpoint, scene.viewpoints[v])
+      and identical(section.eye, scene.eye(scene.viewpoints[v]))
+      and section.entries.size == scene.moon.size
+      and every t, entry in section.entries {
         identical(entry.position, scene.moon[t])
           and identical(
             entry.sighting,
@@ -48,7 +57,9 @@ pub fn as_listed(scene: Scene, falls: Falls) -> List<Night> {
       }
   }
 
-  scene.viewpoints.map(viewpoint => Night {
+  claim result.route is none
+
+  sections = scene.viewpoints.map(viewpoint => Section {
     viewpoint,
     eye: scene.eye(viewpoint),
     entries: parallel.map(scene.moon, position => Entry {
@@ -56,4 +67,6 @@ pub fn as_listed(scene: Scene, falls: Falls) -> List<Night> {
       sighting: sighting.observe(falls, position.moon(), scene.eye(viewpoint)),
     }),
   })
+
+  Timetable { sections, route: none }
 }

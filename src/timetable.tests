@@ -2,7 +2,7 @@ import ./geometry { Bearing }
 import ./scene { ClockTime }
 import ./sighting { Bow }
 
-fn night_of(lengths: [Int]) -> Night {
+fn section_of(lengths: [Int]) -> Section {
   position = MoonPosition { time: ClockTime { hour: 0, minute: 0 }, azimuth: 0.0, altitude: 0.0 }
   center = Bearing { azimuth: 180.0, altitude: 0.0 }
   entries = lengths.map(length => {
@@ -21,23 +21,24 @@ fn night_of(lengths: [Int]) -> Night {
     }
   })
 
-  Night {
+  Section {
     viewpoint: Viewpoint { name: "Bridge", at: [0.0, 0.0, 2.0] },
     eye: geometry.vector(0.0, 0.0, 2.0),
     entries,
   }
 }
 
-expect night_of([0, 300, 900, 0, 900, 20]).best() == 2
-expect night_of([0, 0]).best() is none
+expect section_of([0, 300, 900, 0, 900, 20]).best() == 2
+expect section_of([0, 0]).best() is none
 
 test "an entry with only the secondary bow is never the best" {
-  var night = night_of([0, 0, 1])
+  var section = section_of([0, 0, 1])
   center = Bearing { azimuth: 180.0, altitude: 0.0 }
-  night.entries[0].sighting = :secondary_only(:hidden, sighting.Outline { center, directions: [] })
-  expect night.best() == 2
-  night.entries.truncate(2)
-  expect night.best() is none
+  section.entries[0].sighting =
+    :secondary_only(:hidden, sighting.Outline { center, directions: [] })
+  expect section.best() == 2
+  section.entries.truncate(2)
+  expect section.best() is none
 }
 
 test "viewers on opposite sides of the spray see their bows at opposite ends of the night" {
@@ -51,7 +52,7 @@ test "viewers on opposite sides of the spray see their bows at opposite ends of 
       "spray": [{"center": [0, 0, 10], "radii": [20, 60, 40], "droplet_mm": 0.5}]
     }
     `)
-  nights = as_listed(gorge, gorge.falls())
-  expect nights.map(night => night.best()) == [1, 0]
-  expect nights[0].entries[0].sighting == :no_bow(:no_spray)
+  sections = as_listed(gorge, gorge.falls()).sections
+  expect sections.map(section => section.best()) == [1, 0]
+  expect sections[0].entries[0].sighting == :no_bow(:no_spray)
 }

@@ -43,13 +43,13 @@ test "the oddest scenes get a picture, and a brightness that's possible" {
     given = scene.parse(source) catch _ { continue }
     accepted += 1
     falls = given.falls()
-    [night] = timetable.as_listed(given, falls) else panic("there's one viewpoint")
-    [entry] = night.entries else panic("there's one time")
+    [section] = timetable.as_listed(given, falls).sections else panic("there's one viewpoint")
+    [entry] = section.entries else panic("there's one time")
 
     // Spray can't intercept more than all of the moonlight.
     lit_by = entry.position.moon()
     if entry.sighting is :bow(bow) { expect bow.brightness <= 0.14 * lit_by.illuminance() }
-    view = Camera.aimed(night.eye, entry.sighting, falls)
+    view = Camera.aimed(section.eye, entry.sighting, falls)
     expect picture.render(Stage(falls, lit_by), view, 30).size == 13 + 30 * 20 * 3
   }
 
