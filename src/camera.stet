@@ -22,8 +22,13 @@ pub fn angles_of(lens: Lens) -> (F64, F64) {
 // `half_width` is the tangent of half the angle that the picture takes in from side to side.
 pub data Camera { eye: Vector, frame: Frame, half_width: F64 }
 
-// That of a 24 mm lens.
-const usual_half_width = 0.75
+fn Camera.new(eye: Vector, frame: Frame, lens: Lens) -> Camera {
+  Camera { eye, frame, half_width: half_width_of(lens) }
+}
+
+// A camera that's given no lens starts with this one, and zooms out from there if it has to.
+const usual_lens = 24
+
 const margin = 1.2
 const tight_margin = 1.05  // This covers what's lost in rounding a picture's height down.
 const headroom = 8.0       // In degrees.
@@ -39,54 +44,53 @@ pub fn Camera.aimed(eye: Vector, seen: Sighting, falls: Falls, lens: Lens? = non
   // With a lens it never zooms, whatever there is to see. Half of the sensor is 18 mm.
   claim if lens is some(mm) { identical(result.half_width, 18.0 / F64(mm)) }
 
-  zoomed = Camera.zoomed(eye, seen, falls)
-  view = if lens is some(mm) { Camera { ..zoomed, half_width: half_width_of(mm) } } else { zoomed }
-  frame = match seen {
-    :bow(_) | :secondary_only(_, _) if lens is none => view.frame
-    :bow(bow) => view.frame_for(bow.middle(), bow.outline().directions)
-    :secondary_only(_, arc) =>
-      view.frame_for(arc.directions[arc.directions.size / 2], arc.directions)
-    :no_bow(_) => {
-      // The usual aim can fall between the clouds, or under the ground.
-      nearest = falls.clouds
-        .map(cloud => (middle_above_ground(cloud) - eye).normalize_or_zero())
-        .max_by(way => way.dot(view.frame.forward))
-      if nearest is some(middle) { view.frame_for(middle, []) } else { view.frame }
-    }
-  }
-
-  Camera { ..view, frame }
-}
-
-// Chooses its own lens.
-fn Camera.zoomed(eye: Vector, seen: Sighting, falls: Falls) -> Camera {
   match seen {
-    :bow(bow) => Camera.holding(eye, bow.outline()).widened_for(bow.middle())
-    :secondary_only(_, arc) => Camera.holding(eye, arc)
-    :no_bow(_) => {
-      toward_spray = falls.clouds.map(cloud => (cloud.center - eye).normalize_or_zero())
-      Camera { eye, frame: facing_middle_of(toward_spray), half_width: usual_half_width }
-    }
+    :bow(bow) => Camera.facing_arc(eye, bow.outline(), bow.middle(), lens)
+    :secondary_only(_, arc) =>
+      Camera.facing_arc(eye, arc, arc.directions[arc.directions.size / 2], lens)
+    :no_bow(_) => Camera.facing_spray(eye, falls.clouds, lens else usual_lens)
   }
 }
 
-// Faces the arc, with a lens that's wide enough to hold all of it.
-fn Camera.holding(eye: Vector, arc: Outline) -> Camera {
-  var frame = facing_middle_of(arc.directions)
+// Without a lens it zooms out to hold the arc. With one, it turns from that aim if it has to.
+fn Camera.facing_arc(eye: Vector, arc: Outline, middle: Vector, lens: Lens?) -> Camera {
+  view = Camera(eye, usual_aim_at(arc), lens else usual_lens)
+  if lens is none {
+    view.zoomed_to_hold(arc.directions + [middle])
+  } else {
+    view.turned_to_hold(middle, arc.directions)
+  }
+}
+
+fn Camera.facing_spray(eye: Vector, clouds: [Cloud], lens: Lens) -> Camera {
+  centers = clouds.map(cloud => (cloud.center - eye).normalize_or_zero())
+  view = Camera(eye, facing_middle_of(centers), lens)
+
+  // That aim can fall between the clouds, or under the ground.
+  nearest = clouds
+    .map(cloud => (middle_above_ground(cloud) - eye).normalize_or_zero())
+    .max_by(way => way.dot(view.frame.forward))
+  if nearest is some(middle) { view.turned_to_hold(middle, []) } else { view }
+}
+
+fn usual_aim_at(arc: Outline) -> Frame {
+  frame = facing_middle_of(arc.directions)
 
   // A long secondary arc can curl around behind a camera that faces it.
   if arc.directions.any(way => geometry.angle_between(way, frame.forward) > max_off_axis) {
-    frame = Frame.facing(arc.center)
+    return Frame.facing(arc.center)
   }
 
-  var view = Camera { eye, frame, half_width: usual_half_width }
-  for direction in arc.directions { view = view.widened_for(direction) }
-  view
+  frame
 }
 
-fn Camera.widened_for(self, direction: Vector) -> Camera {
-  needed = margin * @off_center(direction) / direction.dot(@frame.forward)
-  Camera { ..self, half_width: max(@half_width, needed) }
+fn Camera.zoomed_to_hold(self, directions: [Vector]) -> Camera {
+  var half_width = @half_width
+  for way in directions {
+    half_width = max(half_width, margin * @off_center(way) / way.dot(@frame.forward))
+  }
+
+  Camera { ..self, half_width }
 }
 
 fn Camera.off_center(self, direction: Vector) -> F64 {
@@ -98,14 +102,14 @@ fn Camera.holds(self, directions: [Vector], spare: F64) -> Bool {
 }
 
 // A camera that can't zoom has to turn. It may cut off an arc's ends, but never its middle.
-fn Camera.frame_for(self, middle: Vector, arc: [Vector]) -> Frame {
+fn Camera.turned_to_hold(self, middle: Vector, arc: [Vector]) -> Camera {
   whole = [middle] + arc
-  if @holds(whole, margin) { return @frame }
+  if @holds(whole, margin) { return self }
   centered = Camera { ..self, frame: centered_on(whole, @frame) }
   if centered.holds(whole, tight_margin) {
-    centered.frame
+    centered
   } else {
-    Frame.facing(Bearing.of(middle))
+    Camera { ..self, frame: Frame.facing(Bearing.of(middle)) }
   }
 }
 
