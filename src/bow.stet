@@ -25,34 +25,24 @@ const dark_band = 50 * steps_per_degree
 // A bow's brightest circle, and its luminance there.
 pub data Crest { radius: F64, peak: F64 }
 
-// Angles are in degrees from the bow's center. `radius` is where the primary bow is brightest,
-// `peak` is its luminance there, and `width` is the band that's at least half as bright.
-pub type Profile {
-  colors: List<Color>,
-  pub readonly radius: F64,
-  pub readonly width: F64,
-  pub readonly peak: F64,
-  secondary: Crest,
-}
+// Angles are in degrees from the bow's center.
+pub type Profile { colors: List<Color>, pub readonly primary: Crest, pub readonly secondary: Crest }
 
 pub fn Profile.new(diameter: Diameter) -> Profile {
   colors = blurred_by_moon(colors_from_point_source(diameter))
   levels = colors.map(light => luminance(light))
-  brightest = levels.find_max_by(level => level) else panic("the table isn't empty")
-  second =
-    dark_band + (levels[dark_band..].find_max_by(level => level) else panic("the table goes on"))
-  Profile {
-    colors,
-    radius: angle_at(brightest),
-    width: width_at(levels, brightest),
-    peak: levels[brightest],
-    secondary: Crest { radius: angle_at(second), peak: levels[second] },
-  }
+  Profile { colors, primary: crest_from(levels, 0), secondary: crest_from(levels, dark_band) }
+}
+
+// The brightest circle from this step outward.
+fn crest_from(levels: [F64], first: Size) -> Crest {
+  step = first + (levels[first..].find_max_by(level => level) else panic("the table goes on"))
+  Crest { radius: angle_at(step), peak: levels[step] }
 }
 
 pub fn Profile.crest(self, order: Order) -> Crest {
   match order {
-    :primary => Crest { radius: @radius, peak: @peak }
+    :primary => @primary
     :secondary => @secondary
   }
 }

@@ -1,6 +1,9 @@
 import ./geometry
 import ./mie
 
+// The band that's at least half as bright as the primary bow's crest, with no other size mixed in.
+pub fn width_of(profile: Profile) -> F64 { mixed_width([profile], [1.0], profile.primary.radius) }
+
 // Where one channel is brightest, between two whole angles.
 fn Profile.peak_of(self, channel: vectors.Axis, from: Int, to: Int) -> F64 {
   angles = List.filled_by((to - from) * 100, i => F64(from) + F64(i) / 100.0)
@@ -14,7 +17,7 @@ fn saturation(light: Color) -> F64 {
 
 test "large drops put red outside the primary bow and inside the secondary" {
   profile = Profile(1.0)
-  expect profile.radius.is_near(41.8, 0.3)
+  expect profile.primary.radius.is_near(41.8, 0.3)
   expect profile.peak_of(0, 35, 46) > profile.peak_of(1, 35, 46) > profile.peak_of(2, 35, 46)
   expect profile.peak_of(0, 46, 60) < profile.peak_of(1, 46, 60) < profile.peak_of(2, 46, 60)
 }
@@ -27,35 +30,35 @@ test "the band between the bows is darker than the inside" {
 test "mist makes a broad white bow, and large drops a narrow vivid one" {
   mist = Profile(0.03)
   drops = Profile(1.0)
-  expect mist.width > 5.0
-  expect drops.width < 1.2
-  expect saturation(mist.color_at(mist.radius)) < 0.15
-  expect saturation(drops.color_at(drops.radius + 0.4)) > 0.8
+  expect width_of(mist) > 5.0
+  expect width_of(drops) < 1.2
+  expect saturation(mist.color_at(mist.primary.radius)) < 0.15
+  expect saturation(drops.color_at(drops.primary.radius + 0.4)) > 0.8
 }
 
 test "as droplets grow, the bow gets larger, narrower and brighter" {
   diameters: List<Diameter> = [0.01, 0.02, 0.05, 0.1, 0.3, 0.7]
   profiles = diameters.map(diameter => Profile(diameter))
   for i in 1..profiles.size {
-    expect profiles[i].radius > profiles[i - 1].radius
-    expect profiles[i].width < profiles[i - 1].width
-    expect profiles[i].peak > profiles[i - 1].peak
+    expect profiles[i].primary.radius > profiles[i - 1].primary.radius
+    expect width_of(profiles[i]) < width_of(profiles[i - 1])
+    expect profiles[i].primary.peak > profiles[i - 1].primary.peak
   }
 }
 
 // Here it's the moon's disc and the spread of the colors that blur the bow, and not diffraction.
 test "past 0.7 mm, the bow only gets a little larger" {
   profile = Profile(each(1.0, 2.0, 6.0))
-  expect profile.radius > Profile(0.7).radius
-  expect 0.8 < profile.width < 1.3
-  expect 0.12 < profile.peak < 0.14
+  expect profile.primary.radius > Profile(0.7).primary.radius
+  expect 0.8 < width_of(profile) < 1.3
+  expect 0.12 < profile.primary.peak < 0.14
 }
 
 type Microns = Int where 10 <= it <= 6000
 
 test "every size of droplet has a bow, with a color in every direction" (microns: Microns) {
   profile = Profile(F64(microns) / 1000.0)
-  expect 33.0 < profile.radius < 42.5
+  expect 33.0 < profile.primary.radius < 42.5
   for angle in 0..=180 { expect luminance(profile.color_at(F64(angle))) >= 0.0 }
 }
 
@@ -63,7 +66,7 @@ test "every size of droplet has a secondary bow, beyond a darker band" (microns:
   profile = Profile(F64(microns) / 1000.0)
   crest = profile.crest(:secondary)
   expect 51.0 < crest.radius < 63.0
-  expect 0.12 < crest.peak / profile.peak < 0.14
+  expect 0.12 < crest.peak / profile.primary.peak < 0.14
   for angle in 50..=180 {
     expect luminance(profile.color_at(F64(angle))) <= crest.peak + 1e-12
   }
@@ -133,8 +136,8 @@ data Errors { place: F64, width: F64, peak: F64, hue: F64, hue_at_peak: F64 }
 
 fn errors_at(diameter: Diameter) -> Errors {
   profile = Profile(diameter)
-  step = profile.width / 30.0
-  angles = List.filled_by(90, i => profile.radius + F64(i - 50) * step)
+  step = width_of(profile) / 30.0
+  angles = List.filled_by(90, i => profile.primary.radius + F64(i - 50) * step)
   colors = seen_by_moonlight(exact_colors(diameter, angles), step)
   exact = mie.hump_of(angles, colors.map(light => luminance(light)))
   var hue = 0.0
@@ -144,11 +147,11 @@ fn errors_at(diameter: Diameter) -> Errors {
   }
 
   Errors {
-    place: (profile.radius - exact.angle).abs() / exact.width,
-    width: (profile.width / exact.width - 1.0).abs(),
-    peak: (profile.peak / exact.height - 1.0).abs(),
+    place: (profile.primary.radius - exact.angle).abs() / exact.width,
+    width: (width_of(profile) / exact.width - 1.0).abs(),
+    peak: (profile.primary.peak / exact.height - 1.0).abs(),
     hue,
-    hue_at_peak: geometry.angle_between(colors[50], profile.color_at(profile.radius)),
+    hue_at_peak: geometry.angle_between(colors[50], profile.color_at(profile.primary.radius)),
   }
 }
 
@@ -178,7 +181,7 @@ test "the secondary bow's red, green and blue agree with Mie's theory" {
   for channel in [0, 1, 2] {
     exact = colors.find_max_by(light => light.component(channel)) else panic("there are angles")
     ours = profile.peak_of(channel, 50, 56)
-    expect ours.is_near(angles[exact], 0.25 * profile.width)
+    expect ours.is_near(angles[exact], 0.25 * width_of(profile))
     expect (profile.color_at(ours).component(channel) / colors[exact].component(channel)).is_near(
       1.0,
       0.1,
@@ -191,10 +194,10 @@ test "the secondary bow's brightest circle, and its brightness, agree with Mie's
   diameter: Diameter = each(0.03, 0.1, 1.0)
   profile = Profile(diameter)
   crest = profile.crest(:secondary)
-  step = profile.width / 20.0
+  step = width_of(profile) / 20.0
   angles = List.filled_by(40, i => crest.radius + F64(i - 20) * step)
   levels = seen_by_moonlight(exact_colors(diameter, angles), step).map(light => luminance(light))
   exact = levels.find_max_by(level => level) else panic("there are angles")
-  expect crest.radius.is_near(angles[exact], 0.3 * profile.width)
+  expect crest.radius.is_near(angles[exact], 0.3 * width_of(profile))
   expect (crest.peak / levels[exact]).is_near(1.0, 0.15)
 }

@@ -87,14 +87,14 @@ test "the bow is a circle around the point opposite the moon" (
 
   stage = Stage(falls, moon)
   frame = Frame.facing(moon.bow_center())
-  radii = List.filled_by(41, i => raindrops.radius + F64(i - 20) * 0.1)
+  radii = List.filled_by(41, i => raindrops.primary.radius + F64(i - 20) * 0.1)
   for turn in 0..360 by 45 {
     brightest = radii.max_by(radius => {
       ray = Ray { origin: eye, direction: frame.on_circle(radius, F64(turn)) }
       bow.luminance(stage.spray_light(stage.sightline(ray)).bows)
     })
 
-    expect brightest == raindrops.radius
+    expect brightest == raindrops.primary.radius
   }
 }
 

@@ -41,7 +41,7 @@ pub fn Model.new(given: Scene) -> Model {
     illuminance: full.illuminance() * moon.brightness,
     spray: given.spray,
     profiles,
-    radii: profiles.map(profile => profile.radius),
+    radii: profiles.map(profile => profile.primary.radius),
     hiding: given.cliffs,
     shading: given.cliffs,
   }
@@ -50,7 +50,7 @@ pub fn Model.new(given: Scene) -> Model {
 // Goes outward from the primary bow, down into the dark band and up to the next crest.
 fn secondary_radius(profile: Profile) -> F64 {
   levels = List.filled_by(1800, step => bow.luminance(profile.color_at(F64(step) / 20.0)))
-  var step = (profile.radius * 20.0).round().to_int() else panic("a radius is a number")
+  var step = (profile.primary.radius * 20.0).round().to_int() else panic("a radius is a number")
   while levels[step + 1] <= levels[step] { step += 1 }
   while levels[step + 1] >= levels[step] { step += 1 }
   F64(step) / 20.0

@@ -167,7 +167,8 @@ test "a picture has a visible bow along its entry's arc, and none if its entry h
           and 0.97 < level < 1.03 * arc.brightness
       }
     } else {
-      circle = List.filled_by(360, turn => plain.on_circle(plain.profiles[0].radius, turn * 10))
+      circle =
+        List.filled_by(360, turn => plain.on_circle(plain.profiles[0].primary.radius, turn * 10))
       levels = circle.filter_map(direction => bow_in_picture(stage, shot.view, direction))
       if not levels.is_empty() { without += 1 }
       expect levels.all(level => level < 1.03)
@@ -193,7 +194,8 @@ test "a picture has a visible bow along its entry's arc, and none if its entry h
 fn Shot.level_at(self, stage: Stage, arc: sighting.Bow, point: Int) -> F64 {
   var level = 0.0
   for profile in @falls.profiles {
-    direction = Frame.facing(arc.center).on_circle(profile.radius, F64(arc.start + point) / 10.0)
+    direction =
+      Frame.facing(arc.center).on_circle(profile.primary.radius, F64(arc.start + point) / 10.0)
     if bow_in_picture(stage, @view, direction) is some(shown) { level = max(level, shown) }
   }
 
@@ -206,7 +208,7 @@ test "where sizes are mixed, a picture has all the light that its entry promises
   for seed in 0..160 {
     shot = Shot(drawn.gorge(seed))
     :bow(arc) = shot.seen else continue
-    if shot.falls.profiles.all(profile => profile.radius == arc.radius) { continue }
+    if shot.falls.profiles.all(profile => profile.primary.radius == arc.radius) { continue }
     mixed += 1
     stage = Stage(shot.falls, shot.moon)
     levels = List.filled_by(arc.length, point => shot.level_at(stage, arc, point))

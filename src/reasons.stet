@@ -62,12 +62,12 @@ fn meets_spray(ring: Ring, falls: Falls) -> Bool {
 fn is_below_all_spray(falls: Falls, eye: Vector, moon: Moon) -> Bool {
   // A moon is never called too high while any of a bow is above the horizon.
   claim if result {
-    every profile in falls.profiles { profile.radius - moon.bearing.altitude < 0.0 }
+    every profile in falls.profiles { profile.primary.radius - moon.bearing.altitude < 0.0 }
   }
 
   var has_spray = false
   for at, cloud in falls.clouds {
-    top = falls.profiles[at].radius - moon.bearing.altitude
+    top = falls.profiles[at].primary.radius - moon.bearing.altitude
     if not (top < 0.0) { return false }
     for point in 0..ring_size {
       direction = Bearing { azimuth: turn_at(F64(point)), altitude: top }.direction()

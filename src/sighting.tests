@@ -1,6 +1,6 @@
 import random
 import ./airy { Order }
-import ./bow { Profile }
+import ./bow { Profile, width_of }
 import ./cliffs { Cliff }
 import ./drawn
 import ./geometry { vector }
@@ -39,11 +39,12 @@ fn Sighting.expect_bow(self) -> Bow {
 test "from level ground, the arc is the part of the circle that's above the horizon" {
   altitude = each(10.0, 25.0, 38.0)
   bow = look(moon_at(180.0, altitude), eye: vector(0.0, 0.0, 0.0)).expect_bow()
-  half = (altitude.to_radians().tan() / raindrops.radius.to_radians().tan()).acos().to_degrees()
+  half =
+    (altitude.to_radians().tan() / raindrops.primary.radius.to_radians().tan()).acos().to_degrees()
   expect (F64(bow.length) / 10.0).is_near(2.0 * half, 0.2)
   expect bow.center == Bearing { azimuth: 0.0, altitude: -altitude }
 
-  top = Bearing { azimuth: 0.0, altitude: raindrops.radius - altitude }
+  top = Bearing { azimuth: 0.0, altitude: raindrops.primary.radius - altitude }
   expect geometry.angle_between(bow.middle(), top.direction()) < 0.1
 }
 
@@ -66,7 +67,7 @@ test "a wisp of large drops leaves a mist bow its radius, and widens it a little
   wisp = Cloud(curtain.center, curtain.radii, 5000.0)
   falls = Falls { cliffs: [], clouds: [wisp, curtain], profiles: [raindrops, mist] }
   bow = observe(falls, moon_at(180.0, 20.0), viewer).expect_bow()
-  expect bow.radius == mist.radius and bow.width.is_near(mist.width + 0.1, 1e-9)
+  expect bow.radius == mist.primary.radius and bow.width.is_near(width_of(mist) + 0.1, 1e-9)
 }
 
 test "each reason for no bow" {
@@ -175,7 +176,7 @@ fn check_reason(plain: Model, reason: Reason) {
   match reason {
     :moon_down | :no_spray => {}
     :moon_too_high =>
-      expect plain.profiles.all(profile => plain.on_circle(profile.radius, 0).z < 0.0)
+      expect plain.profiles.all(profile => plain.on_circle(profile.primary.radius, 0).z < 0.0)
     :in_shadow => expect shows_somewhere(unshaded)
     :hidden => expect stays_faint(unshaded) and shows_somewhere(bare)
     :too_faint => expect stays_faint(unshaded) and stays_faint(bare)
@@ -320,8 +321,8 @@ test "a high moon isn't blamed when the spray reaches down to the bow, but lies 
 
 test "a high moon is blamed from just the height at which the bow's top sinks under the spray" {
   // The curtain meets the ground 40.07 m from the viewer, which is 2.86° below the horizon.
-  expect look(moon_at(0.0, raindrops.radius + 2.8)) == :no_bow(:no_spray)
-  expect look(moon_at(0.0, raindrops.radius + 2.9)) == :no_bow(:moon_too_high)
+  expect look(moon_at(0.0, raindrops.primary.radius + 2.8)) == :no_bow(:no_spray)
+  expect look(moon_at(0.0, raindrops.primary.radius + 2.9)) == :no_bow(:moon_too_high)
 }
 
 test "a wall of two blocks shades the spray when the moon is in line with their seam" {
@@ -387,7 +388,7 @@ test "with one size of droplet, the radius and width are exactly that size's" {
   given = drawn.gorge(each(0..40), has_one_size: true)
   :bow(bow) = first_sighting(given) else return
   profile = Profile(given.spray[0].droplet_mm)
-  expect (bow.radius, bow.width) == (profile.radius, profile.width)
+  expect (bow.radius, bow.width) == (profile.primary.radius, width_of(profile))
 }
 
 test "entering a cloud as two that are half as thick changes no radius or width" {
@@ -431,7 +432,7 @@ test "a bow that's visible alone isn't lost among faint ones of many other sizes
   // Each wisp is on its own circle, and is too small to reach another's.
   for i in 0..8 {
     mist = Profile(0.01 + 0.002 * F64(i))
-    center = viewer + model.toward(0.0, mist.radius - 20.0) * 300.0
+    center = viewer + model.toward(0.0, mist.primary.radius - 20.0) * 300.0
     clouds.push(Cloud(center, vector(40.0, 0.2, 0.2), 7.0))
     profiles.push(mist)
   }
