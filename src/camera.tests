@@ -1,6 +1,6 @@
 import random
-import ./bow { Profile }
 import ./geometry { vector }
+import ./samples { falls_of, made_up_bow, viewer }
 import ./sighting { ArcLength, Bow, Outline }
 
 type Point = Int where 0 <= it < 3600
@@ -8,7 +8,18 @@ type Depression = Int where 0 <= it <= 90
 
 const origin = vector(0.0, 0.0, 0.0)
 
-const no_falls = Falls { cliffs: [], clouds: [], profiles: [] }
+const no_falls = falls_of([])
+
+const common_lenses = [8, 12, 14, 20, 24, 35, 50, 70, 85, 135, 300, 600]
+
+// The center of a bow that's this many degrees below the horizon.
+fn center_at(depression: Depression) -> Bearing {
+  Bearing { azimuth: 70.0, altitude: -F64(depression) }
+}
+
+fn secondary_of(bow: Bow) -> Sighting {
+  :secondary_only(:hidden, Bow { ..bow, radius: 62.85 }.outline())
+}
 
 fn Camera.shows(self, direction: Vector, width: Size = 300) -> Bool {
   (right, bottom) = (F64(width), F64(height_for(width)))
@@ -19,17 +30,7 @@ fn Camera.shows(self, direction: Vector, width: Size = 300) -> Bool {
 }
 
 test "the whole arc is in the picture" (start: Point, length: ArcLength, depression: Depression) {
-  center = Bearing { azimuth: 70.0, altitude: -F64(depression) }
-  bow = Bow {
-    center,
-    start,
-    length,
-    middle_radius: 42.0,
-    radius: 42.0,
-    width: 1.0,
-    brightness: 5.0,
-  }
-
+  bow = made_up_bow(center_at(depression), start, length)
   camera = Camera.aimed(origin, :bow(bow), no_falls)
   for i in 0..=100 {
     expect camera.shows(bow.direction_at(F64(i) / 100.0, bow.radius))
@@ -40,10 +41,10 @@ test "the middle is in the picture, though it's far from the brightest point's c
   start: Point,
   depression: Depression,
 ) {
-  center = Bearing { azimuth: 70.0, altitude: -F64(depression) }
+  center = center_at(depression)
   for (radius, middle_radius) in [(35.4, 41.75), (41.75, 35.4)] {
     for length in 100..=3600 by 100 {
-      bow = Bow { center, start, length, middle_radius, radius, width: 1.0, brightness: 5.0 }
+      bow = Bow { ..made_up_bow(center, start, length), middle_radius, radius }
       expect Camera.aimed(origin, :bow(bow), no_falls).shows(bow.middle())
     }
   }
@@ -53,7 +54,7 @@ test "the whole of a secondary arc is in the picture, even in the finest mist" (
   start: Point,
   depression: Depression,
 ) {
-  center = Bearing { azimuth: 70.0, altitude: -F64(depression) }
+  center = center_at(depression)
   for radius in [51.45, 62.85] {
     for length in 0..=360 by 10 {
       directions = List.filled_by(61, i => {
@@ -69,28 +70,11 @@ test "the whole of a secondary arc is in the picture, even in the finest mist" (
 
 test "with no bow, the camera faces the spray" {
   cloud = Cloud(vector(30.0, 0.0, 30.0), vector(5.0, 5.0, 5.0), 60.0)
-  falls = Falls { cliffs: [], clouds: [cloud], profiles: [Profile(1.0)] }
+  falls = falls_of([cloud])
   middle = Camera.aimed(origin, :no_bow(:in_shadow), falls).ray(150.0, 100.0, 300)
   expect Bearing.of(middle.direction).azimuth.is_near(90.0, 1e-9)
   expect Bearing.of(middle.direction).altitude.is_near(45.0 + headroom, 1e-9)
 }
-
-const primes = [8, 12, 14, 20, 24, 35, 50, 70, 85, 135, 300, 600]
-
-fn bow_of(start: Point, length: ArcLength, depression: Depression, middle_radius: F64) -> Bow {
-  center = Bearing { azimuth: 70.0, altitude: -F64(depression) }
-  Bow { center, start, length, middle_radius, radius: 42.0, width: 1.0, brightness: 5.0 }
-}
-
-fn secondary_of(bow: Bow) -> Sighting {
-  :secondary_only(:hidden, Bow { ..bow, radius: 62.85 }.outline())
-}
-
-fn falls_of(clouds: [Cloud]) -> Falls {
-  Falls { cliffs: [], clouds, profiles: List.filled(clouds.size, any_profile) }
-}
-
-const any_profile = Profile(1.0)
 
 test "every lens takes in what it would on a 36 mm sensor, level and from the viewpoint" (
   start: Point,
@@ -98,7 +82,7 @@ test "every lens takes in what it would on a 36 mm sensor, level and from the vi
   depression: Depression,
 ) {
   eye = vector(3.0, -4.0, 2.0)
-  bow = bow_of(start, length, depression, 42.0)
+  bow = made_up_bow(center_at(depression), start, length)
   falls = falls_of([Cloud(vector(30.0, 0.0, 30.0), vector(5.0, 5.0, 5.0), 60.0)])
   cases: List<(Sighting, Falls)> = [
     (:bow(bow), falls),
@@ -124,9 +108,9 @@ test "every lens takes in what it would on a 36 mm sensor, level and from the vi
 // A picture that's 31 pixels wide loses most by having its height rounded down.
 test "no lens cuts off the middle of either bow's arc" (start: Point, depression: Depression) {
   for length in [1, 30, 200, 600, 1244, 1800, 2700, 3600] {
-    for lens in primes {
+    for lens in common_lenses {
       for middle_radius in [35.4, 42.0] {
-        bow = bow_of(start, length, depression, middle_radius)
+        bow = Bow { ..made_up_bow(center_at(depression), start, length), middle_radius }
         expect Camera.aimed(origin, :bow(bow), no_falls, lens).shows(bow.middle(), 31)
         expect Camera.aimed(origin, secondary_of(bow), no_falls, lens)
           .shows(bow.direction_at(0.5, 62.85), 31)
@@ -140,7 +124,7 @@ test "a lens that's as wide as the zoom keeps its aim" (
   length: ArcLength,
   depression: Depression,
 ) {
-  bow = bow_of(start, length, depression, 42.0)
+  bow = made_up_bow(center_at(depression), start, length)
   for seen in [Sighting.bow(bow), secondary_of(bow)] {
     zoomed = Camera.aimed(origin, seen, no_falls)
     for lens in 8..=24 {
@@ -181,7 +165,7 @@ test "an arc isn't cut off if some aim would hold it with 15% to spare" {
   depression = each(0, 10, 20, 30, 40, 60)
   for start in 0..3600 by 300 {
     for length in [30, 200, 600, 1244, 1800, 2700, 3600] {
-      bow = bow_of(start, length, depression, 42.0)
+      bow = made_up_bow(center_at(depression), start, length)
       arc = bow.outline().directions
       if arc.any(direction => Bearing.of(direction).altitude < -60.0) { continue }
       lens = Lens.of((longest_lens_for(arc) / 1.15).floor().to_int_clamped())
@@ -193,7 +177,6 @@ test "an arc isn't cut off if some aim would hold it with 15% to spare" {
 }
 
 test "with no bow, any lens faces spray that's above the ground" {
-  eye = vector(0.0, 0.0, 2.0)
   small = vector(1.0, 1.0, 1.0)
   clouds = each(
     [Cloud(vector(0.0, 300.0, 30.0), small, 60.0)][..],
@@ -206,11 +189,11 @@ test "with no bow, any lens faces spray that's above the ground" {
     [Cloud(vector(0.0, 0.0, 300.0), small, 60.0)][..],
   )
   for lens in 8..=600 {
-    camera = Camera.aimed(eye, :no_bow(:moon_down), falls_of(clouds), lens)
+    camera = Camera.aimed(viewer, :no_bow(:moon_down), falls_of(clouds), lens)
     expect clouds.any(cloud => {
       [0.0, 0.99].any(share => {
         inside = cloud.center + vector(0.0, 0.0, share * cloud.radii.z)
-        inside.z > 0.0 and camera.shows(inside - eye)
+        inside.z > 0.0 and camera.shows(inside - viewer)
       })
     })
   }

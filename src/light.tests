@@ -1,22 +1,9 @@
 import random
 import ./geometry { Frame, vector }
+import ./samples { falls_of, full_moon_at, raindrops, random_vector }
 
 type Azimuth = Int where 0 <= it <= 360
 type Altitude = Int where 1 <= it <= 90
-
-const raindrops = Profile(1.0)
-
-fn falls_of(cliffs: [Cliff], clouds: [Cloud]) -> Falls {
-  Falls { cliffs, clouds, profiles: clouds.map(_ => raindrops) }
-}
-
-fn full_moon_at(azimuth: F64, altitude: F64) -> Moon {
-  Moon { bearing: Bearing { azimuth, altitude }, brightness: 1.0 }
-}
-
-fn random_vector(edit rng: random.Rng, low: F64, high: F64) -> Vector {
-  vector(rng.float(), rng.float(), rng.float()).map(share => low + share * (high - low))
-}
 
 // Walks the ray in small steps, and asks at each one whether a cliff hides the moon.
 fn plain_gather(falls: Falls, moon: Moon, ray: Ray, cloud: Cloud, visibility: F64) -> F64 {
@@ -50,7 +37,7 @@ test "gathering matches a walk along the ray" (seed: Int) {
     Cliff(corner, corner + random_vector(edit rng, 3.0, 12.0), rng.float() * 360.0)
   })
 
-  falls = falls_of(cliffs, clouds)
+  falls = falls_of(clouds, cliffs)
   moon = full_moon_at(rng.float() * 360.0, 10.0 + rng.float() * 70.0)
   origin = random_vector(edit rng, 0.0, 30.0)
   target = clouds[0].center + random_vector(edit rng, -4.0, 4.0)
@@ -63,7 +50,7 @@ test "gathering matches a walk along the ray" (seed: Int) {
 
 test "spray in a cliff's shadow adds nothing, not even a little" {
   wall = Cliff(vector(-200.0, -20.0, 0.0), vector(200.0, -10.0, 100.0), 0.0)
-  falls = falls_of([wall], [Cloud(vector(0.0, 50.0, 20.0), vector(60.0, 30.0, 30.0), 50.0)])
+  falls = falls_of([Cloud(vector(0.0, 50.0, 20.0), vector(60.0, 30.0, 30.0), 50.0)], [wall])
   ray = Ray {
     origin: vector(0.0, 0.0, 2.0),
     direction: Bearing { azimuth: 0.0, altitude: 22.0 }.direction(),
@@ -80,7 +67,7 @@ test "the bow is a circle around the point opposite the moon" (
   altitude: Altitude,
 ) {
   eye = vector(0.0, 0.0, 500.0)
-  falls = falls_of([], [Cloud(eye, vector(50.0, 50.0, 50.0), 200.0)])
+  falls = falls_of([Cloud(eye, vector(50.0, 50.0, 50.0), 200.0)])
   moon = full_moon_at(F64(azimuth), F64(altitude))
   expect geometry.angle_between(moon.bow_center().direction(), moon.bearing.direction())
     .is_near(180.0, 1e-9)
@@ -109,7 +96,7 @@ test "a low moon is dim, and one that has set gives no light" {
 test "a bank of spray sends back the same light however thick it is" {
   radius = each(100.0, 1e4, 1e7)
   bank = Cloud(vector(0.0, radius, 5.0), vector(radius, radius, radius), each(0.01, 1.0, 20.0))
-  stage = Stage(falls_of([], [bank]), full_moon_at(180.0, 1e-9))
+  stage = Stage(falls_of([bank]), full_moon_at(180.0, 1e-9))
   line = stage.sightline(Ray { origin: vector(0.0, -1.0, 5.0), direction: vector(0.0, 1.0, 0.0) })
   expect (stage.gather(line, 0) / stage.illuminance).is_near(0.5, 0.01)
 }

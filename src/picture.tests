@@ -6,19 +6,13 @@ import ./geometry { Bearing, Frame, Vector, vector }
 import ./light { Falls, Moon }
 import ./model { Model }
 import ./report
+import ./samples { curtain, falls_of, full_moon_at, viewer }
 import ./scene { Scene }
 import ./sighting { Sighting }
-import ./spray { Cloud }
 import ./timetable
 
-const eye = vector(0.0, 0.0, 2.0)
-const curtain = Cloud(vector(0.0, 60.0, 10.0), vector(200.0, 20.0, 120.0), 60.0)
 const test_width = 180
 const header = "P6\n180 120\n255\n"
-
-fn falls_with(cliffs: [Cliff], droplet_mm: bow.Diameter) -> Falls {
-  Falls { cliffs, clouds: [curtain], profiles: [Profile(droplet_mm)] }
-}
 
 fn pixel_at(file: [u8], x: Int, y: Int) -> Color {
   at = header.size + (y * test_width + x) * 3
@@ -26,15 +20,11 @@ fn pixel_at(file: [u8], x: Int, y: Int) -> Color {
 }
 
 test "each column is brightest on the circle that the timetable gives" {
-  falls = falls_with([], 0.3)
-  moon = Moon {
-    bearing: Bearing { azimuth: each(170.0, 195.0), altitude: each(15.0, 25.0) },
-    brightness: 1.0,
-  }
-
-  seen = sighting.observe(falls, moon, eye)
+  falls = falls_of([curtain], droplets: Profile(0.3))
+  moon = full_moon_at(each(170.0, 195.0), each(15.0, 25.0))
+  seen = sighting.observe(falls, moon, viewer)
   :bow(bow_seen) = seen else panic("there's a bow")
-  view = Camera.aimed(eye, seen, falls)
+  view = Camera.aimed(viewer, seen, falls)
   file = render(Stage(falls, moon), view, test_width)
   expect file.starts_with(header) and file.size == header.size + 180 * 120 * 3
 
@@ -49,16 +39,16 @@ test "each column is brightest on the circle that the timetable gives" {
 
 test "spray in shadow looks the same whatever bow its droplets would make" {
   wall = Cliff(vector(-900.0, -20.0, 0.0), vector(900.0, -10.0, 300.0), 0.0)
-  moon = Moon { bearing: Bearing { azimuth: 180.0, altitude: 20.0 }, brightness: 1.0 }
+  moon = full_moon_at(180.0, 20.0)
   view = Camera {
-    eye,
+    eye: viewer,
     frame: Frame.facing(Bearing { azimuth: 0.0, altitude: 15.0 }),
     half_width: 0.75,
   }
 
   for cliffs in [List<Cliff>(), [wall]] {
-    drops = falls_with(cliffs, 1.0)
-    mist = falls_with(cliffs, 0.05)
+    drops = falls_of([curtain], cliffs)
+    mist = falls_of([curtain], cliffs, Profile(0.05))
     is_same = render(Stage(drops, moon), view, 60) == render(Stage(mist, moon), view, 60)
     expect is_same == cliffs.has(wall)
   }

@@ -1,6 +1,7 @@
 // These tests read the printed text back, as a photographer would, and compare it with the entries.
 import ./geometry { angle_between }
 import ./reasons { Reason }
+import ./samples { made_up_bow, viewer }
 import ./scene { MoonPosition, Viewpoint }
 import ./sighting { ArcLength, Outline, Sighting }
 
@@ -33,15 +34,7 @@ fn Row.entry(self) -> Entry {
   seen: Sighting = match @seen {
     :nothing(reason) => :no_bow(reason)
     :secondary(reason) => :secondary_only(reason, Outline { center, directions: [] })
-    :usual => :bow(Bow {
-      center,
-      start: 0,
-      length: 3000,
-      middle_radius: 42.0,
-      radius: 42.0,
-      width: 1.0,
-      brightness: 5.0,
-    })
+    :usual => :bow(made_up_bow(center, 0, 3000))
     :arc(arc) => :bow(Bow {
       center,
       start: arc.start,
@@ -59,7 +52,7 @@ fn Row.entry(self) -> Entry {
 fn Listing.section(self) -> Section {
   Section {
     viewpoint: Viewpoint { name: "Rim{@name}", at: [0.0, 0.0, 2.0] },
-    eye: geometry.vector(0.0, 0.0, 2.0),
+    eye: viewer,
     entries: @rows.map(row => row.entry()),
   }
 }

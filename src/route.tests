@@ -66,7 +66,7 @@ fn all_routes(arcs: Arcs, walk: Walk, from: Size, left: Size?) -> List<List<Stop
   routes
 }
 
-// The ticket's rules, tried on every route.
+// Ranks every route by README.md's rules: the longest arc, then the total, then the ties.
 fn best_by_trying_all(arcs: Arcs, walk: Walk) -> List<Stop> {
   nowhere = arcs.lengths.size
   ranked = all_routes(arcs, walk, 0, none).map(stops => {

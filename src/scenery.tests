@@ -1,20 +1,13 @@
 import ./cliffs { Cliff }
-import ./geometry { Bearing }
-import ./light { Falls, Moon }
+import ./samples { falls_of, full_moon_at, viewer }
 
 const wall = Cliff(vector(-50.0, 20.0, 0.0), vector(50.0, 30.0, 20.0), 10.0)
 
 // The luminance that's seen from just south of the wall.
 fn seen(direction: Vector, moon_azimuth: F64, moon_altitude: F64) -> F64 {
-  falls = Falls { cliffs: [wall], clouds: [], profiles: [] }
-  moon = Moon {
-    bearing: Bearing { azimuth: moon_azimuth, altitude: moon_altitude },
-    brightness: 1.0,
-  }
-
-  stage = Stage(falls, moon)
-  line =
-    stage.sightline(Ray { origin: vector(0.0, 0.0, 2.0), direction: direction.normalize_or_zero() })
+  falls = falls_of([], [wall])
+  stage = Stage(falls, full_moon_at(moon_azimuth, moon_altitude))
+  line = stage.sightline(Ray { origin: viewer, direction: direction.normalize_or_zero() })
   bow.luminance(light_along(stage, line, [], 0.001))
 }
 

@@ -6,21 +6,14 @@ import ./drawn
 import ./geometry { vector }
 import ./model { Model }
 import ./report
+import ./samples { curtain, falls_of, full_moon_at, raindrops, viewer }
 import ./scene { Block, Scene, Spray }
 import ./spray { Cloud }
 import ./timetable
 
-const raindrops = Profile(1.0)
-
 // These scenes have a curtain of spray to the north of the viewer, and mostly a moon to the south.
-const viewer = vector(0.0, 0.0, 2.0)
-const curtain = Cloud(vector(0.0, 60.0, 10.0), vector(200.0, 20.0, 120.0), 60.0)
 const wall_behind = Cliff(vector(-500.0, -20.0, 0.0), vector(500.0, -10.0, 200.0), 0.0)
 const wall_ahead = Cliff(vector(-50.0, 5.0, 0.0), vector(50.0, 6.0, 10.0), 0.0)
-
-fn moon_at(azimuth: F64, altitude: F64) -> Moon {
-  Moon { bearing: Bearing { azimuth, altitude }, brightness: 1.0 }
-}
 
 fn look(
   moon: Moon,
@@ -28,7 +21,7 @@ fn look(
   clouds: [Cloud] = [curtain],
   eye: Vector = viewer,
 ) -> Sighting {
-  observe(Falls { cliffs, clouds, profiles: clouds.map(_ => raindrops) }, moon, eye)
+  observe(falls_of(clouds, cliffs), moon, eye)
 }
 
 fn Sighting.expect_bow(self) -> Bow {
@@ -38,7 +31,7 @@ fn Sighting.expect_bow(self) -> Bow {
 
 test "from level ground, the arc is the part of the circle that's above the horizon" {
   altitude = each(10.0, 25.0, 38.0)
-  bow = look(moon_at(180.0, altitude), eye: vector(0.0, 0.0, 0.0)).expect_bow()
+  bow = look(full_moon_at(180.0, altitude), eye: vector(0.0, 0.0, 0.0)).expect_bow()
   half =
     (altitude.to_radians().tan() / raindrops.primary.radius.to_radians().tan()).acos().to_degrees()
   expect (F64(bow.length) / 10.0).is_near(2.0 * half, 0.2)
@@ -50,14 +43,14 @@ test "from level ground, the arc is the part of the circle that's above the hori
 
 test "from above the spray, a high moon gives a full circle" {
   pool = Cloud(vector(0.0, 0.0, 10.0), vector(200.0, 200.0, 20.0), 60.0)
-  bow = look(moon_at(180.0, 90.0), clouds: [pool], eye: vector(0.0, 0.0, 80.0)).expect_bow()
+  bow = look(full_moon_at(180.0, 90.0), clouds: [pool], eye: vector(0.0, 0.0, 80.0)).expect_bow()
   expect bow.length == 3600
 }
 
 test "a pillar splits the bow, and only the longer piece counts" {
   pillar = Cliff(vector(2.0, 10.0, 0.0), vector(3.0, 11.0, 9.0), 0.0)
-  whole = look(moon_at(180.0, 20.0)).expect_bow()
-  split = look(moon_at(180.0, 20.0), cliffs: [pillar]).expect_bow()
+  whole = look(full_moon_at(180.0, 20.0)).expect_bow()
+  split = look(full_moon_at(180.0, 20.0), cliffs: [pillar]).expect_bow()
   expect split.start == whole.start
   expect whole.length / 2 < split.length < whole.length * 2 / 3
 }
@@ -66,38 +59,38 @@ test "a wisp of large drops leaves a mist bow its radius, and widens it a little
   mist = Profile(0.03)
   wisp = Cloud(curtain.center, curtain.radii, 5000.0)
   falls = Falls { cliffs: [], clouds: [wisp, curtain], profiles: [raindrops, mist] }
-  bow = observe(falls, moon_at(180.0, 20.0), viewer).expect_bow()
+  bow = observe(falls, full_moon_at(180.0, 20.0), viewer).expect_bow()
   expect bow.radius == mist.primary.radius and bow.width.is_near(width_of(mist) + 0.1, 1e-9)
 }
 
 test "each reason for no bow" {
-  expect look(moon_at(180.0, each(0.0, -20.0))) == :no_bow(:moon_down)
-  expect look(moon_at(180.0, 60.0)) == :no_bow(:moon_too_high)
-  expect look(moon_at(0.0, 20.0)) == :no_bow(:no_spray)
-  expect look(moon_at(180.0, 60.0), clouds: []) == :no_bow(:no_spray)
-  expect look(Moon { ..moon_at(180.0, 20.0), brightness: 0.01 }) == :no_bow(:too_faint)
-  expect look(moon_at(180.0, 20.0), cliffs: [wall_ahead]) == :no_bow(:hidden)
-  expect look(moon_at(180.0, 20.0), cliffs: [wall_behind]) == :no_bow(:in_shadow)
+  expect look(full_moon_at(180.0, each(0.0, -20.0))) == :no_bow(:moon_down)
+  expect look(full_moon_at(180.0, 60.0)) == :no_bow(:moon_too_high)
+  expect look(full_moon_at(0.0, 20.0)) == :no_bow(:no_spray)
+  expect look(full_moon_at(180.0, 60.0), clouds: []) == :no_bow(:no_spray)
+  expect look(Moon { ..full_moon_at(180.0, 20.0), brightness: 0.01 }) == :no_bow(:too_faint)
+  expect look(full_moon_at(180.0, 20.0), cliffs: [wall_ahead]) == :no_bow(:hidden)
+  expect look(full_moon_at(180.0, 20.0), cliffs: [wall_behind]) == :no_bow(:in_shadow)
 }
 
 test "a high moon isn't blamed by a viewer who is above the spray" {
-  expect look(moon_at(0.0, 60.0), eye: vector(0.0, -100.0, 300.0)) == :no_bow(:no_spray)
+  expect look(full_moon_at(0.0, 60.0), eye: vector(0.0, -100.0, 300.0)) == :no_bow(:no_spray)
 }
 
 test "a cliff isn't blamed for a bow that would be too faint anyway" {
-  dim = Moon { ..moon_at(180.0, 20.0), brightness: 0.01 }
+  dim = Moon { ..full_moon_at(180.0, 20.0), brightness: 0.01 }
   expect look(dim, cliffs: [each(wall_ahead, wall_behind)]) == :no_bow(:too_faint)
 }
 
 test "a shadow isn't blamed for spray that's out of sight anyway" {
-  expect look(moon_at(180.0, 20.0), cliffs: [wall_ahead, wall_behind]) == :no_bow(:hidden)
+  expect look(full_moon_at(180.0, 20.0), cliffs: [wall_ahead, wall_behind]) == :no_bow(:hidden)
 }
 
 test "adding spray that's all in shadow never makes the arc longer or brighter" {
   // The shadow of this wall covers the ground east of the viewer, and the east foot of the bow.
   wall = Cliff(vector(12.0, -20.0, 0.0), vector(500.0, -10.0, 100.0), 0.0)
   shaded = Cloud(vector(24.0, 30.0, 8.0), vector(11.0, 15.0, 15.0), each(2.0, 50.0))
-  moon = moon_at(180.0, 20.0)
+  moon = full_moon_at(180.0, 20.0)
   expect look(moon, clouds: [shaded]) is :bow(_)
   expect look(moon, cliffs: [wall], clouds: [shaded]) == :no_bow(:in_shadow)
   expect look(moon, cliffs: [wall], clouds: [curtain, shaded]) == look(moon, cliffs: [wall])
@@ -242,7 +235,7 @@ test "no spray lies in the seams of a floor that's made of many blocks" {
   }
 
   cloud = Cloud(vector(0.0, 55.0, 25.0), vector(60.0, 45.0, 60.0), 60.0)
-  expect look(moon_at(170.0, 60.0), floor, [cloud], vector(0.0, 0.0, 32.0))
+  expect look(full_moon_at(170.0, 60.0), floor, [cloud], vector(0.0, 0.0, 32.0))
     == :no_bow(:moon_too_high)
 }
 
@@ -251,15 +244,15 @@ test "the moon isn't too high for spray that comes out under a floor" {
   eye = vector(0.0, 0.0, 102.0)
   through = Cloud(vector(0.0, -60.0, 60.0), vector(9.0, 9.0, 50.0), 60.0)
   resting = Cloud(vector(0.0, -60.0, 80.0), vector(9.0, 9.0, 50.0), 60.0)
-  expect look(moon_at(180.0, 75.0), [deck], [through], eye) == :no_bow(:no_spray)
-  expect look(moon_at(180.0, 75.0), [deck], [resting], eye) == :no_bow(:moon_too_high)
+  expect look(full_moon_at(180.0, 75.0), [deck], [through], eye) == :no_bow(:no_spray)
+  expect look(full_moon_at(180.0, 75.0), [deck], [resting], eye) == :no_bow(:moon_too_high)
 }
 
 test "thick spray inside a cliff doesn't excuse it for hiding what's behind" {
   wall = Cliff(vector(-300.0, 20.0, 0.0), vector(300.0, 38.0, 30.0), 0.0)
   buried = Cloud(vector(0.0, 29.0, 0.0), vector(290.0, 8.0, 29.0), 0.1)
   behind = Cloud(vector(0.0, 60.0, 0.0), vector(60.0, 15.0, 25.0), 60.0)
-  expect look(moon_at(180.0, 25.0), [wall], [buried, behind]) == :no_bow(:hidden)
+  expect look(full_moon_at(180.0, 25.0), [wall], [buried, behind]) == :no_bow(:hidden)
 }
 
 test "a cloud that's wholly inside a block changes no reason" {
@@ -315,21 +308,21 @@ test "a moon that's called too high would miss the spray from any azimuth" {
 
 test "a high moon isn't blamed when the spray reaches down to the bow, but lies to one side" {
   ledge = vector(0.0, 0.0, 100.0)
-  expect look(moon_at(180.0, 45.0), eye: ledge) is :bow(_)
-  expect look(moon_at(0.0, 45.0), eye: ledge) == :no_bow(:no_spray)
+  expect look(full_moon_at(180.0, 45.0), eye: ledge) is :bow(_)
+  expect look(full_moon_at(0.0, 45.0), eye: ledge) == :no_bow(:no_spray)
 }
 
 test "a high moon is blamed from just the height at which the bow's top sinks under the spray" {
   // The curtain meets the ground 40.07 m from the viewer, which is 2.86° below the horizon.
-  expect look(moon_at(0.0, raindrops.primary.radius + 2.8)) == :no_bow(:no_spray)
-  expect look(moon_at(0.0, raindrops.primary.radius + 2.9)) == :no_bow(:moon_too_high)
+  expect look(full_moon_at(0.0, raindrops.primary.radius + 2.8)) == :no_bow(:no_spray)
+  expect look(full_moon_at(0.0, raindrops.primary.radius + 2.9)) == :no_bow(:moon_too_high)
 }
 
 test "a wall of two blocks shades the spray when the moon is in line with their seam" {
   west = Cliff(vector(-292.7, 13.0, 0.0), vector(7.3, 18.0, 200.0), 0.0)
   east = Cliff(vector(7.3, 13.0, 0.0), vector(307.3, 18.0, 200.0), 0.0)
   cloud = Cloud(vector(7.3, -57.0, 10.0), vector(40.0, 40.0, 40.0), 60.0)
-  expect look(moon_at(0.0, 20.0), [west, east], [cloud], vector(7.3, 3.0, 2.0))
+  expect look(full_moon_at(0.0, 20.0), [west, east], [cloud], vector(7.3, 3.0, 2.0))
     == :no_bow(:in_shadow)
 }
 
@@ -407,27 +400,27 @@ test "entering a cloud as two that are half as thick changes no radius or width"
 }
 
 test "spray in shadow adds nothing to the secondary bow" {
-  moon = moon_at(180.0, 47.0)
+  moon = full_moon_at(180.0, 47.0)
   expect look(moon) is :secondary_only(:moon_too_high, _)
   expect look(moon, cliffs: [each(wall_behind, wall_ahead)]) == :no_bow(:moon_too_high)
 }
 
 test "a cliff can hide the primary bow, and leave the secondary in view above it" {
   fence = Cliff(vector(-50.0, 5.0, 0.0), vector(50.0, 6.0, 3.5), 0.0)
-  expect look(moon_at(180.0, 30.0), cliffs: [fence]) is :secondary_only(:hidden, _)
+  expect look(full_moon_at(180.0, 30.0), cliffs: [fence]) is :secondary_only(:hidden, _)
 }
 
 test "two bows that are too faint don't add up to one, when they're 6° apart in the sky" {
   drops = Cloud(vector(0.0, 279.0, 113.0), vector(40.0, 8.0, 8.0), 800.0)
   mist = Cloud(vector(0.0, 289.0, 82.0), vector(40.0, 8.0, 8.0), 260.0)
   falls = Falls { cliffs: [], clouds: [drops, mist], profiles: [raindrops, Profile(0.01)] }
-  expect observe(falls, moon_at(180.0, 20.0), viewer) == :no_bow(:too_faint)
+  expect observe(falls, full_moon_at(180.0, 20.0), viewer) == :no_bow(:too_faint)
 }
 
 test "a bow that's visible alone isn't lost among faint ones of many other sizes" {
   drops = Cloud(vector(0.0, 279.0, 113.0), vector(40.0, 8.0, 8.0), 400.0)
   var clouds: List<Cloud> = [drops], profiles: List<Profile> = [raindrops]
-  alone = observe(Falls { cliffs: [], clouds, profiles }, moon_at(180.0, 20.0), viewer)
+  alone = observe(Falls { cliffs: [], clouds, profiles }, full_moon_at(180.0, 20.0), viewer)
 
   // Each wisp is on its own circle, and is too small to reach another's.
   for i in 0..8 {
@@ -438,7 +431,7 @@ test "a bow that's visible alone isn't lost among faint ones of many other sizes
   }
 
   expect alone is :bow(_)
-  expect observe(Falls { cliffs: [], clouds, profiles }, moon_at(180.0, 20.0), viewer) == alone
+  expect observe(Falls { cliffs: [], clouds, profiles }, full_moon_at(180.0, 20.0), viewer) == alone
 }
 
 // A block that's centered here, and reaches this far each way before it's turned.
@@ -508,7 +501,7 @@ test "where sizes are mixed, no arc has its ends on both sides of a pole, howeve
 }
 
 test "a block that crosses only one of two bows leaves the arc whole" {
-  moon = moon_at(180.0, 20.0)
+  moon = full_moon_at(180.0, 20.0)
   mist = Profile(0.02)
   clouds = [curtain, Cloud(curtain.center, curtain.radii, each(60.0, 200.0))]
   open = Falls { cliffs: [], clouds, profiles: [mist, raindrops] }
@@ -557,33 +550,33 @@ test "an arc that steps over a block's corner, onto a fainter circle, isn't cut 
 test "the glow inside a bow is no way around a wire that hangs across it" {
   wisp = Cloud(curtain.center, curtain.radii, 5000.0)
   open = Falls { cliffs: [], clouds: [wisp, curtain], profiles: [Profile(0.05), raindrops] }
-  whole = observe(open, moon_at(180.0, 20.0), viewer).expect_bow()
+  whole = observe(open, full_moon_at(180.0, 20.0), viewer).expect_bow()
 
   // The wire lands on the top point, or falls just past it.
   (turn, top_points) = each((0.0, 0), (0.04, 1))
   tip = viewer + Frame.facing(whole.center).on_circle(41.0, turn) * 9.0
   wire = Cliff(tip - vector(1e-4, 1e-4, 0.0), tip + vector(1e-4, 1e-4, 2.0), 0.0)
-  split = observe(Falls { ..open, cliffs: [wire] }, moon_at(180.0, 20.0), viewer).expect_bow()
+  split = observe(Falls { ..open, cliffs: [wire] }, full_moon_at(180.0, 20.0), viewer).expect_bow()
   expect split.length == whole.length / 2 + top_points
 }
 
 test "a wire that has no thickness to speak of opens a full circle" {
   pool = Cloud(vector(0.0, 0.0, 10.0), vector(200.0, 200.0, 20.0), 60.0)
   wire = Cliff(vector(0.0, 1.0, 60.0), vector(50.0, 1.0 + 1e-14, 60.0 + 1e-14), 0.0)
-  bow = look(moon_at(180.0, 90.0), [wire], [pool], vector(0.0, 0.0, 80.0)).expect_bow()
+  bow = look(full_moon_at(180.0, 90.0), [wire], [pool], vector(0.0, 0.0, 80.0)).expect_bow()
   expect bow.length == 3599
 }
 
 test "the edges of the ledge that I stand on break nothing" {
   eye = vector(0.0, 0.0, 30.0)
   ledge = Cliff(vector(each(-9.0, 0.0), -9.0, 0.0), vector(9.0, 0.0, 30.0), 0.0)
-  moon = moon_at(each(170.0, 180.0), 30.0)
+  moon = full_moon_at(each(170.0, 180.0), 30.0)
   expect look(moon, [ledge], eye: eye).expect_bow().length
     == look(moon, eye: eye).expect_bow().length
 }
 
 test "a thin pole breaks the secondary bow's arc too" {
   pole = Cliff(vector(0.7, 9.0, 0.0), vector(0.7001, 9.0001, 9.0), 0.0)
-  :secondary_only(_, arc) = look(moon_at(180.0, 47.0), [pole]) else panic("it's the only one")
+  :secondary_only(_, arc) = look(full_moon_at(180.0, 47.0), [pole]) else panic("it's the only one")
   expect arc.directions.all(way => way.x / way.y < 0.7 / 9.0)
 }

@@ -1,9 +1,6 @@
 import random
 import ./geometry { vector }
-
-fn random_vector(edit rng: random.Rng, low: F64, high: F64) -> Vector {
-  vector(rng.float(), rng.float(), rng.float()).map(share => low + share * (high - low))
-}
+import ./samples { random_vector }
 
 test "a chord's depth is the density added up along it" (seed: Int) {
   var rng = random.new(seed)

@@ -1,31 +1,16 @@
 import ./geometry { Bearing }
+import ./samples { made_up_bow, viewer }
 import ./scene { ClockTime }
-import ./sighting { Bow }
 
 fn section_of(lengths: [Int]) -> Section {
   position = MoonPosition { time: ClockTime { hour: 0, minute: 0 }, azimuth: 0.0, altitude: 0.0 }
   center = Bearing { azimuth: 180.0, altitude: 0.0 }
   entries = lengths.map(length => {
     if length == 0 { return Entry { position, sighting: :no_bow(:in_shadow) } }
-    Entry {
-      position,
-      sighting: :bow(Bow {
-        center,
-        start: 0,
-        length,
-        middle_radius: 42.0,
-        radius: 42.0,
-        width: 1.0,
-        brightness: 5.0,
-      }),
-    }
+    Entry { position, sighting: :bow(made_up_bow(center, 0, length)) }
   })
 
-  Section {
-    viewpoint: Viewpoint { name: "Bridge", at: [0.0, 0.0, 2.0] },
-    eye: geometry.vector(0.0, 0.0, 2.0),
-    entries,
-  }
+  Section { viewpoint: Viewpoint { name: "Bridge", at: [0.0, 0.0, 2.0] }, eye: viewer, entries }
 }
 
 expect section_of([0, 300, 900, 0, 900, 20]).best() == 2
