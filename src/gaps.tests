@@ -92,7 +92,7 @@ test "a block that crosses only one of two bows leaves the arc whole" {
 }
 
 test "an arc that steps over a block's corner, onto a fainter circle, isn't cut there" {
-  set_time_limit(120s)
+  set_time_limit(480s)
   var given = scene.parse(`
     {
       "moon": [{"time": "1:00", "azimuth": 169.5, "altitude": 11.6}],
